@@ -1,0 +1,21 @@
+test "ordinary words are known, at every length and at both ends of the list" {
+  for word in ["AAH", "GO", "SKY", "LAND", "SPIRE", "CASTLE", "KINGDOM", "ZYMURGY"] {
+    expect is_word(word)
+  }
+}
+
+test "scraps, abbreviations and names are not words" {
+  for scrap in ["", "A", "ASTLE", "KINGDO", "GO GO", "BLVD", "XVII", "LONDON"] {
+    expect not is_word(scrap)
+  }
+}
+
+test "the list holds only capitals, and nothing too long for a leg" {
+  for word in word_list.words() {
+    expect 2 <= word.size <= longest_word and word.bytes.all(letter => letter is 'A'..='Z')
+  }
+}
+
+test "every word in the list is found, and the same word with a digit after it is not" {
+  for word in word_list.words() { expect is_word(word) and not is_word("{word}1") }
+}
