@@ -8,6 +8,7 @@
 //                     _ H . E
 //                   D E # ~ # K    Plot 3 is water, and # is a hill.
 //              plot 0 1 2 3 4 5
+import ./landing { Landing, Slot }
 import ./landscape { Landscape, Letter, Plot, Spot }
 
 pub const home = Spot { offset: 1, height: 5 }
@@ -27,5 +28,17 @@ pub fn valley() -> Landscape {
       Plot { level: 0, spire: "K" },
     ],
     hold: letters("ONRCAT"),
+  }
+}
+
+pub fn hovering() -> Landing {
+  Landing.at(valley(), home) else panic("the kingdom fits at home")
+}
+
+// Fills a gap from the top with these letters from the hold.
+pub fn spell(edit landing: Landing, column: Int, text: Str) {
+  for row, letter in letters(text) {
+    tile = landing.spare_tile(letter) else panic("that letter is not in the hold")
+    expect landing.put(tile, Slot { column, row })
   }
 }

@@ -1,0 +1,102 @@
+// A landing in progress: where the kingdom hovers, and where each spare letter has been put.
+import ./landscape { Landscape, Letter, Spot }
+
+// One cell of a gap. Rows count down from the last hanging letter.
+pub data Slot { column: Int, row: Int }
+
+// A tile is a position in the hold. Each has one entry in `places`, so it can't be used twice.
+pub type Landing {
+  pub readonly land: Landscape,
+  pub readonly spot: Spot,
+  pub readonly places: List<Slot?>,
+}
+  claim @land.fits(@spot)
+  claim @places.size == @land.hold.size
+  // A tile is in the hold or in a gap, and never shares its cell.
+  claim every place in @places {
+    if place is some(slot) { @has_slot(slot) }
+  }
+  claim every tile, place in @places {
+    every other, other_place in @places { tile == other or place is none or place != other_place }
+  }
+
+// Starts with every tile in the hold. It's none if the kingdom doesn't fit at that spot.
+pub fn Landing.at(take land: Landscape, spot: Spot) -> Landing? {
+  claim (result is not none) == land.fits(spot)
+  claim if result is some(landing) {
+    landing.land == land and landing.spot == spot and landing.is_bare()
+  }
+
+  if not land.fits(spot) { return none }
+  places = List<Slot?>.filled(land.hold.size, none)
+  Landing { land, spot, places }
+}
+
+pub fn Landing.is_bare(self) -> Bool { @places.all(place => place is none) }
+
+pub fn Landing.gap(self, column: Int) -> Int { @land.gap(@spot, column) }
+
+pub fn Landing.has_slot(self, slot: Slot) -> Bool { 0 <= slot.row < @gap(slot.column) }
+
+pub fn Landing.tile_at(self, slot: Slot) -> Int? { @places.find(some(slot)) }
+
+pub fn Landing.letter_at(self, slot: Slot) -> Letter? { @land.hold[try @tile_at(slot)] }
+
+// The first tile with this letter that is still in the hold.
+pub fn Landing.spare_tile(self, letter: Letter) -> Int? {
+  for tile, place in @places {
+    if place is none and @land.hold[tile] == letter { return tile }
+  }
+
+  none
+}
+
+// Flies as near to `wanted` as the land allows. Any move changes the gaps, so it empties them.
+pub fn Landing.fly_to(edit self, wanted: Spot) {
+  claim identical(@land, old @land)
+  claim if @land.fits(wanted) { @spot == wanted }
+  claim if @spot == old @spot { identical(self, old self) } else { @is_bare() }
+
+  spot = @land.nearest_spot(wanted) else return
+  if spot == @spot { return }
+  @places.fill(none)
+  @spot = spot
+}
+
+// Puts a tile in a gap. If another was there, the two change places.
+pub fn Landing.put(edit self, tile: Int, slot: Slot) -> ignorable Bool {
+  claim result == (0 <= tile < @places.size and @has_slot(slot))
+  claim if result { @places[tile] == some(slot) } else { identical(self, old self) }
+  claim identical(self, Landing { ..old self, places: @places })
+  claim every other, place in old @places {
+    other == tile or place == some(slot) or @places[other] == place
+  }
+
+  if not (0 <= tile < @places.size and @has_slot(slot)) { return false }
+  if @tile_at(slot) is some(occupant) { @places.swap(tile, occupant) } else { @places[tile] = slot }
+
+  true
+}
+
+// Returns whatever is in this cell to the hold.
+pub fn Landing.take_back(edit self, slot: Slot) {
+  claim identical(self, Landing { ..old self, places: @places })
+  claim every tile, place in old @places {
+    @places[tile] == if place == some(slot) { none } else { place }
+  }
+
+  if @tile_at(slot) is some(tile) { @places[tile] = none }
+}
+
+pub fn Landing.take_all_back(edit self) {
+  claim @is_bare() and identical(self, Landing { ..old self, places: @places })
+
+  @places.fill(none)
+}
+
+// However the tiles were moved, two cells never show the same one.
+pub proof fn no_tile_is_used_twice(landing: Landing, slot: Slot, other: Slot) {
+  claim if landing.tile_at(slot) is some(tile) and landing.tile_at(other) == some(tile) {
+    slot == other
+  }
+}
