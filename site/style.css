@@ -38,14 +38,65 @@
 
 .game {
   display: grid;
-  height: 100dvh;
+  grid-template:
+    "brief   stage   menu" auto
+    "brief   stage   ledger" minmax(18rem, 1fr)
+    "console console console" auto
+    / minmax(15rem, 1fr) minmax(0, 3fr) minmax(15rem, 1fr);
+  min-height: 100dvh;
   overflow: clip;
   outline: none;
   color: var(--ink);
   background: linear-gradient(var(--sky) 80%);
 }
 
-.stage { position: relative }
+/* The scenery spills out of the stage, and everything else sits on top of it. */
+.game > * { position: relative }
+.stage { grid-area: stage }
+
+.brief, .ledger {
+  align-self: start;
+  max-width: 19rem;
+  padding: 1rem 1.1rem;
+  border-radius: 14px;
+  background: #fffaf0e8;
+  box-shadow: 0 4px 18px #1c123326;
+}
+
+.brief { grid-area: brief; margin: 1rem 0 0 1rem }
+.brief h1 { margin: 0 0 0.7rem; padding-bottom: 0.6rem; border-bottom: 1px solid #2b233826 }
+.brief h1 { font-size: 1rem; color: #a82f2f }
+.brief h2 { margin: 0.1rem 0 0.4rem; font-size: 1.45rem; line-height: 1.15 }
+.brief p { margin: 0 }
+.caption { font-size: 0.8rem; color: #625870 }
+
+.console {
+  grid-area: console;
+  display: grid;
+  grid-template: "helm hold actions" / 1fr auto 1fr;
+  align-items: center;
+  gap: 0.6rem 1.25rem;
+  min-height: 7rem;
+  padding: 0.4rem 1rem 0.9rem;
+  color: var(--parchment);
+}
+
+.helm, .actions { display: flex; gap: 0.35rem }
+.helm { grid-area: helm }
+.actions { grid-area: actions; justify-content: end }
+
+.control {
+  min-width: 2.75rem;
+  height: 2.75rem;
+  padding: 0;
+  border: 1px solid #ffffff30;
+  background: #ffffff1c;
+  color: var(--parchment);
+  font-size: 1.1rem;
+  touch-action: manipulation;
+}
+.control:enabled:hover { background: #ffffff38 }
+.console :focus-visible { outline: 3px solid #ffd977; outline-offset: 2px }
 
 @media (prefers-reduced-motion: reduce) {
   *, ::before, ::after { animation: none !important; transition: none !important }

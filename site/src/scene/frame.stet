@@ -26,3 +26,8 @@ pub fn view_box(land: Landscape) -> Text {
 pub fn scatter(index: Int, limit: Int) -> Int {
   (index * index * 7919 + index * 104_729 + 1543).floor_mod(9973) % limit
 }
+
+// How many screen pixels a cell covers, when the view is fitted into a box of this size.
+pub fn cell_pixels(land: Landscape, width: F64, height: F64) -> F64 {
+  F64(cell) * min(width / F64(left_of(land.ground.size) + 2 * margin), height / F64(bottom - top))
+}

@@ -9,6 +9,8 @@ const lawn = -32
 pub view Kingdom(land: Landscape) {
   width = left_of(land.hangers.size)
 
+  // This fills the spaces between the towers, so that the kingdom is easy to take hold of.
+  <rect fill="transparent" x="-30" y="-150" width={width + 60} height={150 + cell}/>
   <path class="crags" d={crags(land.hangers.size)}/>
   <Propeller x={-13}/>
   <Propeller x={width + 13}/>

@@ -1,3 +1,16 @@
-#scene { position: absolute; inset: 0; width: 100%; height: 100%; overflow: visible; user-select: none }
-#kingdom { transition: translate 0.18s ease-out }
-.plumb { stroke: #c8413f; stroke-width: 2.5; stroke-dasharray: 1 7; stroke-linecap: round }
+#scene {
+  position: absolute;
+  inset: 0;
+  width: 100%;
+  height: 100%;
+  overflow: visible;
+  touch-action: none;
+  user-select: none;
+}
+
+.scenery, .plumb { pointer-events: none }
+.plumb { stroke: #d6403d; stroke-width: 2.5; stroke-dasharray: 1 7; stroke-linecap: round }
+
+#flight { transition: translate 0.16s ease-out }
+#kingdom { cursor: grab }
+#kingdom.held { cursor: grabbing }

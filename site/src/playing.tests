@@ -1,0 +1,42 @@
+// What the page tests share.
+//
+// The second landing of the voyage has O, GR and K hanging from columns 0, 2 and 4, with its center
+// at column 2, and AIILW in its hold. It starts over plot 3 at height 7. One plot to the right and
+// one row down, its legs can read OLIVE, GRAPE and KIWI.
+//
+//     plot    1   2   3   4   5   6   7   8   9
+//     spire   ~   CE  AR  VE  ~   PE  R   I   I
+//     level   0   0   0   1   0   1   2   2   2
+import test_tabs { BrowserTab, css, open_tab, wait }
+
+pub fn open_orchard() -> BrowserTab { open_tab("/?land=voyage-2") }
+
+pub fn press_all(tab: BrowserTab, keys: Str) {
+  for key in keys.words() { tab.press(key) }
+}
+
+// Where the picture says that the kingdom is, as "plot 3 at height 7".
+pub fn position(tab: BrowserTab) -> Text {
+  tab.name_of(css("#scene")).replace("The kingdom, over ", "")
+}
+
+// How many cells are drawn in the gaps under the orchard's three hangers.
+pub fn drawn_gaps(tab: BrowserTab) -> List<Int> {
+  [0, 2, 4].map(column => tab.count(css(".gap[data-column='{column}'] .slot")))
+}
+
+// The size of one cell on the screen, once the picture has come to rest.
+pub fn cell_size(tab: BrowserTab) -> F64 {
+  wait(500ms)
+  spires = tab.bounding_boxes(css(".battlement"))
+  spires[1].x - spires[0].x
+}
+
+// The middle of an element, in pixels from the corner of the page.
+pub fn middle(tab: BrowserTab, target: Str) -> (F64, F64) {
+  wait(500ms)
+  box = tab.bounding_box(target)
+  (box.x + box.width / 2.0, box.y + box.height / 2.0)
+}
+
+pub fn point_to(tab: BrowserTab, x: F64, y: F64) { tab.point_at(css("#game"), x, y) }
