@@ -73,13 +73,16 @@
 .console {
   grid-area: console;
   display: grid;
-  grid-template: "helm hold actions" / 1fr auto 1fr;
+  grid-template: "advice advice advice" "helm hold actions" / 1fr auto 1fr;
   align-items: center;
   gap: 0.6rem 1.25rem;
-  min-height: 7rem;
+  --tile-size: 2.7rem;
   padding: 0.4rem 1rem 0.9rem;
   color: var(--parchment);
 }
+
+.advice { grid-area: advice; margin: 0; text-align: center; text-wrap: balance }
+.advice.refusal { color: #ffd977 }
 
 .helm, .actions { display: flex; gap: 0.35rem }
 .helm { grid-area: helm }

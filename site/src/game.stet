@@ -1,8 +1,9 @@
 // The game being played, and everything that a player can do to it.
 import router
 import extra/undo
-import ./rules/landing { Landing }
-import ./rules/landscape { Spot }
+import ./rules/cursor as cursors
+import ./rules/landing { Landing, Slot }
+import ./rules/landscape { Letter, Spot }
 import ./rules/place { Place }
 
 pub live place = Place.from_code(router.query("land") else "") else :voyage(:first)
@@ -13,6 +14,18 @@ var history = undo.History<Landing>.new()
 
 // How things stood when the kingdom was picked up, for as long as it's being dragged.
 var before_drag: Landing? = none
+
+// The cell that the player picked or typed up to. A move to another spot forgets it.
+var chosen: Slot? = none
+
+// Why the last thing that the player tried did nothing.
+pub var refusal: Text? = none
+
+pub live cursor = if @chosen is some(slot) and @landing.has_slot(slot) {
+  some(slot)
+} else {
+  cursors.resting_place(@landing)
+}
 
 pub live is_dragged = @before_drag is not none
 pub live can_undo = @history.can_undo()
@@ -28,7 +41,10 @@ fn beside(spot: Spot, right: Int, up: Int) -> Spot {
   Spot { offset: spot.offset + right, height: spot.height + up }
 }
 
-pub fn begin_drag() { @before_drag = @landing }
+pub fn begin_drag() {
+  @before_drag = @landing
+  @refusal = none
+}
 
 // Each move starts again from where the drag began, so coming back there loses no letters.
 pub fn drag_by(right: Int, up: Int) {
@@ -39,18 +55,74 @@ pub fn drag_by(right: Int, up: Int) {
 
 pub fn end_drag() {
   before = @before_drag.take() else return
-  if before != @landing { @history.record(before) }
+  if before == @landing { return }
+  @history.record(before)
+  @chosen = none
 }
 
 pub fn cancel_drag() { @landing = @before_drag.take() else return }
 
+pub fn type_letter(letter: Letter) {
+  if @landing.spare_tile(letter) is some(tile) {
+    play_tile(tile)
+  } else if @landing.land.hold.has(letter) {
+    @refusal = "Every {Char(letter)} in the hold is already in a gap."
+  } else {
+    @refusal = "There is no {Char(letter)} in the hold."
+  }
+}
+
+// Puts a tile under the cursor.
+pub fn play_tile(tile: Int) {
+  if @cursor is some(slot) {
+    put(tile, slot)
+  } else {
+    @refusal = "There are no gaps to fill here. Try raising the kingdom."
+  }
+}
+
+pub fn put(tile: Int, slot: Slot) {
+  change(it => _ = it.put(tile, slot))
+  @chosen = cursors.next_empty(@landing, slot) else slot
+}
+
+// Empties a cell, and leaves the cursor there.
+pub fn choose(slot: Slot) {
+  change(it => it.take_back(slot))
+  @chosen = slot
+}
+
+pub fn backspace() {
+  from = @cursor else return
+  if cursors.last_filled(@landing, from) is some(slot) { choose(slot) }
+}
+
+pub fn choose_leg(column: Int) {
+  if cursors.entry_to(@landing, column) is some(slot) { @chosen = slot }
+}
+
+pub fn choose_next_leg() {
+  from = @cursor else return
+  if cursors.next_leg(@landing, from) is some(slot) { @chosen = slot }
+}
+
+pub fn clear_gaps() {
+  change(it => it.take_all_back())
+  @chosen = none
+}
+
 pub fn undo_step() {
   end_drag()
   @history.undo(edit @landing)
+  @chosen = none
+  @refusal = none
 }
 
 // Makes one step that Undo can take back.
 fn change(make_change: fn(edit Landing)) {
   end_drag()
+  spot = @landing.spot
   @history.change(edit @landing, it => make_change(edit it))
+  if @landing.spot != spot { @chosen = none }
+  @refusal = none
 }

@@ -40,3 +40,23 @@ pub fn middle(tab: BrowserTab, target: Str) -> (F64, F64) {
 }
 
 pub fn point_to(tab: BrowserTab, x: F64, y: F64) { tab.point_at(css("#game"), x, y) }
+
+// Opens the orchard, and flies to where its three words fit.
+pub fn open_at_the_answer() -> BrowserTab {
+  tab = open_orchard()
+  press_all(tab, "right down")
+  tab
+}
+
+// The letters that are drawn in the gaps, from left to right, with "_" for an empty cell.
+pub fn drawn_letters(tab: BrowserTab) -> Text {
+  tab.texts(css(".slot")).map(text => if text.is_empty() { "_" } else { text }).join("")
+}
+
+pub fn spare_letters(tab: BrowserTab) -> Text { tab.texts(css(".spare:not(.used)")).join("") }
+
+pub fn advice(tab: BrowserTab) -> Text { tab.texts(css(".advice")).join("") }
+
+pub fn cell(column: Int, row: Int) -> Text {
+  css(".gap[data-column='{column}'] .slot:nth-child({row + 1})")
+}

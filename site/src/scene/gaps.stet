@@ -1,15 +1,43 @@
 // The gaps between the hanging letters and the spires. The origin is the kingdom's.
-import ../rules/landing { Landing }
+import ../game
+import ../rules/landing { Slot }
+import ../rules/legs { is_sound, leg_at, reading }
 import ./frame { cell, left_of }
+import ./tile { Tile }
 
-pub view Gaps(landing: Landing) {
-  for column, hanger in landing.land.hangers key column {
-    <g class="gap" data-column={column}>
-      for row in 0..landing.gap(column) {
-        <g class="slot" transform="translate({left_of(column)} {(hanger.size + row) * cell})">
-          <rect class="socket" x="5" y="3" width={cell - 10} height={cell - 6} rx="5"/>
-        </g>
+pub view Gaps() {
+  for column, hanger in game.landing.land.hangers key column {
+    leg = leg_at(game.landing, column) else continue
+    <g class="gap {leg.name}" data-column={column}>
+      for row in 0..game.landing.gap(column) {
+        <Cell slot={Slot { column, row }} y={(hanger.size + row) * cell}/>
       }
     </g>
+  }
+}
+
+view Cell(slot: Slot, y: Int) {
+  <g
+    class="slot"
+    class.cursor={game.cursor == slot}
+    transform="translate({left_of(slot.column)} {y})"
+    on.click={game.choose(slot)}
+  >
+    <rect fill="transparent" width={cell} height={cell}/>
+    <rect class="socket" x="5" y="3" width={cell - 10} height={cell - 6} rx="5"/>
+    if game.landing.letter_at(slot) is some(letter) {
+      <g class="filling" key={letter}><Tile letter={letter} material={:ivory} x={0} y={0}/></g>
+    }
+    if game.cursor == slot {
+      <rect class="ring" x="3" y="1" width={cell - 6} height={cell - 2} rx="6"/>
+    }
+  </g>
+}
+
+// A glow behind each sound leg, from the kingdom down to the ground.
+pub view Pillars() {
+  for column in 0..game.landing.land.hangers.size if is_sound(game.landing, column) {
+    height = reading(game.landing, column).size * cell
+    <rect class="pillar" x={left_of(column)} y="-4" width={cell} height={height + 6} rx="6"/>
   }
 }

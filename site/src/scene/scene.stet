@@ -3,7 +3,7 @@ import page
 import ../game
 import ./backdrop { Backdrop }
 import ./frame { cell_pixels, left_of, middle_of, view_box, y_of }
-import ./gaps { Gaps }
+import ./gaps { Gaps, Pillars }
 import ./ground { Ground }
 import ./kingdom { Kingdom }
 
@@ -47,7 +47,7 @@ pub view Scene() {
     </g>
     <g id="flight" style.translate="{left_of(spot.offset)}px {y_of(spot.height)}px">
       <path class="plumb" d="M{middle_of(land.center)} 0 v{plumb_length()}"/>
-      <Gaps landing={game.landing}/>
+      <Pillars/>
       <g
         id="kingdom"
         class.held={game.is_dragged}
@@ -58,6 +58,7 @@ pub view Scene() {
       >
         <Kingdom land={land}/>
       </g>
+      <Gaps/>
     </g>
   </svg>
 }
