@@ -54,19 +54,21 @@
 .game > * { position: relative }
 .stage { grid-area: stage }
 
+h1, h2, h3 { font-family: var(--font-heading) }
+
 .brief, .ledger {
   align-self: start;
   max-width: 19rem;
   padding: 1rem 1.1rem;
   border-radius: 14px;
-  background: #fffaf0e8;
+  background: #fffaf0f5;
   box-shadow: 0 4px 18px #1c123326;
 }
 
 .brief { grid-area: brief; margin: 1rem 0 0 1rem }
 .brief h1 { margin: 0 0 0.7rem; padding-bottom: 0.6rem; border-bottom: 1px solid #2b233826 }
 .brief h1 { font-size: 1rem; color: #a82f2f }
-.brief h2 { margin: 0.1rem 0 0.4rem; font-size: 1.45rem; line-height: 1.15 }
+.brief h2 { margin: 0.1rem 0 0.4rem; font-size: 1.35rem; line-height: 1.15 }
 .brief p { margin: 0 }
 .caption { font-size: 0.8rem; color: #625870 }
 
@@ -85,8 +87,8 @@
 .advice.refusal { color: #ffd977 }
 
 .helm, .actions { display: flex; gap: 0.35rem }
-.helm { grid-area: helm }
-.actions { grid-area: actions; justify-content: end }
+.helm { grid-area: helm; justify-content: end }
+.actions { grid-area: actions }
 
 .control {
   min-width: 2.75rem;

@@ -4,6 +4,7 @@ import ./game
 import ./keys
 import ./panels/brief { Brief }
 import ./panels/controls { Controls }
+import ./panels/ledger { Ledger }
 import ./scene/scene { Scene }
 
 view Page() {
@@ -16,6 +17,7 @@ view Page() {
   >
     <div class="stage"><Scene/></div>
     <Brief/>
+    <Ledger/>
     <Controls/>
     <tooltips.Tooltips/>
   </main>

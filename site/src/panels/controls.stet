@@ -2,14 +2,13 @@
 import icons { Icon }
 import ../game
 import ../keys
+import ./advice { Advice }
 import ./hold { Hold }
 
 pub view Controls() {
   // A click leaves the keys to the game. Someone who tabbed to a button keeps their place.
   <div class="console" on.click={if event.click_count > 0 { keys.take_focus() }}>
-    <p class="advice" class.refusal={game.refusal is not none} role="status">
-      {game.refusal else advice()}
-    </p>
+    <Advice/>
     <Helm/>
     <Hold/>
     <div class="actions">
@@ -25,10 +24,6 @@ pub view Controls() {
       </Control>
     </div>
   </div>
-}
-
-fn advice() -> Text {
-  if game.can_undo { "Type or tap letters to fill the gaps." } else { "Drag the kingdom." }
 }
 
 view Helm() {

@@ -43,11 +43,11 @@ pub view Scene() {
   >
     <g class="scenery">
       <Backdrop climate={climate} width={left_of(land.ground.size)}/>
+      <g transform="translate({left_of(spot.offset)} {y_of(spot.height)})"><Pillars/></g>
       <Ground plots={land.ground} climate={climate}/>
     </g>
     <g id="flight" style.translate="{left_of(spot.offset)}px {y_of(spot.height)}px">
       <path class="plumb" d="M{middle_of(land.center)} 0 v{plumb_length()}"/>
-      <Pillars/>
       <g
         id="kingdom"
         class.held={game.is_dragged}

@@ -1,0 +1,42 @@
+// One line on how the landing is going, and what to try next.
+import ../game
+import ../rules/balance { idle_legs, outcome }
+import ../rules/cursor { slots }
+import ../rules/landing { Landing }
+import ../rules/legs { leg_at, reading }
+
+pub view Advice() {
+  <p class="advice" class.refusal={game.refusal is not none} role="status">
+    {game.refusal else advice(game.landing)}
+  </p>
+}
+
+fn advice(landing: Landing) -> Text {
+  if unsound_reading(landing) is some(text) { return "{text} is not a word that bears weight." }
+  if outcome(landing) != :stands { return "{tally(landing)} {next_step(landing)}" }
+  if idle_legs(landing) == 0 { return "Every leg is a word. Bring the kingdom down!" }
+  "The kingdom would stand. Land now, or make every leg a word for three stars."
+}
+
+// Letters that meet with no gap between them are not the player's mistake, so they're passed over.
+fn unsound_reading(landing: Landing) -> Text? {
+  for column in 0..landing.land.hangers.size {
+    if leg_at(landing, column) == :unsound and landing.gap(column) > 0 {
+      return reading(landing, column)
+    }
+  }
+
+  none
+}
+
+fn tally(landing: Landing) -> Text {
+  needed = slots(landing).size.with_noun("letter", "letters")
+  "The gaps here take {needed}, and the hold has {landing.land.hold.size}."
+}
+
+fn next_step(landing: Landing) -> Str {
+  cells = slots(landing).size
+  if not landing.is_bare() { return "Each side needs a word." }
+  if 0 < cells <= landing.land.hold.size { return "Type or tap letters to fill them." }
+  "Drag the kingdom sideways, up or down."
+}

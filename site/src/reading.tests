@@ -1,0 +1,41 @@
+import test_tabs { css }
+import ./playing { advice, drawn_letters, open_at_the_answer, open_orchard, press_all }
+
+with test_tabs
+
+test "the ledger writes out each leg, and says which sides are held" {
+  tab = open_orchard()
+  expect tab.texts(css(".reading")) == ["O____AR", "GR", "K___R"]
+  expect tab.is_visible("GR, over water")
+  press_all(tab, "right down l i w")
+  expect tab.texts(css(".reading")) == ["OLIVE", "GRWPE", "K__I"]
+  expect tab.is_visible("OLIVE, sound") and tab.is_visible("GRWPE, not a word")
+  expect tab.texts(css(".side small")) == ["Held", "Neither side", "Needs a word"]
+  press_all(tab, "delete space space i w")
+  expect tab.texts(css(".side small")) == ["Needs a word", "Neither side", "Held"]
+}
+
+test "a leg in the ledger takes the cursor, and keeps its letters" {
+  tab = open_at_the_answer()
+  tab.press("l")
+  tab.click("K__I, unfinished")
+  tab.press("i")
+  tab.click("OL_VE, unfinished")
+  tab.press("a")
+  expect drawn_letters(tab) == "LA_I_"
+}
+
+test "the advice counts the gaps, and follows the landing to its end" {
+  tab = open_orchard()
+  expect advice(tab)
+    == "The gaps here take 7 letters, and the hold has 5. Drag the kingdom sideways, up or down."
+  press_all(tab, "right down")
+  expect advice(tab)
+    == "The gaps here take 5 letters, and the hold has 5. Type or tap letters to fill them."
+  press_all(tab, "i l")
+  expect advice(tab) == "OILVE is not a word that bears weight."
+  press_all(tab, "delete l i space i w")
+  expect advice(tab).starts_with("The kingdom would stand.")
+  tab.press("a")
+  expect advice(tab) == "Every leg is a word. Bring the kingdom down!"
+}
