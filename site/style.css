@@ -101,7 +101,22 @@ h1, h2, h3 { font-family: var(--font-heading) }
   touch-action: manipulation;
 }
 .control:enabled:hover { background: #ffffff38 }
-.console :focus-visible { outline: 3px solid #ffd977; outline-offset: 2px }
+.console.away { visibility: hidden }
+
+.gold {
+  height: 2.75rem;
+  padding: 0 1.3rem;
+  border: 0;
+  background: #f7cd6b;
+  box-shadow: inset 0 -4px #c9932f;
+  color: #45280a;
+  font: 700 1.05rem var(--font-heading);
+}
+.gold:hover { background: #ffdd8c }
+.gold.ready { animation: beckon 0.8s infinite alternate }
+@keyframes beckon { to { box-shadow: inset 0 -4px #c9932f, 0 0 22px 4px #ffd977 } }
+
+:is(.console, .verdict) :focus-visible { outline: 3px solid #fff; outline-offset: 2px }
 
 @media (prefers-reduced-motion: reduce) {
   *, ::before, ::after { animation: none !important; transition: none !important }

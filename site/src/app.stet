@@ -5,6 +5,7 @@ import ./keys
 import ./panels/brief { Brief }
 import ./panels/controls { Controls }
 import ./panels/ledger { Ledger }
+import ./panels/verdict { Verdict }
 import ./scene/scene { Scene }
 
 view Page() {
@@ -19,6 +20,7 @@ view Page() {
     <Brief/>
     <Ledger/>
     <Controls/>
+    if game.verdict is some(outcome) { <Verdict outcome={outcome}/> }
     <tooltips.Tooltips/>
   </main>
 }

@@ -1,6 +1,7 @@
 // The game being played, and everything that a player can do to it.
 import router
 import extra/undo
+import ./rules/balance { outcome }
 import ./rules/cursor as cursors
 import ./rules/landing { Landing, Slot }
 import ./rules/landscape { Letter, Spot }
@@ -12,6 +13,10 @@ pub live puzzle = @place.puzzle()
 pub var landing = @puzzle.start()
 var history = undo.History<Landing>.new()
 
+// Nothing can be changed while the kingdom is down.
+pub var is_down = false
+pub live verdict = if @is_down { some(outcome(@landing)) } else { none }
+
 // How things stood when the kingdom was picked up, for as long as it's being dragged.
 var before_drag: Landing? = none
 
@@ -21,7 +26,9 @@ var chosen: Slot? = none
 // Why the last thing that the player tried did nothing.
 pub var refusal: Text? = none
 
-pub live cursor = if @chosen is some(slot) and @landing.has_slot(slot) {
+pub live cursor: Slot? = if @is_down {
+  none
+} else if @chosen is some(slot) and @landing.has_slot(slot) {
   some(slot)
 } else {
   cursors.resting_place(@landing)
@@ -63,6 +70,7 @@ pub fn end_drag() {
 pub fn cancel_drag() { @landing = @before_drag.take() else return }
 
 pub fn type_letter(letter: Letter) {
+  if @is_down { return }
   if @landing.spare_tile(letter) is some(tile) {
     play_tile(tile)
   } else if @landing.land.hold.has(letter) {
@@ -111,7 +119,16 @@ pub fn clear_gaps() {
   @chosen = none
 }
 
+pub fn land() {
+  end_drag()
+  @is_down = true
+  @refusal = none
+}
+
+pub fn take_off() { @is_down = false }
+
 pub fn undo_step() {
+  if @is_down { return take_off() }
   end_drag()
   @history.undo(edit @landing)
   @chosen = none
@@ -120,6 +137,7 @@ pub fn undo_step() {
 
 // Makes one step that Undo can take back.
 fn change(make_change: fn(edit Landing)) {
+  if @is_down { return }
   end_drag()
   spot = @landing.spot
   @history.change(edit @landing, it => make_change(edit it))

@@ -3,7 +3,7 @@ import widgets/shortcuts { Command }
 import ./game
 import ./rules/landscape { Letter }
 
-pub type Order = left | right | up | down | next_leg | backspace | clear | undo
+pub type Order = left | right | up | down | next_leg | backspace | clear | undo | land
 
 pub const commands: List<Command<Order>> = [
   Command { id: :left, label: "Slide left", keys: "left" },
@@ -14,11 +14,15 @@ pub const commands: List<Command<Order>> = [
   Command { id: :backspace, label: "Take a letter back", keys: "backspace" },
   Command { id: :clear, label: "Empty the gaps", keys: "delete" },
   Command { id: :undo, label: "Undo", keys: "mod+z" },
+  Command { id: :land, label: "Land", keys: "enter" },
 ]
 
 var listener = shortcuts.Listener()
 
 pub fn press(event: KeyEvent) {
+  // Holding Enter down would otherwise land and take off, over and over.
+  if event.key == "Enter" and event.repeat { return event.prevent_default() }
+
   // A button that has the focus keeps its own keys.
   if event.key is " " | "Enter" and not event.target_is_self { return }
   if letter_of(event) is some(letter) {
@@ -28,7 +32,7 @@ pub fn press(event: KeyEvent) {
     obey(@listener.press(event, commands) else return)
   }
 
-  take_focus()
+  if not game.is_down { take_focus() }
 }
 
 // Takes the focus off the button that was last used, so that Space doesn't press it again.
@@ -49,5 +53,6 @@ fn obey(order: Order) {
     :backspace => game.backspace()
     :clear => game.clear_gaps()
     :undo => game.undo_step()
+    :land => game.land()
   }
 }

@@ -2,12 +2,17 @@
 import icons { Icon }
 import ../game
 import ../keys
+import ../rules/balance { is_perfect }
 import ./advice { Advice }
 import ./hold { Hold }
 
 pub view Controls() {
   // A click leaves the keys to the game. Someone who tabbed to a button keeps their place.
-  <div class="console" on.click={if event.click_count > 0 { keys.take_focus() }}>
+  <div
+    class="console"
+    class.away={game.is_down}
+    on.click={if event.click_count > 0 and not game.is_down { keys.take_focus() }}
+  >
     <Advice/>
     <Helm/>
     <Hold/>
@@ -22,6 +27,9 @@ pub view Controls() {
       >
         <Icon name={icons.eraser}/>
       </Control>
+      <button class="land gold" class.ready={is_perfect(game.landing)} on.click={game.land()}>
+        "Land"
+      </button>
     </div>
   </div>
 }

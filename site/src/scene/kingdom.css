@@ -20,6 +20,7 @@
 .flag { fill: #f6b93b; animation: flutter 0.9s ease-in-out infinite alternate }
 .mast { stroke: #6b4430; stroke-width: 3 }
 .blades { fill: #fdf3df; stroke: #6b4430; animation: whirl 0.16s linear infinite alternate }
+:global(.down) .blades { animation-play-state: paused }
 
 @keyframes flutter { to { transform: scaleX(0.75) skewY(9deg) } }
 @keyframes whirl { to { transform: scaleX(0.25) } }

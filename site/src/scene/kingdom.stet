@@ -19,13 +19,14 @@ pub view Kingdom(land: Landscape) {
   <path class="seam" d="M-6 -13 H{width + 6}"/>
   <rect class="lawn" x="-21" y={lawn - 4} width={width + 42} height="10" rx="5"/>
   <Crest x={middle_of(land.center)}/>
-  for column, hanger in land.hangers key column {
-    <g class="hanger">
-      for row, letter in hanger.bytes key row {
-        <Tile letter={letter} material={:brass} x={left_of(column)} y={row * cell}/>
-      }
-    </g>
-  }
+}
+
+pub view Hanger(letters: Str, column: Int) {
+  <g class="hanger">
+    for row, letter in letters.bytes key row {
+      <Tile letter={letter} material={:brass} x={left_of(column)} y={row * cell}/>
+    }
+  </g>
 }
 
 fn crags(columns: Int) -> Text {

@@ -8,9 +8,5 @@
   user-select: none;
 }
 
-.scenery, .plumb { pointer-events: none }
-.plumb { stroke: #d6403d; stroke-width: 2.5; stroke-dasharray: 1 7; stroke-linecap: round }
-
+.scenery, .down { pointer-events: none }
 #flight { transition: translate 0.16s ease-out }
-#kingdom { cursor: grab }
-#kingdom.held { cursor: grabbing }

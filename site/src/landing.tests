@@ -1,0 +1,65 @@
+import test_tabs { BrowserTab, css, role, wait }
+import ./playing { drawn_letters, open_at_the_answer, position, press_all }
+
+with test_tabs
+
+fn land_after(keys: Str) -> BrowserTab {
+  tab = open_at_the_answer()
+  press_all(tab, keys)
+  tab.click("Land")
+  tab
+}
+
+fn heading(tab: BrowserTab) -> Text { tab.texts(css(".verdict h2")).join("") }
+
+test "three words make a perfect landing" {
+  tab = land_after("l i a i w")
+  expect heading(tab) == "A perfect landing" and tab.is_visible(role(:img, "3 of 3 stars"))
+  expect tab.count(css(".verdict .earned")) == 3 and tab.count(css(".rainbow")) > 0
+}
+
+test "a word on each side stands, even beside a leg that isn't one" {
+  tab = land_after("l i space i w")
+  expect heading(tab) == "The kingdom stands" and tab.count(css(".verdict .earned")) == 2
+  expect tab.is_visible("1 leg bears no weight. There is a better landing here.")
+  expect tab.count(css(".rainbow")) == 0
+}
+
+test "without a word on each side, it falls and earns nothing" {
+  (keys, expected) = each(
+    ("l i a", "It tips to the right"),
+    ("space space i w", "It tips to the left"),
+    ("space a", "It teeters, and topples"),
+    ("i l w a i", "Down with a crunch"),
+  )
+  tab = land_after(keys)
+  expect heading(tab) == expected and tab.count(css(".verdict .stars")) == 0
+}
+
+test "the picture tips the way that the verdict says" {
+  (keys, is_right_lower) = each(("l i", true), ("space space i w", false))
+  tab = land_after(keys)
+  wait(2s)
+  [left, right] = tab.bounding_boxes(css(".hub")) else panic("there are two propellers")
+  expect (right.y - left.y).abs() > 40.0 and (right.y > left.y) == is_right_lower
+}
+
+test "nothing moves while the kingdom is down, and taking off loses no letters" {
+  tab = land_after("l i")
+  press_all(tab, "left a backspace delete")
+  expect position(tab) == "plot 4 at height 6" and not tab.is_visible("Land")
+  tab.click("Take off again")
+  expect drawn_letters(tab) == "LI___"
+  press_all(tab, "a i w enter")
+  expect heading(tab) == "A perfect landing"
+}
+
+test "an Enter that is held down lands just once" {
+  tab = open_at_the_answer()
+  tab.key_down("enter")
+  tab.key_repeat("enter")
+  tab.key_up("enter")
+  expect heading(tab) == "Down with a crunch"
+  tab.press("enter")
+  expect tab.is_visible("Land")
+}

@@ -1,0 +1,38 @@
+// How the landing went, in place of the controls.
+import ../game
+import ../keys
+import ../rules/balance { Outcome, idle_legs, stars }
+import ./star_row { StarRow }
+
+pub view Verdict(outcome: Outcome) {
+  (heading, detail) = words_for(outcome, idle_legs(game.landing))
+
+  <section class="verdict" aria-label="Verdict">
+    if outcome == :stands {
+      <div class="score"><StarRow earned={stars(game.landing)}/></div>
+    }
+    <div role="alert"><h2>{heading}</h2><p>{detail}</p></div>
+    <div class="choices">
+      <button class="gold" autofocus on.click={take_off()}>"Take off again"</button>
+    </div>
+  </section>
+}
+
+fn take_off() {
+  game.take_off()
+  keys.take_focus()
+}
+
+fn words_for(outcome: Outcome, idle: Int) -> (Str, Text) {
+  match outcome {
+    :stands if idle == 0 => ("A perfect landing", "Every leg is a word. The kingdom is home.")
+    :stands => (
+      "The kingdom stands",
+      "{idle.with_noun("leg bears", "legs bear")} no weight. There is a better landing here.",
+    )
+    :tips_left(_) => ("It tips to the left", "It needs a sound leg to the left of the crown.")
+    :tips_right(_) => ("It tips to the right", "It needs a sound leg to the right of the crown.")
+    :teeters => ("It teeters, and topples", "A leg under the crown counts for neither side.")
+    :drops => ("Down with a crunch", "No leg was a word, so nothing bore the weight.")
+  }
+}
