@@ -70,6 +70,7 @@ h1, h2, h3 { font-family: var(--font-heading) }
 .brief h1 { font-size: 1rem; color: #a82f2f }
 .brief h2 { margin: 0.1rem 0 0.4rem; font-size: 1.35rem; line-height: 1.15 }
 .brief p { margin: 0 }
+.caption { display: flex; justify-content: space-between; align-items: center; gap: 0.5rem }
 .caption { font-size: 0.8rem; color: #625870 }
 
 .console {
@@ -100,6 +101,7 @@ h1, h2, h3 { font-family: var(--font-heading) }
   font-size: 1.1rem;
   touch-action: manipulation;
 }
+.control.worded { padding: 0 1rem; font-size: 1rem }
 .control:enabled:hover { background: #ffffff38 }
 .console.away { visibility: hidden }
 

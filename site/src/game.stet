@@ -1,16 +1,22 @@
 // The game being played, and everything that a player can do to it.
 import router
+import storage
 import extra/undo
-import ./rules/balance { outcome }
+import ./rules/balance { outcome, stars }
 import ./rules/cursor as cursors
 import ./rules/landing { Landing, Slot }
 import ./rules/landscape { Letter, Spot }
+import ./rules/logbook { Draft, Logbook }
 import ./rules/place { Place }
 
-pub live place = Place.from_code(router.query("land") else "") else :voyage(:first)
-pub live puzzle = @place.puzzle()
+live saved = storage.slot("logbook", Logbook {})
+pub live logbook = @saved.value
 
-pub var landing = @puzzle.start()
+live addressed = Place.from_code(router.query("land") else "")
+
+pub var place = @addressed else :voyage(@logbook.next_stop())
+var puzzle = @place.puzzle()
+pub var landing = @logbook.resume(@place.code(), @puzzle.start())
 var history = undo.History<Landing>.new()
 
 // Nothing can be changed while the kingdom is down.
@@ -36,6 +42,27 @@ pub live cursor: Slot? = if @is_down {
 
 pub live is_dragged = @before_drag is not none
 pub live can_undo = @history.can_undo()
+
+// The address always names the landscape, so that Back, a reload and a copied link all work.
+task follow_address {
+  restart on @addressed
+
+  match @addressed {
+    some(wanted) => if wanted != @place { open(wanted) }
+    none => router.replace("?land={@place.code()}")
+  }
+}
+
+fn open(wanted: Place) {
+  @place = wanted
+  @puzzle = wanted.puzzle()
+  @landing = @logbook.resume(wanted.code(), @puzzle.start())
+  @history.clear()
+  @is_down = false
+  @before_drag = none
+  @chosen = none
+  @refusal = none
+}
 
 pub fn can_nudge(right: Int, up: Int) -> Bool {
   reached = @landing.land.nearest_spot(beside(@landing.spot, right, up)) else return false
@@ -65,6 +92,7 @@ pub fn end_drag() {
   if before == @landing { return }
   @history.record(before)
   @chosen = none
+  save_draft()
 }
 
 pub fn cancel_drag() { @landing = @before_drag.take() else return }
@@ -122,6 +150,8 @@ pub fn clear_gaps() {
 pub fn land() {
   end_drag()
   @is_down = true
+  (code, earned) = (@place.code(), stars(@landing))
+  @saved.change(it => it.award(code, earned))
   @refusal = none
 }
 
@@ -131,6 +161,7 @@ pub fn undo_step() {
   if @is_down { return take_off() }
   end_drag()
   @history.undo(edit @landing)
+  save_draft()
   @chosen = none
   @refusal = none
 }
@@ -143,4 +174,10 @@ fn change(make_change: fn(edit Landing)) {
   @history.change(edit @landing, it => make_change(edit it))
   if @landing.spot != spot { @chosen = none }
   @refusal = none
+  save_draft()
+}
+
+fn save_draft() {
+  (code, draft) = (@place.code(), Draft { spot: @landing.spot, places: @landing.places })
+  @saved.change(it => it.drafts[code] = draft)
 }

@@ -1,4 +1,4 @@
-import test_tabs { BrowserTab, css, role, wait }
+import test_tabs { BrowserTab, css, wait }
 import ./playing { drawn_letters, open_at_the_answer, position, press_all }
 
 with test_tabs
@@ -14,7 +14,7 @@ fn heading(tab: BrowserTab) -> Text { tab.texts(css(".verdict h2")).join("") }
 
 test "three words make a perfect landing" {
   tab = land_after("l i a i w")
-  expect heading(tab) == "A perfect landing" and tab.is_visible(role(:img, "3 of 3 stars"))
+  expect heading(tab) == "A perfect landing"
   expect tab.count(css(".verdict .earned")) == 3 and tab.count(css(".rainbow")) > 0
 }
 

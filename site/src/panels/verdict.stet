@@ -2,6 +2,7 @@
 import ../game
 import ../keys
 import ../rules/balance { Outcome, idle_legs, stars }
+import ../travel
 import ./star_row { StarRow }
 
 pub view Verdict(outcome: Outcome) {
@@ -13,7 +14,12 @@ pub view Verdict(outcome: Outcome) {
     }
     <div role="alert"><h2>{heading}</h2><p>{detail}</p></div>
     <div class="choices">
-      <button class="gold" autofocus on.click={take_off()}>"Take off again"</button>
+      if outcome == :stands {
+        <button class="control worded" on.click={take_off()}>"Take off again"</button>
+        <button class="gold" autofocus on.click={fly_on()}>"Fly on"</button>
+      } else {
+        <button class="gold" autofocus on.click={take_off()}>"Take off again"</button>
+      }
     </div>
   </section>
 }
@@ -23,9 +29,20 @@ fn take_off() {
   keys.take_focus()
 }
 
+// The voyage goes on to its next stop, and anywhere else leads to a new landscape of the same size.
+fn fly_on() {
+  if game.place is :voyage(stop) and stop.next() is some(next) {
+    travel.go_to(:voyage(next))
+  } else {
+    travel.explore(game.place.scale())
+  }
+}
+
 fn words_for(outcome: Outcome, idle: Int) -> (Str, Text) {
   match outcome {
-    :stands if idle == 0 => ("A perfect landing", "Every leg is a word. The kingdom is home.")
+    :stands if idle == 0 and game.place == :voyage(:twelfth) =>
+      ("Home at last", "The voyage is over. Uncharted lands lie beyond.")
+    :stands if idle == 0 => ("A perfect landing", "Every leg is a word, and the bells are ringing.")
     :stands => (
       "The kingdom stands",
       "{idle.with_noun("leg bears", "legs bear")} no weight. There is a better landing here.",

@@ -1,8 +1,10 @@
 // A landing in progress: where the kingdom hovers, and where each spare letter has been put.
+import json { Json }
 import ./landscape { Landscape, Letter, Spot }
 
 // One cell of a gap. Rows count down from the last hanging letter.
 pub data Slot { column: Int, row: Int }
+Slot is Json
 
 // A tile is a position in the hold. Each has one entry in `places`, so it can't be used twice.
 pub type Landing {

@@ -1,5 +1,6 @@
 // A landscape is the ground, the kingdom above it and its hold of spare letters. Everything is
 // measured in letters: one is a column wide and a row high.
+import json { Json }
 import ./words { longest_word }
 
 // No leg is longer than the longest word, so the kingdom never flies higher than this.
@@ -15,6 +16,7 @@ pub data Plot { level: Row, spire: Letters }
 
 // Where the kingdom is: the plot under its first column, and the row of its underside.
 pub data Spot { offset: Int, height: Int }
+Spot is Json
 
 pub data Landscape {
   // The letters that hang from each of the kingdom's columns, which may be none.

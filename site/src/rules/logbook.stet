@@ -1,0 +1,41 @@
+// What is saved between visits. Each map's keys are the codes of places.
+import json { Json }
+import ./balance { Stars }
+import ./landing { Landing, Slot }
+import ./landscape { Spot }
+import ./place { Place, Stop }
+
+// A landing that was left part of the way through.
+pub data Draft { spot: Spot, places: List<Slot?> }
+Draft is Json
+
+pub data Logbook { best: Map<Text, Stars> = Map(), drafts: Map<Text, Draft> = Map() }
+Logbook is Json
+
+pub fn Logbook.stars_at(self, code: Str) -> Stars { @best.get(code) else 0 }
+
+// A worse landing never costs a star, here or anywhere else.
+pub fn Logbook.award(edit self, code: Str, stars: Stars) {
+  claim @stars_at(code) == max(stars, old @stars_at(code))
+  claim every other, earned in old @best { @stars_at(other) >= earned }
+
+  if stars > @stars_at(code) { @best[code] = stars }
+}
+
+// The first stop of the voyage where the kingdom hasn't stood, or the last if it has stood at all.
+pub fn Logbook.next_stop(self) -> Stop {
+  Stop.all.first_where(stop => @stars_at(Place.voyage(stop).code()) == 0) else :twelfth
+}
+
+// A draft may have been edited by hand, so it's replayed as moves, which the rules can refuse.
+pub fn Logbook.resume(self, code: Str, take start: Landing) -> Landing {
+  claim result.land == start.land
+
+  draft = @drafts.get(code) else return start
+  var landing = Landing.at(start.land, draft.spot) else return start
+  for tile, place in draft.places {
+    if place is some(slot) { landing.put(tile, slot) }
+  }
+
+  landing
+}

@@ -1,0 +1,62 @@
+import test_tabs { BrowserTab, css, open_blank_tab, open_tab }
+import ./playing { drawn_letters, open_at_the_answer, position, press_all }
+
+with test_tabs
+
+fn best(tab: BrowserTab) -> Int { tab.count(css(".brief .earned")) }
+
+test "a reload keeps the spot and the letters" {
+  tab = open_at_the_answer()
+  press_all(tab, "l space a i ctrl+z")
+  tab.reload()
+  expect position(tab) == "plot 4 at height 6" and drawn_letters(tab) == "L_A__"
+}
+
+test "stars are earned by landing, and a worse landing doesn't take them away" {
+  tab = open_at_the_answer()
+  press_all(tab, "l i space i w")
+  expect best(tab) == 0
+  tab.press("enter")
+  expect best(tab) == 2
+  tab.click("Take off again")
+  press_all(tab, "delete enter")
+  tab.reload()
+  expect best(tab) == 2
+}
+
+test "flying on starts the next stop afresh, and Back returns to the letters that were left" {
+  tab = open_at_the_answer()
+  press_all(tab, "l i a i w enter enter")
+  expect tab.is_visible("The Glittering Coast") and tab.address() == "/?land=voyage-3"
+  expect best(tab) == 0 and tab.is_disabled("Undo") and tab.is_disabled("Empty the gaps")
+  tab.back()
+  expect drawn_letters(tab) == "LIAIW" and best(tab) == 3
+}
+
+test "a new visit goes on from the first stop that isn't landed" {
+  tab = open_tab("/")
+  expect tab.address() == "/?land=voyage-1"
+  press_all(tab, "right down e e r enter")
+  expect tab.is_visible("A perfect landing")
+  expect open_tab("/").is_visible("Windfall Vale")
+}
+
+test "two tabs that play at once keep each other's stars" {
+  (orchard, farm) = (open_at_the_answer(), open_tab("/?land=voyage-1"))
+  press_all(orchard, "l i a")
+  press_all(farm, "right down e e r enter")
+  press_all(orchard, "i w enter")
+  farm.reload()
+  orchard.reload()
+  expect best(farm) == 3 and best(orchard) == 3
+}
+
+test "the game can be played with a damaged logbook and nowhere to save" {
+  tab = open_blank_tab()
+  tab.store(:local, "logbook", `{"best": {"voyage-1": 9}}`)
+  tab.set_storage_full(true)
+  tab.visit("/")
+  expect best(tab) == 0
+  press_all(tab, "right down e e r enter")
+  expect tab.is_visible("A perfect landing")
+}
