@@ -51,7 +51,7 @@
 }
 
 /* The scenery spills out of the stage, and everything else sits on top of it. */
-.game > * { position: relative }
+.game > :not(dialog, [popover]) { position: relative }
 .stage { grid-area: stage }
 
 h1, h2, h3 { font-family: var(--font-heading) }

@@ -5,6 +5,7 @@ import ./keys
 import ./panels/brief { Brief }
 import ./panels/controls { Controls }
 import ./panels/ledger { Ledger }
+import ./panels/menu { Menu }
 import ./panels/verdict { Verdict }
 import ./scene/scene { Scene }
 
@@ -18,6 +19,7 @@ view Page() {
   >
     <div class="stage"><Scene/></div>
     <Brief/>
+    <Menu/>
     <Ledger/>
     <Controls/>
     if game.verdict is some(outcome) { <Verdict outcome={outcome}/> }

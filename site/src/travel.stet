@@ -1,12 +1,18 @@
 // Moves between landscapes, by changing the address that the game follows.
 import router
+import ./game
 import ./keys
 import ./rules/place { Place, seeds }
 import ./rules/survey { Scale }
 
-pub fn go_to(place: Place) {
-  router.push("?land={place.code()}")
+pub action go_to(place: Place) {
+  restart if running
+
+  if place != game.place { router.push("?land={place.code()}") }
+
+  // A dialog that is closing hands the focus back to its button first.
+  await next_draw()
   keys.take_focus()
 }
 
-pub fn explore(scale: Scale) { go_to(:uncharted(scale, Random.below(seeds))) }
+pub fn somewhere_new(scale: Scale) -> Place { :uncharted(scale, Random.below(seeds)) }

@@ -34,7 +34,7 @@ fn fly_on() {
   if game.place is :voyage(stop) and stop.next() is some(next) {
     travel.go_to(:voyage(next))
   } else {
-    travel.explore(game.place.scale())
+    travel.go_to(travel.somewhere_new(game.place.scale()))
   }
 }
 

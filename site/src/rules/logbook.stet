@@ -22,6 +22,10 @@ pub fn Logbook.award(edit self, code: Str, stars: Stars) {
   if stars > @stars_at(code) { @best[code] = stars }
 }
 
+pub fn Logbook.voyage_stars(self) -> Int {
+  Stop.all.sum(stop => Int(@stars_at(Place.voyage(stop).code())))
+}
+
 // The first stop of the voyage where the kingdom hasn't stood, or the last if it has stood at all.
 pub fn Logbook.next_stop(self) -> Stop {
   Stop.all.first_where(stop => @stars_at(Place.voyage(stop).code()) == 0) else :twelfth

@@ -1,0 +1,54 @@
+import test_tabs { BrowserTab, css, open_blank_tab, open_tab, role }
+import time
+import ./playing { drawn_letters, open_at_the_answer, position, press_all }
+
+with test_tabs
+
+fn card(name: Str) -> Text { css(".cards .postcard", showing: name) }
+
+test "the atlas shows each stop's stars, and adds up only the voyage's" {
+  tab = open_blank_tab()
+  tab.store(:local, "logbook", `{"best": {"voyage-1": 3, "voyage-4": 1, "town-7": 2}}`)
+  tab.visit("/")
+  tab.click("Atlas")
+  expect tab.is_visible("4 of 36 stars")
+  earned = [1, 2, 4].map(stop => tab.count(css(".cards > :nth-child({stop}) .earned")))
+  expect earned == [3, 0, 1]
+  expect tab.texts(css(".postcard[aria-current=true] .name")) == ["Windfall Vale"]
+}
+
+test "a card opens its landscape, and the keys go straight to the game" {
+  tab = open_at_the_answer()
+  tab.click("Atlas")
+  tab.click(card("Clover Downs"))
+  expect not tab.is_visible(role(:dialog))
+  tab.press("enter")
+  expect tab.is_visible("Landing 1 of 12") and tab.is_visible("Down with a crunch")
+}
+
+test "keys don't reach the game through the atlas" {
+  tab = open_at_the_answer()
+  tab.click("Atlas")
+  expect tab.is_visible(role(:dialog))
+  press_all(tab, "l left escape")
+  expect position(tab) == "plot 4 at height 6" and drawn_letters(tab) == "_____"
+}
+
+test "the daily landing is for the player's own date" {
+  (zone, ahead) = each(("Pacific/Kiritimati", 14h), ("Pacific/Pago_Pago", -11h))
+  tab = open_blank_tab()
+  tab.set_time_zone(zone)
+  tab.visit("/")
+  tab.click("Atlas")
+  tab.click(css(".beyond .postcard"))
+  expect tab.address() == "/?land=daily-{time.date(Clock.now() + ahead)}"
+}
+
+test "an uncharted land has the legs that were asked for, and its link shows a friend the same" {
+  tab = open_tab("/")
+  tab.click("Atlas")
+  tab.click(css(".scales button", showing: "town"))
+  expect tab.count(css(".reading")) == 4
+  friend = open_tab(tab.address(), browser: "friend")
+  expect friend.texts(css(".tile, .spare")) == tab.texts(css(".tile, .spare"))
+}
