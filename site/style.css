@@ -85,7 +85,7 @@ h1, h2, h3 { font-family: var(--font-heading) }
 }
 
 .advice { grid-area: advice; margin: 0; text-align: center; text-wrap: balance }
-.advice.refusal { color: #ffd977 }
+.advice.notice { color: #ffd977 }
 
 .helm, .actions { display: flex; gap: 0.35rem }
 .helm { grid-area: helm; justify-content: end }

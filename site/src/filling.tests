@@ -24,7 +24,7 @@ test "a letter can't be typed more often than the hold has it" {
   tab.press("z")
   expect advice(tab) == "There is no Z in the hold."
   press_all(tab, "7 ctrl+a a")
-  expect drawn_letters(tab) == "IIA__" and tab.count(css(".refusal")) == 0
+  expect drawn_letters(tab) == "IIA__" and tab.count(css(".notice")) == 0
 }
 
 test "tapping picks a cell, places a letter and takes it back" {

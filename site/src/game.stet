@@ -4,6 +4,7 @@ import storage
 import extra/undo
 import ./rules/balance { outcome, stars }
 import ./rules/cursor as cursors
+import ./rules/hint { next_hint }
 import ./rules/landing { Landing, Slot }
 import ./rules/landscape { Letter, Spot }
 import ./rules/logbook { Draft, Logbook }
@@ -29,8 +30,8 @@ var before_drag: Landing? = none
 // The cell that the player picked or typed up to. A move to another spot forgets it.
 var chosen: Slot? = none
 
-// Why the last thing that the player tried did nothing.
-pub var refusal: Text? = none
+// What the navigator just did, or why the last thing that the player tried did nothing.
+pub var notice: Text? = none
 
 pub live cursor: Slot? = if @is_down {
   none
@@ -61,7 +62,7 @@ fn open(wanted: Place) {
   @is_down = false
   @before_drag = none
   @chosen = none
-  @refusal = none
+  @notice = none
 }
 
 pub fn can_nudge(right: Int, up: Int) -> Bool {
@@ -77,7 +78,7 @@ fn beside(spot: Spot, right: Int, up: Int) -> Spot {
 
 pub fn begin_drag() {
   @before_drag = @landing
-  @refusal = none
+  @notice = none
 }
 
 // Each move starts again from where the drag began, so coming back there loses no letters.
@@ -102,9 +103,9 @@ pub fn type_letter(letter: Letter) {
   if @landing.spare_tile(letter) is some(tile) {
     play_tile(tile)
   } else if @landing.land.hold.has(letter) {
-    @refusal = "Every {Char(letter)} in the hold is already in a gap."
+    @notice = "Every {Char(letter)} in the hold is already in a gap."
   } else {
-    @refusal = "There is no {Char(letter)} in the hold."
+    @notice = "There is no {Char(letter)} in the hold."
   }
 }
 
@@ -113,7 +114,7 @@ pub fn play_tile(tile: Int) {
   if @cursor is some(slot) {
     put(tile, slot)
   } else {
-    @refusal = "There are no gaps to fill here. Try raising the kingdom."
+    @notice = "There are no gaps to fill here. Try raising the kingdom."
   }
 }
 
@@ -147,12 +148,29 @@ pub fn clear_gaps() {
   @chosen = none
 }
 
+pub fn take_hint() {
+  if @is_down { return }
+  match next_hint(@puzzle, @landing) else return {
+    :fly_to(spot) => {
+      change(it => it.fly_to(spot))
+      @notice = "The navigator takes the helm. Every leg can be a word here."
+    }
+    :put(tile, slot) => {
+      put(tile, slot)
+      @notice = "The navigator puts the {Char(@landing.land.hold[tile])} in its place."
+    }
+  }
+
+  code = @place.code()
+  @saved.change(it => it.hints.get_or_insert(code, 0) += 1)
+}
+
 pub fn land() {
   end_drag()
   @is_down = true
   (code, earned) = (@place.code(), stars(@landing))
   @saved.change(it => it.award(code, earned))
-  @refusal = none
+  @notice = none
 }
 
 pub fn take_off() { @is_down = false }
@@ -163,7 +181,7 @@ pub fn undo_step() {
   @history.undo(edit @landing)
   save_draft()
   @chosen = none
-  @refusal = none
+  @notice = none
 }
 
 // Makes one step that Undo can take back.
@@ -173,7 +191,7 @@ fn change(make_change: fn(edit Landing)) {
   spot = @landing.spot
   @history.change(edit @landing, it => make_change(edit it))
   if @landing.spot != spot { @chosen = none }
-  @refusal = none
+  @notice = none
   save_draft()
 }
 

@@ -3,7 +3,7 @@ import widgets/shortcuts { Command }
 import ./game
 import ./rules/landscape { Letter }
 
-pub type Order = left | right | up | down | next_leg | backspace | clear | undo | land
+pub type Order = left | right | up | down | next_leg | backspace | clear | undo | hint | land
 
 pub const commands: List<Command<Order>> = [
   Command { id: :left, label: "Slide left", keys: "left" },
@@ -14,6 +14,7 @@ pub const commands: List<Command<Order>> = [
   Command { id: :backspace, label: "Take a letter back", keys: "backspace" },
   Command { id: :clear, label: "Empty the gaps", keys: "delete" },
   Command { id: :undo, label: "Undo", keys: "mod+z" },
+  Command { id: :hint, label: "Hint", keys: "?" },
   Command { id: :land, label: "Land", keys: "enter" },
 ]
 
@@ -53,6 +54,7 @@ fn obey(order: Order) {
     :backspace => game.backspace()
     :clear => game.clear_gaps()
     :undo => game.undo_step()
+    :hint => game.take_hint()
     :land => game.land()
   }
 }

@@ -6,8 +6,8 @@ import ../rules/landing { Landing }
 import ../rules/legs { leg_at, reading }
 
 pub view Advice() {
-  <p class="advice" class.refusal={game.refusal is not none} role="status">
-    {game.refusal else advice(game.landing)}
+  <p class="advice" class.notice={game.notice is not none} role="status">
+    {game.notice else advice(game.landing)}
   </p>
 }
 

@@ -27,6 +27,9 @@ pub view Controls() {
       >
         <Icon name={icons.eraser}/>
       </Control>
+      <Control label="Hint" disabled={is_perfect(game.landing)} on.click={game.take_hint()}>
+        <Icon name={icons.lightbulb}/>
+      </Control>
       <button class="land gold" class.ready={is_perfect(game.landing)} on.click={game.land()}>
         "Land"
       </button>

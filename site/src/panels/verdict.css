@@ -13,7 +13,8 @@
 
 h2 { margin: 0 0 0.15rem; font-size: 1.5rem; color: #ffe3a0 }
 p { margin: 0 }
-.score { display: flex; font-size: 2.2rem }
+.score { display: grid; justify-items: center; font-size: 2.2rem }
+.score small { font-size: 0.8rem; color: inherit }
 .choices { display: flex; flex-wrap: wrap; justify-content: center; gap: 0.5rem }
 
 @keyframes arrive { from { opacity: 0; translate: 0 12px } }

@@ -10,7 +10,7 @@ pub view Verdict(outcome: Outcome) {
 
   <section class="verdict" aria-label="Verdict">
     if outcome == :stands {
-      <div class="score"><StarRow earned={stars(game.landing)}/></div>
+      <div class="score"><StarRow earned={stars(game.landing)}/><small>{help_taken()}</small></div>
     }
     <div role="alert"><h2>{heading}</h2><p>{detail}</p></div>
     <div class="choices">
@@ -22,6 +22,11 @@ pub view Verdict(outcome: Outcome) {
       }
     </div>
   </section>
+}
+
+fn help_taken() -> Text {
+  hints = game.logbook.hints_at(game.place.code())
+  if hints == 0 { "with no hints" } else { "with {hints.with_noun("hint", "hints")}" }
 }
 
 fn take_off() {

@@ -9,10 +9,17 @@ import ./place { Place, Stop }
 pub data Draft { spot: Spot, places: List<Slot?> }
 Draft is Json
 
-pub data Logbook { best: Map<Text, Stars> = Map(), drafts: Map<Text, Draft> = Map() }
+pub data Logbook {
+  best: Map<Text, Stars> = Map(),
+  drafts: Map<Text, Draft> = Map(),
+  hints: Map<Text, u32> = Map(),
+}
+
 Logbook is Json
 
 pub fn Logbook.stars_at(self, code: Str) -> Stars { @best.get(code) else 0 }
+
+pub fn Logbook.hints_at(self, code: Str) -> Int { @hints.get(code) else 0 }
 
 // A worse landing never costs a star, here or anywhere else.
 pub fn Logbook.award(edit self, code: Str, stars: Stars) {
