@@ -7,6 +7,7 @@
   --radius: 10px;
   --parchment: #fffaf0;
   --ink: #2b2338;
+  --tile-size: 2.7rem;
 }
 
 /* Each climate colors the sky and the land. */
@@ -51,7 +52,7 @@
 }
 
 /* The scenery spills out of the stage, and everything else sits on top of it. */
-.game > :not(dialog, [popover]) { position: relative }
+.stage, .brief, .menu, .ledger, .console, .verdict { position: relative }
 .stage { grid-area: stage }
 
 h1, h2, h3 { font-family: var(--font-heading) }
@@ -79,7 +80,6 @@ h1, h2, h3 { font-family: var(--font-heading) }
   grid-template: "advice advice advice" "helm hold actions" / 1fr auto 1fr;
   align-items: center;
   gap: 0.6rem 1.25rem;
-  --tile-size: 2.7rem;
   padding: 0.4rem 1rem 0.9rem;
   color: var(--parchment);
 }

@@ -1,9 +1,11 @@
 // Lays out the page. The rules are in rules/, the picture in scene/ and the controls in panels/.
 import widgets/tooltips
+import ./carry
 import ./game
 import ./keys
 import ./panels/brief { Brief }
 import ./panels/controls { Controls }
+import ./panels/hold { CarriedTile }
 import ./panels/ledger { Ledger }
 import ./panels/menu { Menu }
 import ./panels/verdict { Verdict }
@@ -16,6 +18,9 @@ view Page() {
     tabindex="-1"
     autofocus
     on.keydown={keys.press(event)}
+    on.pointermove={carry.follow(event)}
+    on.pointerup={carry.release(event)}
+    on.pointercancel={carry.cancel(event)}
   >
     <div class="stage"><Scene/></div>
     <Brief/>
@@ -23,6 +28,7 @@ view Page() {
     <Ledger/>
     <Controls/>
     if game.verdict is some(outcome) { <Verdict outcome={outcome}/> }
+    <CarriedTile/>
     <tooltips.Tooltips/>
   </main>
 }

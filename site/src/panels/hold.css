@@ -29,6 +29,10 @@
 
 .spare.used { background: none; box-shadow: inset 0 0 0 1px #ffffff38; color: #ffffff70 }
 
+.lifted { opacity: 0.3 }
+.spare.carried { position: fixed; margin: -1.5rem -1.35rem; rotate: -6deg; pointer-events: none }
+.carried { filter: drop-shadow(0 6px 6px #0007) }
+
 @media (hover: hover) {
   .spare:not(.used):hover { translate: 0 -3px }
 }

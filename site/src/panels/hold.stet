@@ -1,4 +1,5 @@
 // The spare letters. One that is in a gap leaves its outline here, which calls it back.
+import ../carry
 import ../game
 
 pub view Hold() {
@@ -9,11 +10,29 @@ pub view Hold() {
         class="spare plain"
         class.used={is_used}
         aria-label={if is_used { "Take back {Char(letter)}" } else { "Place {Char(letter)}" }}
-        on.click={press(tile)}
+        class.lifted={carry.carried?.tile == tile}
+        on.pointerdown={carry.lift(event, tile)}
+        on.pointermove={}
+        on.click={if carry.is_tap(event) { press(tile) }}
       >
         "{Char(letter)}"
       </button>
     }
+  </div>
+}
+
+// The tile that is being dragged, which follows the pointer.
+pub view CarriedTile() {
+  carried = carry.carried else return
+  letter = game.landing.land.hold.get(carried.tile) else return
+
+  <div
+    class="spare carried"
+    aria-hidden="true"
+    style.left="{carried.x}px"
+    style.top="{carried.y}px"
+  >
+    "{Char(letter)}"
   </div>
 }
 

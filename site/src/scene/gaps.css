@@ -4,6 +4,7 @@
 .ring { fill: none; stroke: #d6403d; stroke-width: 2.5; animation: breathe 0.9s infinite alternate }
 
 .filling { animation: rise 0.16s ease-out }
+.lifted .filling { opacity: 0.3 }
 .sound { --spare-face: #e2f9d4; --spare-edge: #3d9146 }
 .unsound { --spare-face: #ffdcd6; --spare-edge: #c8413f }
 .unsound .filling { animation: wobble 0.35s }

@@ -1,4 +1,5 @@
 // The gaps between the hanging letters and the spires. The origin is the kingdom's.
+import ../carry
 import ../game
 import ../rules/landing { Slot }
 import ../rules/legs { is_sound, leg_at, reading }
@@ -17,18 +18,28 @@ pub view Gaps() {
 }
 
 view Cell(slot: Slot, y: Int) {
+  tile = game.landing.tile_at(slot)
+  is_cursor = if carry.carried is some(carried) {
+    carried.target == slot
+  } else {
+    game.cursor == slot
+  }
+
   <g
     class="slot"
-    class.cursor={game.cursor == slot}
+    class.cursor={is_cursor}
+    class.lifted={tile is not none and carry.carried?.tile == tile}
     transform="translate({left_of(slot.column)} {y})"
-    on.click={game.choose(slot)}
+    on.pointerdown={carry.lift(event, tile)}
+    on.pointermove={}
+    on.click={if carry.is_tap(event) { game.choose(slot) }}
   >
-    <rect fill="transparent" width={cell} height={cell}/>
+    <rect id="slot-{slot.column}-{slot.row}" fill="transparent" width={cell} height={cell}/>
     <rect class="socket" x="5" y="3" width={cell - 10} height={cell - 6} rx="5"/>
     if game.landing.letter_at(slot) is some(letter) {
       <g class="filling" key={letter}><Tile letter={letter} material={:ivory} x={0} y={0}/></g>
     }
-    if game.cursor == slot {
+    if is_cursor {
       <rect class="ring" x="3" y="1" width={cell - 6} height={cell - 2} rx="6"/>
     }
   </g>

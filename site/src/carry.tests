@@ -1,0 +1,63 @@
+import test_tabs { BrowserTab, css }
+import ./playing {
+  cell, drawn_letters, middle, open_at_the_answer, point_to, press_all, spare_letters,
+}
+
+with test_tabs
+
+fn move_to(tab: BrowserTab, target: Str) {
+  (x, y) = middle(tab, target)
+  point_to(tab, x, y)
+}
+
+fn drag(tab: BrowserTab, from: Str, to: Str) {
+  move_to(tab, from)
+  tab.pointer_down()
+  move_to(tab, to)
+  tab.pointer_up()
+}
+
+test "a tile goes where it is dropped, and changes places with one that is there" {
+  tab = open_at_the_answer()
+  drag(tab, "Place W", cell(0, 1))
+  drag(tab, "Place A", cell(4, 1))
+  expect drawn_letters(tab) == "_W__A"
+  drag(tab, cell(0, 1), cell(4, 1))
+  expect drawn_letters(tab) == "_A__W" and spare_letters(tab) == "IIL"
+  tab.click(cell(2, 0))
+  tab.click("Place L")
+  expect drawn_letters(tab) == "_AL_W"
+}
+
+test "a tile that is dropped outside the gaps ends up in the hold" {
+  tab = open_at_the_answer()
+  drag(tab, "Place W", css(".brief"))
+  expect drawn_letters(tab) == "_____"
+  press_all(tab, "l i")
+  drag(tab, cell(0, 0), css(".hold"))
+  expect drawn_letters(tab) == "_I___" and tab.count(css(".carried")) == 0
+}
+
+test "a tile is let go even if its gap vanished while it was carried" {
+  tab = open_at_the_answer()
+  press_all(tab, "space a")
+  move_to(tab, cell(2, 0))
+  tab.pointer_down()
+  move_to(tab, css(".brief"))
+  expect tab.texts(css(".carried")) == ["A"]
+  tab.press("left")
+  tab.pointer_up()
+  expect tab.count(css(".carried")) == 0 and spare_letters(tab) == "AIILW"
+}
+
+test "a touch that is interrupted leaves the tile where it was" {
+  tab = open_at_the_answer()
+  tab.press("l")
+  ((x, y), (to_x, to_y)) = (middle(tab, cell(0, 0)), middle(tab, cell(4, 0)))
+  tab.finger_down(css("#game"), x, y)
+  tab.finger_move(css("#game"), to_x, to_y)
+  tab.cancel_touch()
+  expect drawn_letters(tab) == "L____" and tab.count(css(".carried")) == 0
+  tab.tap("Place A")
+  expect drawn_letters(tab) == "LA___"
+}
