@@ -66,14 +66,6 @@ h1, h2, h3 { font-family: var(--font-heading) }
   box-shadow: 0 4px 18px #1c123326;
 }
 
-.brief { grid-area: brief; margin: 1rem 0 0 1rem }
-.brief h1 { margin: 0 0 0.7rem; padding-bottom: 0.6rem; border-bottom: 1px solid #2b233826 }
-.brief h1 { font-size: 1rem; color: #a82f2f }
-.brief h2 { margin: 0.1rem 0 0.4rem; font-size: 1.35rem; line-height: 1.15 }
-.brief p { margin: 0 }
-.caption { display: flex; justify-content: space-between; align-items: center; gap: 0.5rem }
-.caption { font-size: 0.8rem; color: #625870 }
-
 .console {
   grid-area: console;
   display: grid;

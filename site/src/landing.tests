@@ -1,4 +1,4 @@
-import test_tabs { BrowserTab, css, wait }
+import test_tabs { BrowserTab, css, role, wait }
 import ./playing { drawn_letters, open_at_the_answer, position, press_all }
 
 with test_tabs
@@ -47,7 +47,7 @@ test "the picture tips the way that the verdict says" {
 test "nothing moves while the kingdom is down, and taking off loses no letters" {
   tab = land_after("l i")
   press_all(tab, "left a backspace delete")
-  expect position(tab) == "plot 4 at height 6" and not tab.is_visible("Land")
+  expect position(tab) == "plot 4 at height 6" and not tab.is_visible(role(:button, "Land"))
   tab.click("Take off again")
   expect drawn_letters(tab) == "LI___"
   press_all(tab, "a i w enter")
@@ -61,5 +61,5 @@ test "an Enter that is held down lands just once" {
   tab.key_up("enter")
   expect heading(tab) == "Down with a crunch"
   tab.press("enter")
-  expect tab.is_visible("Land")
+  expect tab.is_visible(role(:button, "Land"))
 }

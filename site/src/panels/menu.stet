@@ -1,12 +1,22 @@
 // The buttons in the corner, and the dialogs that they open.
 import icons { Icon }
 import ./atlas { Atlas }
+import ./help { Help }
+
+type Opened = atlas | help
 
 pub view Menu() {
-  var shows_atlas = false
+  var opened: Opened? = none
 
   <nav class="menu" aria-label="Game">
-    <button on.click={@shows_atlas = true}><Icon name={icons.map}/>"Atlas"</button>
+    <button aria-label="Atlas" on.click={@opened = :atlas}>
+      <Icon name={icons.map}/>
+      <span>"Atlas"</span>
+    </button>
+    <button aria-label="How to play" data-tip="How to play" on.click={@opened = :help}>
+      <Icon name={icons.circle_question_mark}/>
+    </button>
   </nav>
-  if @shows_atlas { <Atlas on.close={@shows_atlas = false}/> }
+  if @opened == :atlas { <Atlas on.close={@opened = none}/> }
+  if @opened == :help { <Help on.close={@opened = none}/> }
 }
