@@ -7,6 +7,8 @@
   --radius: 10px;
   --parchment: #fffaf0;
   --ink: #2b2338;
+  --stone: #566179;
+  --mortar: #2d3448;
   --tile-size: 2.7rem;
 }
 
@@ -34,7 +36,7 @@
 .night {
   --sky: #171a45, #3b3a7c 55%, #9a6597; --sun: #fdf3cf; --cloud: #b9aee62b;
   --far: #575091; --near: #45447f; --turf: #4d8577; --leaves: #24405a; --earth: #211d33;
-  --window: #ffc94d;
+  --window: #ffc94d; --stone: #2c3352; --mortar: #a5b0d9;
 }
 
 .game {
@@ -114,4 +116,38 @@ h1, h2, h3 { font-family: var(--font-heading) }
 
 @media (prefers-reduced-motion: reduce) {
   *, ::before, ::after { animation: none !important; transition: none !important }
+}
+
+/* On a narrow screen the panels go above and below the picture, in place of beside it. */
+@media (max-width: 60rem) and (orientation: portrait), (max-width: 38rem) {
+  :root { --tile-size: clamp(2.1rem, 9.6vw, 2.7rem) }
+
+  .game {
+    grid-template:
+      "brief   menu" auto
+      "stage   stage" minmax(17rem, 1fr)
+      "ledger  ledger" auto
+      "console console" auto
+      / minmax(0, 1fr) auto;
+  }
+
+  .console {
+    grid-template: "advice advice" "hold hold" "helm actions" / minmax(0, 4fr) minmax(0, 5fr);
+    gap: 0.45rem 0.6rem;
+    padding: 0.4rem 0.5rem 0.6rem;
+  }
+
+  /* Room for two lines keeps the picture still when the advice changes. */
+  .advice { display: grid; align-content: center; min-height: 2.6em; line-height: 1.3 }
+  .helm, .actions { gap: 0.25rem }
+  .control:not(.worded) { flex: 0 1 2.75rem; min-width: 0 }
+  .land { padding: 0 0.7rem }
+}
+
+/* A phone on its side has little height to spare. */
+@media (max-height: 32rem) and (min-width: 38.01rem) {
+  :root { --tile-size: 1.9rem }
+  .game { grid-template-columns: 12.5rem minmax(0, 1fr) 12.5rem; grid-template-rows: auto minmax(13rem, 1fr) auto }
+  .console { gap: 0.2rem 0.5rem; padding: 0 0.5rem 0.4rem }
+  .control, .gold { min-width: 2.2rem; height: 2.2rem }
 }

@@ -18,3 +18,11 @@ p { margin: 0 }
 }
 
 .primer li::marker { font-weight: 700; color: #a82f2f }
+
+@media (max-width: 60rem) and (orientation: portrait), (max-width: 38rem), (max-height: 32rem) {
+  .brief { max-width: none; margin: 0.5rem 0 0 0.5rem; padding: 0.5rem 0.7rem; font-size: 0.82rem }
+  h1 { margin: 0; padding: 0; border: 0; font-size: 0.8rem }
+  h2 { margin: 0; font-size: 1.1rem }
+  .ballast { margin: 0 }
+  .primer { display: none }
+}

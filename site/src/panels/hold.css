@@ -36,3 +36,7 @@
 @media (hover: hover) {
   .spare:not(.used):hover { translate: 0 -3px }
 }
+
+@media (max-width: 60rem) and (orientation: portrait), (max-width: 38rem) {
+  .hold { justify-self: center; gap: 0.25rem; padding: 0.35rem }
+}

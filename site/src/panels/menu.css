@@ -10,3 +10,13 @@ button {
 }
 
 button:hover { background: #ffeec4 }
+
+@media (max-width: 60rem) and (orientation: portrait), (max-width: 38rem) {
+  .menu { flex-direction: column; justify-content: start; gap: 0.3rem; margin: 0.5rem 0.5rem 0 }
+  button { height: 2.1rem; padding: 0 }
+  span { display: none }
+}
+
+@media (max-height: 32rem) and (min-width: 38.01rem) {
+  .menu { margin: 0.5rem 0.5rem 0 0 }
+}

@@ -18,3 +18,9 @@ p { margin: 0 }
 .choices { display: flex; flex-wrap: wrap; justify-content: center; gap: 0.5rem }
 
 @keyframes arrive { from { opacity: 0; translate: 0 12px } }
+
+@media (max-width: 60rem) and (orientation: portrait), (max-width: 38rem) {
+  .verdict { flex-flow: column nowrap; text-align: center; gap: 0.5rem }
+  h2 { font-size: 1.3rem }
+  .score { font-size: 1.7rem }
+}

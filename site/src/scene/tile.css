@@ -1,5 +1,5 @@
 .brass { --face: #f7cd6b; --edge: #a9701f; --letter: #45280a }
-.stone { --face: #566179; --edge: #2d3448; --letter: #fbf6e9 }
+.stone { --face: var(--stone); --edge: var(--mortar); --letter: #fbf6e9 }
 .ivory { --face: var(--spare-face, #fffaf0); --edge: var(--spare-edge, #b9a37e); --letter: #2b2338 }
 
 .face { fill: var(--face) }
