@@ -7,8 +7,10 @@ import ./rules/cursor as cursors
 import ./rules/hint { next_hint }
 import ./rules/landing { Landing, Slot }
 import ./rules/landscape { Letter, Spot }
+import ./rules/legs { is_sound }
 import ./rules/logbook { Draft, Logbook }
 import ./rules/place { Place }
+import ./sound
 
 live saved = storage.slot("logbook", Logbook {})
 pub live logbook = @saved.value
@@ -85,7 +87,9 @@ pub fn begin_drag() {
 pub fn drag_by(right: Int, up: Int) {
   var moved = @before_drag else return
   moved.fly_to(beside(moved.spot, right, up))
-  if moved != @landing { @landing = moved }
+  if moved == @landing { return }
+  @landing = moved
+  sound.shift(@landing.spot.height)
 }
 
 pub fn end_drag() {
@@ -121,6 +125,7 @@ pub fn play_tile(tile: Int) {
 pub fn put(tile: Int, slot: Slot) {
   change(it => _ = it.put(tile, slot))
   @chosen = cursors.next_empty(@landing, slot) else slot
+  if is_sound(@landing, slot.column) { sound.finish_word() } else { sound.place_tile() }
 }
 
 // Empties a cell, and leaves the cursor there.
@@ -166,10 +171,12 @@ pub fn take_hint() {
 }
 
 pub fn land() {
+  if @is_down { return }
   end_drag()
   @is_down = true
   (code, earned) = (@place.code(), stars(@landing))
   @saved.change(it => it.award(code, earned))
+  if earned > 0 { sound.fanfare(earned) } else { sound.crash() }
   @notice = none
 }
 
@@ -190,7 +197,11 @@ fn change(make_change: fn(edit Landing)) {
   end_drag()
   spot = @landing.spot
   @history.change(edit @landing, it => make_change(edit it))
-  if @landing.spot != spot { @chosen = none }
+  if @landing.spot != spot {
+    @chosen = none
+    sound.shift(@landing.spot.height)
+  }
+
   @notice = none
   save_draft()
 }

@@ -1,5 +1,6 @@
 // The buttons in the corner, and the dialogs that they open.
 import icons { Icon }
+import ../sound
 import ./atlas { Atlas }
 import ./help { Help }
 
@@ -15,6 +16,14 @@ pub view Menu() {
     </button>
     <button aria-label="How to play" data-tip="How to play" on.click={@opened = :help}>
       <Icon name={icons.circle_question_mark}/>
+    </button>
+    <button
+      aria-label="Mute"
+      data-tip="Mute"
+      aria-pressed={sound.is_muted}
+      on.click={sound.toggle()}
+    >
+      if sound.is_muted { <Icon name={icons.volume_x}/> } else { <Icon name={icons.volume_2}/> }
     </button>
   </nav>
   if @opened == :atlas { <Atlas on.close={@opened = none}/> }
