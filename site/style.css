@@ -140,7 +140,7 @@ h1, h2, h3 { font-family: var(--font-heading) }
   /* Room for two lines keeps the picture still when the advice changes. */
   .advice { display: grid; align-content: center; min-height: 2.6em; line-height: 1.3 }
   .helm, .actions { gap: 0.25rem }
-  .control:not(.worded) { flex: 0 1 2.75rem; min-width: 0 }
+  .console .control { flex: 0 1 2.75rem; min-width: 0 }
   .land { padding: 0 0.7rem }
 }
 

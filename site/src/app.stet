@@ -1,4 +1,5 @@
 // Lays out the page. The rules are in rules/, the picture in scene/ and the controls in panels/.
+import widgets/toasts
 import widgets/tooltips
 import ./carry
 import ./game
@@ -29,6 +30,7 @@ view Page() {
     <Controls/>
     if game.verdict is some(outcome) { <Verdict outcome={outcome}/> }
     <CarriedTile/>
+    <toasts.ToastList/>
     <tooltips.Tooltips/>
   </main>
 }

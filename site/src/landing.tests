@@ -63,3 +63,12 @@ test "an Enter that is held down lands just once" {
   tab.press("enter")
   expect tab.is_visible(role(:button, "Land"))
 }
+
+test "sharing copies the stars, the hints and a link, but no words" {
+  tab = land_after("? i space i w")
+  tab.click("Share")
+  expect tab.is_visible("Copied, with a link to this landscape.")
+  [report, link] = (tab.copied() else "").lines() else panic("the report has two lines")
+  expect report == "I landed the kingdom in Windfall Vale: ★★☆ with 1 hint."
+  expect link.starts_with("http") and link.ends_with("/?land=voyage-2")
+}

@@ -1,8 +1,10 @@
 // How the landing went, in place of the controls.
+import icons { Icon }
 import ../game
 import ../keys
 import ../rules/balance { Outcome, idle_legs, stars }
 import ../travel
+import ./sharing { help_taken }
 import ./star_row { StarRow }
 
 pub view Verdict(outcome: Outcome) {
@@ -16,17 +18,15 @@ pub view Verdict(outcome: Outcome) {
     <div class="choices">
       if outcome == :stands {
         <button class="control worded" on.click={take_off()}>"Take off again"</button>
+        <button class="control" aria-label="Share" data-tip="Share" on.click={sharing.share()}>
+          <Icon name={icons.share_2}/>
+        </button>
         <button class="gold" autofocus on.click={fly_on()}>"Fly on"</button>
       } else {
         <button class="gold" autofocus on.click={take_off()}>"Take off again"</button>
       }
     </div>
   </section>
-}
-
-fn help_taken() -> Text {
-  hints = game.logbook.hints_at(game.place.code())
-  if hints == 0 { "with no hints" } else { "with {hints.with_noun("hint", "hints")}" }
 }
 
 fn take_off() {
