@@ -24,3 +24,12 @@ test "a hint that is undone still counts, but only in its own landscape" {
   press_all(tab, "right down e e r enter")
   expect tab.texts(css(".score small")) == ["with no hints"]
 }
+
+test "a double click or a held key takes just one hint" {
+  tab = open_at_the_answer()
+  tab.double_click("Hint")
+  tab.key_down("?")
+  tab.key_repeat("?")
+  tab.key_up("?")
+  expect drawn_letters(tab) == "LI___"
+}

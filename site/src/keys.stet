@@ -1,4 +1,4 @@
-// The keyboard.
+// The keyboard, and how it shares the page with the pointer.
 import widgets/shortcuts { Command }
 import ./game
 import ./rules/landscape { Letter }
@@ -21,8 +21,8 @@ pub const commands: List<Command<Order>> = [
 var listener = shortcuts.Listener()
 
 pub fn press(event: KeyEvent) {
-  // Holding Enter down would otherwise land and take off, over and over.
-  if event.key == "Enter" and event.repeat { return event.prevent_default() }
+  // Holding these down would otherwise land over and over, or spend every hint.
+  if event.key is "Enter" | "?" and event.repeat { return event.prevent_default() }
 
   // A button that has the focus keeps its own keys.
   if event.key is " " | "Enter" and not event.target_is_self { return }
@@ -38,6 +38,10 @@ pub fn press(event: KeyEvent) {
 
 // Takes the focus off the button that was last used, so that Space doesn't press it again.
 pub fn take_focus() { Window.focus("game") }
+
+// The controls and the verdict take each other's place, so the second half of a double click can
+// fall on a button that wasn't there for the first.
+pub fn is_single(event: PointerEvent) -> Bool { event.click_count <= 1 }
 
 fn letter_of(event: KeyEvent) -> Letter? {
   if event.ctrl or event.meta or event.alt or event.key.size != 1 { return none }

@@ -72,3 +72,14 @@ test "sharing copies the stars, the hints and a link, but no words" {
   expect report == "I landed the kingdom in Windfall Vale: ★★☆ with 1 hint."
   expect link.starts_with("http") and link.ends_with("/?land=voyage-2")
 }
+
+test "a double click doesn't fall through to the button that takes the first one's place" {
+  tab = open_at_the_answer()
+  tab.resize(each(390, 1280), 800)
+  press_all(tab, "l i a i w")
+  tab.double_click("Land")
+  expect heading(tab) == "A perfect landing" and tab.copied() is none
+  tab.double_click("Fly on")
+  expect tab.is_visible("The Glittering Coast") and tab.is_visible(role(:button, "Land"))
+  expect tab.is_disabled("Undo")
+}

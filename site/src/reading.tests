@@ -39,3 +39,9 @@ test "the advice counts the gaps, and follows the landing to its end" {
   tab.press("a")
   expect advice(tab) == "Every leg is a word. Bring the kingdom down!"
 }
+
+test "the advice doesn't suggest filling the gaps while a leg is over water" {
+  tab = open_orchard()
+  press_all(tab, "down down")
+  expect advice(tab) == "The gaps here take 3 letters, and the hold has 5. GR hangs over water."
+}

@@ -34,9 +34,16 @@ fn tally(landing: Landing) -> Text {
   "The gaps here take {needed}, and the hold has {landing.land.hold.size}."
 }
 
-fn next_step(landing: Landing) -> Str {
+fn next_step(landing: Landing) -> Text {
   cells = slots(landing).size
   if not landing.is_bare() { return "Each side needs a word." }
-  if 0 < cells <= landing.land.hold.size { return "Type or tap letters to fill them." }
-  "Drag the kingdom sideways, up or down."
+  if cells == 0 or cells > landing.land.hold.size {
+    return "Drag the kingdom sideways, up or down."
+  }
+
+  for column, hanger in landing.land.hangers {
+    if leg_at(landing, column) == :over_water { return "{hanger} hangs over water." }
+  }
+
+  "Type or tap letters to fill them."
 }

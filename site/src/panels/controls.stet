@@ -27,10 +27,18 @@ pub view Controls() {
       >
         <Icon name={icons.eraser}/>
       </Control>
-      <Control label="Hint" disabled={is_perfect(game.landing)} on.click={game.take_hint()}>
+      <Control
+        label="Hint"
+        disabled={is_perfect(game.landing)}
+        on.click={if keys.is_single(event) { game.take_hint() }}
+      >
         <Icon name={icons.lightbulb}/>
       </Control>
-      <button class="land gold" class.ready={is_perfect(game.landing)} on.click={game.land()}>
+      <button
+        class="land gold"
+        class.ready={is_perfect(game.landing)}
+        on.click={if keys.is_single(event) { game.land() }}
+      >
         "Land"
       </button>
     </div>

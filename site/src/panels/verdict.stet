@@ -16,14 +16,25 @@ pub view Verdict(outcome: Outcome) {
     }
     <div role="alert"><h2>{heading}</h2><p>{detail}</p></div>
     <div class="choices">
+      <button
+        class={if outcome == :stands { "control worded" } else { "gold" }}
+        autofocus={outcome != :stands}
+        on.click={if keys.is_single(event) { take_off() }}
+      >
+        "Take off again"
+      </button>
       if outcome == :stands {
-        <button class="control worded" on.click={take_off()}>"Take off again"</button>
-        <button class="control" aria-label="Share" data-tip="Share" on.click={sharing.share()}>
+        <button
+          class="control"
+          aria-label="Share"
+          data-tip="Share"
+          on.click={if keys.is_single(event) { sharing.share() }}
+        >
           <Icon name={icons.share_2}/>
         </button>
-        <button class="gold" autofocus on.click={fly_on()}>"Fly on"</button>
-      } else {
-        <button class="gold" autofocus on.click={take_off()}>"Take off again"</button>
+        <button class="gold" autofocus on.click={if keys.is_single(event) { fly_on() }}>
+          "Fly on"
+        </button>
       }
     </div>
   </section>

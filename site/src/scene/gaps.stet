@@ -17,6 +17,7 @@ pub view Gaps() {
   }
 }
 
+// The keyboard reaches a cell through the ledger and the hold, so this is only for a pointer.
 view Cell(slot: Slot, y: Int) {
   tile = game.landing.tile_at(slot)
   is_cursor = if carry.carried is some(carried) {
@@ -26,6 +27,7 @@ view Cell(slot: Slot, y: Int) {
   }
 
   <g
+    role="presentation"
     class="slot"
     class.cursor={is_cursor}
     class.lifted={tile is not none and carry.carried?.tile == tile}
