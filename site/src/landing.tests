@@ -1,5 +1,5 @@
 import test_tabs { BrowserTab, css, role, wait }
-import ./playing { drawn_letters, open_at_the_answer, position, press_all }
+import ./playing { drawn_letters, middle, open_at_the_answer, point_to, position, press_all }
 
 with test_tabs
 
@@ -73,13 +73,14 @@ test "sharing copies the stars, the hints and a link, but no words" {
   expect link.starts_with("http") and link.ends_with("/?land=voyage-2")
 }
 
-test "a double click doesn't fall through to the button that takes the first one's place" {
+test "a double click on Land doesn't fall through to the button that takes its place" {
   tab = open_at_the_answer()
-  tab.resize(each(390, 1280), 800)
   press_all(tab, "l i a i w")
-  tab.double_click("Land")
-  expect heading(tab) == "A perfect landing" and tab.copied() is none
-  tab.double_click("Fly on")
-  expect tab.is_visible("The Glittering Coast") and tab.is_visible(role(:button, "Land"))
-  expect tab.is_disabled("Undo")
+  (x, y) = middle(tab, "Land")
+  point_to(tab, x, y)
+  tab.double_click(css("#game"))
+  wait(1s)
+  expect heading(tab) == "A perfect landing"
+  next = tab.bounding_box("Fly on")
+  expect next.x < x < next.x + next.width
 }

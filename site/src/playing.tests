@@ -28,8 +28,7 @@ pub fn drawn_gaps(tab: BrowserTab) -> List<Int> {
 // The size of one cell on the screen, once the picture has come to rest.
 pub fn cell_size(tab: BrowserTab) -> F64 {
   wait(500ms)
-  spires = tab.bounding_boxes(css(".battlement"))
-  spires[1].x - spires[0].x
+  tab.bounding_boxes(css(".slot > rect:first-child"))[0].width
 }
 
 // The middle of an element, in pixels from the corner of the page.

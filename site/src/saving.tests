@@ -60,3 +60,12 @@ test "the game can be played with a damaged logbook and nowhere to save" {
   press_all(tab, "right down e e r enter")
   expect tab.is_visible("A perfect landing")
 }
+
+test "the voyage has an ending, and leads on to uncharted lands of the same size" {
+  tab = open_tab("/?land=voyage-12")
+  for _ in 0..15 { tab.press("?") }
+  tab.press("enter")
+  expect tab.is_visible("Home at last")
+  tab.click("Fly on")
+  expect tab.address().starts_with("/?land=capital-") and tab.count(css(".reading")) == 6
+}
