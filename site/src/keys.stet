@@ -1,4 +1,4 @@
-// The keyboard, and how it shares the page with the pointer.
+// The keyboard.
 import widgets/shortcuts { Command }
 import ./game
 import ./rules/landscape { Letter }
@@ -38,10 +38,6 @@ pub fn press(event: KeyEvent) {
 
 // Takes the focus off the button that was last used, so that Space doesn't press it again.
 pub fn take_focus() { Window.focus("game") }
-
-// The controls and the verdict take each other's place, so the second half of a double click can
-// fall on a button that wasn't there for the first.
-pub fn is_single(event: PointerEvent) -> Bool { event.click_count <= 1 }
 
 fn letter_of(event: KeyEvent) -> Letter? {
   if event.ctrl or event.meta or event.alt or event.key.size != 1 { return none }

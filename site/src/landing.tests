@@ -78,9 +78,15 @@ test "a double click on Land doesn't fall through to the button that takes its p
   press_all(tab, "l i a i w")
   (x, y) = middle(tab, "Land")
   point_to(tab, x, y)
-  tab.double_click(css("#game"))
+  for _ in 0..2 {
+    tab.pointer_down()
+    tab.pointer_up()
+    wait(100ms)
+  }
+
   wait(1s)
   expect heading(tab) == "A perfect landing"
-  next = tab.bounding_box("Fly on")
-  expect next.x < x < next.x + next.width
+  tab.pointer_down()
+  tab.pointer_up()
+  expect tab.is_visible("The Glittering Coast")
 }

@@ -5,6 +5,7 @@ import ../keys
 import ../rules/balance { is_perfect }
 import ./advice { Advice }
 import ./hold { Hold }
+import ./presses { is_fresh }
 
 pub view Controls() {
   // A click leaves the keys to the game. Someone who tabbed to a button keeps their place.
@@ -30,14 +31,14 @@ pub view Controls() {
       <Control
         label="Hint"
         disabled={is_perfect(game.landing)}
-        on.click={if keys.is_single(event) { game.take_hint() }}
+        on.click={if is_fresh(event) { game.take_hint() }}
       >
         <Icon name={icons.lightbulb}/>
       </Control>
       <button
         class="land gold"
         class.ready={is_perfect(game.landing)}
-        on.click={if keys.is_single(event) { game.land() }}
+        on.click={if is_fresh(event) { game.land() }}
       >
         "Land"
       </button>

@@ -4,6 +4,7 @@ import ../game
 import ../keys
 import ../rules/balance { Outcome, idle_legs, stars }
 import ../travel
+import ./presses { is_fresh }
 import ./sharing { help_taken }
 import ./star_row { StarRow }
 
@@ -19,7 +20,7 @@ pub view Verdict(outcome: Outcome) {
       <button
         class={if outcome == :stands { "control worded" } else { "gold" }}
         autofocus={outcome != :stands}
-        on.click={if keys.is_single(event) { take_off() }}
+        on.click={if is_fresh(event) { take_off() }}
       >
         "Take off again"
       </button>
@@ -28,11 +29,11 @@ pub view Verdict(outcome: Outcome) {
           class="control"
           aria-label="Share"
           data-tip="Share"
-          on.click={if keys.is_single(event) { sharing.share() }}
+          on.click={if is_fresh(event) { sharing.share() }}
         >
           <Icon name={icons.share_2}/>
         </button>
-        <button class="gold" autofocus on.click={if keys.is_single(event) { fly_on() }}>
+        <button class="gold" autofocus on.click={if is_fresh(event) { fly_on() }}>
           "Fly on"
         </button>
       }
