@@ -9,7 +9,7 @@ import ./themes { Theme }
 pub table Stop | theme: Theme | scale: Scale | seed: Int {
   first        | :farm        | :hamlet      | 1
   second       | :orchard     | :village     | 1
-  third        | :sea         | :village     | 27
+  third        | :sea         | :village     | 23
   fourth       | :trees       | :village     | 33
   fifth        | :colors      | :town        | 42
   sixth        | :weather     | :town        | 54
@@ -76,7 +76,7 @@ pub fn Place.from_code(code: Str) -> Place? {
 pub fn Place.caption(self) -> Text {
   match self {
     :voyage(stop) => "Landing {stop.number()} of {Stop.all.size}"
-    :daily(day) => "Daily landing, {time.month_names[day.month - 1]} {day.day}, {day.year}"
+    :daily(day) => "Daily: {time.month_names[day.month - 1]} {day.day}, {day.year}"
     :uncharted(scale, seed) => "Uncharted {scale.name} no. {seed}"
   }
 }

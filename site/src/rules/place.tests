@@ -15,7 +15,7 @@ test "the voyage is the twelve puzzles that were picked for it" {
   expect Stop.all.map(stop => answer_words(:voyage(stop))) == [
     "SHEEP MARE",
     "OLIVE GRAPE KIWI",
-    "DOLPHIN WALRUS SHARK",
+    "SEAL TUNA WALRUS",
     "BIRCH LAUREL WILLOW",
     "PINK SILVER VIOLET ORANGE",
     "WIND CLOUD FLOOD SNOW",
