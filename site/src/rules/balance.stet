@@ -1,6 +1,6 @@
 // Decides whether the kingdom settles or tips when its weight comes onto its legs.
-import ./landing { Landing, Slot }
-import ./legs { is_sound }
+import ./landing { Landing }
+import ./legs { is_sound, is_whole }
 
 // A kingdom that tips turns on the sound leg that is nearest to its center. One that teeters has a
 // sound leg only under the center itself, which counts for neither side.
@@ -83,13 +83,5 @@ pub proof fn stands_on_whole_legs(landing: Landing) {
   claim if outcome(landing) == :stands {
     any left in 0..center { is_whole(landing, left) }
       and any right in center + 1..landing.land.hangers.size { is_whole(landing, right) }
-  }
-}
-
-spec fn is_whole(landing: Landing, column: Int) -> Bool {
-  plot = landing.land.ground[landing.spot.offset + column]
-  fixed = landing.land.hangers[column].size + plot.spire.size
-  not plot.spire.is_empty() and every row in 0..landing.spot.height - plot.level - fixed {
-    landing.places.has(some(Slot { column, row }))
   }
 }

@@ -42,7 +42,14 @@ pub fn Landing.has_slot(self, slot: Slot) -> Bool { 0 <= slot.row < @gap(slot.co
 
 pub fn Landing.tile_at(self, slot: Slot) -> Int? { @places.find(some(slot)) }
 
-pub fn Landing.letter_at(self, slot: Slot) -> Letter? { @land.hold[try @tile_at(slot)] }
+pub fn Landing.letter_at(self, slot: Slot) -> Letter? {
+  claim (result is none) == not @places.has(some(slot))
+  claim every tile, place in @places {
+    if place == some(slot) { result == @land.hold[tile] }
+  }
+
+  @land.hold[try @tile_at(slot)]
+}
 
 // The first tile with this letter that is still in the hold.
 pub fn Landing.spare_tile(self, letter: Letter) -> Int? {
@@ -100,5 +107,13 @@ pub fn Landing.take_all_back(edit self) {
 pub proof fn no_tile_is_used_twice(landing: Landing, slot: Slot, other: Slot) {
   claim if landing.tile_at(slot) is some(tile) and landing.tile_at(other) == some(tile) {
     slot == other
+  }
+}
+
+// Wherever it's flown, every column is over the ground, and none is driven into what is below it.
+pub proof fn never_collides(landing: Landing) {
+  claim every column, hanger in landing.land.hangers {
+    landing.land.ground.get(landing.spot.offset + column) is some(plot)
+      and plot.level + plot.spire.size + hanger.size <= landing.spot.height
   }
 }

@@ -36,9 +36,22 @@ fn gap_reading(landing: Landing, column: Int) -> Text {
 
 // A sound leg fills its gap exactly, and reads as a built-in word.
 pub fn is_sound(landing: Landing, column: Int) -> Bool {
+  claim result == (is_whole(landing, column) and is_word(reading(landing, column)))
+
   landing.land.has_leg(landing.spot, column)
     and is_filled(landing, column)
     and is_word(reading(landing, column))
+}
+
+// Letters hang here, a spire stands here, and a tile is in every row between them. This is worked
+// out afresh from the heights, so that it doesn't share a slip with the code that measures gaps.
+pub spec fn is_whole(landing: Landing, column: Int) -> Bool {
+  hanger = landing.land.hangers.get(column) else return false
+  plot = landing.land.ground[landing.spot.offset + column]
+  rows = landing.spot.height - plot.level - hanger.size - plot.spire.size
+  hanger.size > 0
+    and plot.spire.size > 0
+    and every row in 0..rows { landing.places.has(some(Slot { column, row })) }
 }
 
 pub type Leg = over_water | unfinished | unsound | sound
