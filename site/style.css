@@ -78,7 +78,7 @@ h1, h2, h3 { font-family: var(--font-heading) }
   color: var(--parchment);
 }
 
-.advice { grid-area: advice; margin: 0; text-align: center; text-wrap: balance }
+.advice { grid-area: advice; margin: 0; text-align: center }
 .advice.notice { color: #ffd977 }
 
 .helm, .actions { display: flex; gap: 0.35rem }
@@ -113,6 +113,9 @@ h1, h2, h3 { font-family: var(--font-heading) }
 @keyframes beckon { to { box-shadow: inset 0 -4px #c9932f, 0 0 22px 4px #ffd977 } }
 
 :is(.console, .verdict) :focus-visible { outline: 3px solid #fff; outline-offset: 2px }
+
+/* At the bottom, a toast would cover the verdict's buttons. */
+.toasts { --toasts-inset: 4rem 1rem auto auto }
 
 @media (prefers-reduced-motion: reduce) {
   *, ::before, ::after { animation: none !important; transition: none !important }

@@ -5,5 +5,5 @@
   color: var(--ink);
 }
 
-header { display: flex; justify-content: space-between; align-items: center }
+header { display: flex; flex-wrap: nowrap; justify-content: space-between; align-items: center }
 h2 { margin: 0; font-size: 1.5rem; color: #a82f2f }
