@@ -10,6 +10,8 @@ pub type Stars = Int where 0 <= it <= 3
 
 // The sound leg nearest to the center, on its left.
 pub fn left_support(landing: Landing) -> Int? {
+  claim (result is none) == every column in 0..landing.land.center { not is_sound(landing, column) }
+
   for column in reverse 0..landing.land.center {
     if is_sound(landing, column) { return column }
   }
@@ -18,6 +20,10 @@ pub fn left_support(landing: Landing) -> Int? {
 }
 
 pub fn right_support(landing: Landing) -> Int? {
+  claim (result is none) == every column in landing.land.center + 1..landing.land.hangers.size {
+    not is_sound(landing, column)
+  }
+
   for column in landing.land.center + 1..landing.land.hangers.size {
     if is_sound(landing, column) { return column }
   }
@@ -37,6 +43,16 @@ pub fn outcome(landing: Landing) -> Outcome {
   claim (result is :tips_right(_)) == (is_held_on_left and not is_held_on_right)
   claim (result == :drops) == every column in 0..columns { not is_sound(landing, column) }
 
+  // It turns on the last sound leg on the way to that side, so it never falls through one.
+  claim if result is :tips_left(pivot) {
+    is_sound(landing, pivot) and every column in 0..pivot { not is_sound(landing, column) }
+  }
+
+  claim if result is :tips_right(pivot) {
+    is_sound(landing, pivot)
+      and every column in pivot + 1..columns { not is_sound(landing, column) }
+  }
+
   middle = landing.land.center
   is_center_sound = is_sound(landing, middle)
   match (left_support(landing), right_support(landing)) {
@@ -47,9 +63,16 @@ pub fn outcome(landing: Landing) -> Outcome {
   }
 }
 
+// Letters hang from this column, and they bear no weight.
+spec fn is_idle(landing: Landing, column: Int) -> Bool {
+  landing.land.hangers.get(column) is some(hanger)
+    and hanger.size > 0
+    and not is_sound(landing, column)
+}
+
 // How many columns of hanging letters bear no weight.
 pub fn idle_legs(landing: Landing) -> Int {
-  claim result >= 0
+  claim result == range_list(0, landing.land.hangers.size).count(column => is_idle(landing, column))
   claim (result == 0) == every column, hanger in landing.land.hangers {
     hanger.is_empty() or is_sound(landing, column)
   }
@@ -71,6 +94,8 @@ pub fn is_perfect(landing: Landing) -> Bool {
 pub fn stars(landing: Landing) -> Stars {
   claim (result > 0) == (outcome(landing) == :stands)
   claim (result == 3) == is_perfect(landing)
+  claim (result == 2) == (outcome(landing) == :stands and idle_legs(landing) == 1)
+  claim (result == 1) == (outcome(landing) == :stands and idle_legs(landing) >= 2)
 
   if outcome(landing) != :stands { return 0 }
   max(1, 3 - idle_legs(landing))
@@ -84,4 +109,14 @@ pub proof fn stands_on_whole_legs(landing: Landing) {
     any left in 0..center { is_whole(landing, left) }
       and any right in center + 1..landing.land.hangers.size { is_whole(landing, right) }
   }
+}
+
+// Making one more word never costs a star.
+pub proof fn more_words_never_score_less(fewer: Landing, more: Landing) {
+  require fewer.land == more.land
+  require every column in 0..fewer.land.hangers.size {
+    is_sound(more, column) or not is_sound(fewer, column)
+  }
+
+  claim stars(fewer) <= stars(more)
 }

@@ -17,6 +17,7 @@ test "it tips away from its only sound side, turning on the leg nearest the cent
   expect outcome(with_legs([0])) == :tips_right(0)
   expect outcome(with_legs([3])) == :tips_left(3)
   expect outcome(with_legs([0, 1], center: 2)) == :tips_right(1)
+  expect outcome(with_legs([1, 3], center: 0)) == :tips_left(1)
   expect stars(with_legs([0])) == 0
 }
 
