@@ -53,6 +53,13 @@ pub fn Landing.letter_at(self, slot: Slot) -> Letter? {
 
 // The first tile with this letter that is still in the hold.
 pub fn Landing.spare_tile(self, letter: Letter) -> Int? {
+  claim if result is some(tile) {
+    @places.get(tile) == some(none) and @land.hold[tile] == letter
+  }
+
+  claim (result is none)
+    == every tile, place in @places { place is not none or @land.hold[tile] != letter }
+
   for tile, place in @places {
     if place is none and @land.hold[tile] == letter { return tile }
   }
@@ -64,6 +71,7 @@ pub fn Landing.spare_tile(self, letter: Letter) -> Int? {
 pub fn Landing.fly_to(edit self, wanted: Spot) {
   claim identical(@land, old @land)
   claim if @land.fits(wanted) { @spot == wanted }
+  claim @spot == (@land.nearest_spot(wanted) else old @spot)
   claim if @spot == old @spot { identical(self, old self) } else { @is_bare() }
 
   spot = @land.nearest_spot(wanted) else return
@@ -79,6 +87,11 @@ pub fn Landing.put(edit self, tile: Int, slot: Slot) -> ignorable Bool {
   claim identical(self, Landing { ..old self, places: @places })
   claim every other, place in old @places {
     other == tile or place == some(slot) or @places[other] == place
+  }
+
+  // A tile that is displaced goes where the other came from, which may be the hold.
+  claim every other, place in old @places {
+    if result and place == some(slot) { @places[other] == (old @places)[tile] }
   }
 
   if not (0 <= tile < @places.size and @has_slot(slot)) { return false }

@@ -38,6 +38,14 @@ pub fn Landscape.clearance(self, spot: Spot, column: Int) -> Int {
 
 // Whether the kingdom can hover here: over the ground, under the ceiling, and clear of every spire.
 pub fn Landscape.fits(self, spot: Spot) -> Bool {
+  // Nothing else keeps it out, so a player can reach every spot where there is room.
+  claim result
+    == (0 <= spot.height <= ceiling and every column, hanger in @hangers {
+      0 <= spot.offset
+        and @ground.get(spot.offset + column) is some(plot)
+        and plot.level + plot.spire.size + hanger.size <= spot.height
+    })
+
   0 <= spot.offset <= @last_offset()
     and 0 <= spot.height <= ceiling
     and every column in 0..@hangers.size { @clearance(spot, column) >= 0 }
@@ -60,6 +68,17 @@ pub fn Landscape.gap(self, spot: Spot, column: Int) -> Int {
 pub fn Landscape.nearest_spot(self, wanted: Spot) -> Spot? {
   claim if result is some(spot) { @fits(spot) }
   claim if @fits(wanted) { result == some(wanted) }
+
+  // It goes no further sideways than it was asked to, and no higher than it has to.
+  spec over = max(0, min(wanted.offset, @ground.size - @hangers.size))
+  spec lowest = max(0, min(wanted.height, ceiling))
+  claim if result is some(spot) {
+    spot.offset == over
+      and spot.height >= lowest
+      and every height in lowest..spot.height { not @fits(Spot { offset: over, height }) }
+  }
+
+  claim (result is none) == every height in 0..=ceiling { not @fits(Spot { offset: over, height }) }
 
   offset = wanted.offset.clamp(0, @last_offset())
   for height in wanted.height.clamp(0, ceiling)..=ceiling {
