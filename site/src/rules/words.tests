@@ -19,3 +19,12 @@ test "the list holds only capitals, and nothing too long for a leg" {
 test "every word in the list is found, and the same word with a digit after it is not" {
   for word in word_list.words() { expect is_word(word) and not is_word("{word}1") }
 }
+
+test "a list that a lookup could miss a word in is refused" {
+  expect Dictionary.of("ANT BEE\nCAT DOG\n") is not none
+  for list in [
+    "CAT DOG\nANT BEE", "ANT DOG\nCAT EEL", "BEE ANT\nCAT", "ANT\n\nCAT", "ANT Bee", "A",
+  ] {
+    expect Dictionary.of(list) is none
+  }
+}
