@@ -8,7 +8,7 @@ import ./rules/hint { next_hint }
 import ./rules/landing { Landing, Slot }
 import ./rules/landscape { Letter, Spot }
 import ./rules/legs { is_sound }
-import ./rules/logbook { Draft, Logbook }
+import ./rules/logbook { Logbook }
 import ./rules/place { Place }
 import ./sound
 
@@ -207,6 +207,6 @@ fn change(make_change: fn(edit Landing)) {
 }
 
 fn save_draft() {
-  (code, draft) = (@place.code(), Draft { spot: @landing.spot, places: @landing.places })
-  @saved.change(it => it.drafts[code] = draft)
+  (code, left) = (@place.code(), @landing)
+  @saved.change(it => it.keep_draft(code, left))
 }

@@ -34,6 +34,41 @@ pub fn Landing.at(take land: Landscape, spot: Spot) -> Landing? {
   Landing { land, spot, places }
 }
 
+// Flies to a spot and puts each tile in its place, leaving out any move that the rules refuse.
+pub fn Landing.replay(take land: Landscape, spot: Spot, places: [Slot?]) -> Landing? {
+  claim (result is not none) == land.fits(spot)
+  claim if result is some(landing) { landing.land == land and landing.spot == spot }
+
+  // If the rules allow every move, then none is lost.
+  claim if result is some(landing) and are_allowed(land, spot, places) { landing.places == places }
+
+  spec is_allowed = are_allowed(land, spot, places)
+  var landing = try Landing.at(land, spot)
+  for tile, place in places {
+    invariant if is_allowed {
+      every other, now in landing.places {
+        now == if other < tile { places[other] } else { none }
+      }
+    }
+
+    if place is some(slot) { landing.put(tile, slot) }
+  }
+
+  landing
+}
+
+// Each tile of the hold has a place, which is in the hold or in a cell of its own.
+pub spec fn are_allowed(land: Landscape, spot: Spot, places: [Slot?]) -> Bool {
+  land.fits(spot)
+    and places.size == land.hold.size
+    and (every place in places {
+      if place is some(slot) { 0 <= slot.row < land.gap(spot, slot.column) }
+    })
+    and every tile, place in places {
+      every other, other_place in places { tile == other or place is none or place != other_place }
+    }
+}
+
 pub fn Landing.is_bare(self) -> Bool { @places.all(place => place is none) }
 
 pub fn Landing.gap(self, column: Int) -> Int { @land.gap(@spot, column) }

@@ -38,15 +38,29 @@ pub fn Logbook.next_stop(self) -> Stop {
   Stop.all.first_where(stop => @stars_at(Place.voyage(stop).code()) == 0) else :twelfth
 }
 
+pub fn Logbook.keep_draft(edit self, code: Str, landing: Landing) {
+  claim @resumes_as(code, landing)
+  claim every other, draft in old @drafts { other == code or @drafts.get(other) == draft }
+
+  @drafts[code] = Draft { spot: landing.spot, places: landing.places }
+}
+
 // A draft may have been edited by hand, so it's replayed as moves, which the rules can refuse.
 pub fn Logbook.resume(self, code: Str, take start: Landing) -> Landing {
   claim result.land == start.land
-
-  draft = @drafts.get(code) else return start
-  var landing = Landing.at(start.land, draft.spot) else return start
-  for tile, place in draft.places {
-    if place is some(slot) { landing.put(tile, slot) }
+  claim if @drafts.get(code) is some(draft) and start.land.fits(draft.spot) {
+    result == Landing.replay(start.land, draft.spot, draft.places)
+  } else {
+    result == start
   }
 
-  landing
+  draft = @drafts.get(code) else return start
+  Landing.replay(start.land, draft.spot, draft.places) else start
+}
+
+// Coming back to this place gives exactly this landing.
+pub spec fn Logbook.resumes_as(self, code: Str, landing: Landing) -> Bool {
+  every start: Landing {
+    if start.land == landing.land { @resume(code, start) == landing }
+  }
 }

@@ -1,4 +1,4 @@
-import ./samples { home, hovering }
+import ./samples { home, hovering, spell }
 
 test "the voyage goes on from the first stop with no stars" {
   var logbook = Logbook {}
@@ -21,4 +21,15 @@ test "any draft at all can be resumed" (draft: Draft) {
   var logbook = Logbook {}
   logbook.drafts["any"] = draft
   expect logbook.resume("any", hovering()).land == hovering().land
+}
+
+test "a landing that is kept comes back from storage just as it was left" {
+  var landing = hovering()
+  landing.fly_to(Spot { offset: 2, height: 6 })
+  spell(edit landing, 3, "TAN")
+  var logbook = Logbook {}
+  logbook.keep_draft("here", landing)
+  stored = json.decode<Logbook>(json.encode(logbook))
+  expect stored.resume("here", hovering()) == landing
+  expect stored.resume("elsewhere", hovering()) == hovering()
 }
