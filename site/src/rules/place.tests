@@ -1,3 +1,5 @@
+import fnv
+import json
 import ./legs { is_sound, reading }
 
 fn answer_words(place: Place) -> Text {
@@ -26,6 +28,30 @@ test "the voyage is the twelve puzzles that were picked for it" {
     "BADGER JAGUAR BEAR MONKEY TIGER MOOSE",
     "QUEEN BANNER TOWER PALACE SWORD KNIGHT",
   ]
+}
+
+// A checksum of all that these places' puzzles hold.
+fn fingerprint(places: [Place]) -> u32 {
+  var text = ""
+  for place in places {
+    answer = place.puzzle().answer
+    text.add("{answer.land.hangers.join(",")} {answer.land.center} {json.encode(answer.spot)}")
+    for plot in answer.land.ground { text.add(" {plot.level}{plot.spire}") }
+    for tile, letter in answer.land.hold {
+      text.add(" {Char(letter)}{json.encode(answer.places[tile])}")
+    }
+  }
+
+  fnv.hash_32(text)
+}
+
+// A link or a saved draft names only the place, so a new spire or a reordered hold would spoil it.
+test "every kind of place still leads to the very same landscape, hold and answer" {
+  expect fingerprint(Stop.all.map(stop => Place.voyage(stop))) == 3583112581
+  days = Date { year: 2027, month: 1, day: 1 }.through(Date { year: 2027, month: 3, day: 1 })
+  expect fingerprint(days.map(day => Place.daily(day))) == 4108123274
+  expect fingerprint(List.filled_by(500, n => Place.uncharted(Scale.all[n / 100], n * 1999)))
+    == 1932910041
 }
 
 test "any place has a puzzle, and its code leads back to it" (place: Place) {
