@@ -53,6 +53,9 @@ pub fn outcome(landing: Landing) -> Outcome {
       and every column in pivot + 1..columns { not is_sound(landing, column) }
   }
 
+  claim never panics
+  claim terminates
+
   middle = landing.land.center
   is_center_sound = is_sound(landing, middle)
   match (left_support(landing), right_support(landing)) {

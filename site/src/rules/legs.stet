@@ -16,6 +16,7 @@ pub fn reading(landing: Landing, column: Int) -> Text {
   // A leg reaches from the kingdom's underside to the ground, and no further.
   claim result.size == landing.spot.height - plot.level
   claim result.bytes == hanger.bytes + gap_reading(landing, column).bytes + plot.spire.bytes
+  claim never panics
 
   spire = landing.land.ground[landing.spot.offset + column].spire
   landing.land.hangers[column] + gap_reading(landing, column) + spire
@@ -28,6 +29,8 @@ fn gap_reading(landing: Landing, column: Int) -> Text {
     result[row] == (landing.letter_at(Slot { column, row }) else '_')
   }
 
+  claim never panics
+
   var text = ""
   for row in 0..landing.gap(column) { text.push(landing.letter_at(Slot { column, row }) else '_') }
 
@@ -37,6 +40,8 @@ fn gap_reading(landing: Landing, column: Int) -> Text {
 // A sound leg fills its gap exactly, and reads as a built-in word.
 pub fn is_sound(landing: Landing, column: Int) -> Bool {
   claim result == (is_whole(landing, column) and is_word(reading(landing, column)))
+  claim never panics
+  claim terminates
 
   landing.land.has_leg(landing.spot, column)
     and is_filled(landing, column)

@@ -30,7 +30,13 @@ pub type Seed = Int where 0 <= it < seeds
 
 pub type Place = voyage(Stop) | daily(Date) | uncharted(Scale, Seed)
 
-pub fn Place.puzzle(self) -> Puzzle { survey(@theme(), @scale(), @seed()) }
+pub fn Place.puzzle(self) -> Puzzle {
+  // Every stop, every date and every seed has one.
+  claim never panics
+  claim terminates
+
+  survey(@theme(), @scale(), @seed())
+}
 
 pub fn Place.theme(self) -> Theme {
   match self {

@@ -9,6 +9,7 @@ pub type Puzzle { pub readonly answer: Landing }
 
 pub fn Puzzle.of(take answer: Landing) -> Puzzle? {
   claim (result is not none) == is_perfect(answer)
+  claim if result is some(puzzle) { puzzle.answer == answer }
 
   if is_perfect(answer) { Puzzle { answer } } else { none }
 }
@@ -16,6 +17,7 @@ pub fn Puzzle.of(take answer: Landing) -> Puzzle? {
 // The kingdom arrives high up, and never straight above its answer if there is room elsewhere.
 pub fn Puzzle.start(self) -> Landing {
   claim result.land == @answer.land and result.is_bare()
+  claim never panics
 
   middle = @answer.land.last_offset() / 2
   offset = if middle == @answer.spot.offset { middle + 1 } else { middle }

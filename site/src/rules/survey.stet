@@ -1,10 +1,15 @@
 // Makes a puzzle backward from its answer. It stands words under the kingdom, cuts a gap out of
 // each for the hold, and then hides their spires among others.
 import random { Rng }
-import ./landing { Landing, Slot }
+import ./balance { is_perfect }
+import ./landing { Landing, Slot, are_allowed }
 import ./landscape { Landscape, Letter, Letters, Plot, Spot, ceiling }
+import ./legs { is_sound, reading }
 import ./puzzle { Puzzle }
-import ./themes { Theme }
+import ./themes { Theme, shortest_word }
+import ./words { is_word }
+
+part proofs/survey
 
 // The longest hanger just clears the highest spire, so the kingdom can cross any landscape.
 const longest_piece = 3
@@ -21,9 +26,27 @@ pub table Scale | columns: Int | legs: Int | plots: Int | widest_gap: Int | ball
 }
 
 // A word, cut into what hangs, what goes in the hold and what stands on the ground.
-data Leg { column: Int, hanger: Text, filling: Text, plot: Plot }
+type Leg { column: Int, word: Text, hanger: Letters, filling: List<Letter>, plot: Plot }
+  claim is_word(@word) and @word.bytes == @hanger.bytes + @filling + @plot.spire.bytes
+  claim 0 < @hanger.size <= longest_piece and @plot.spire.size > 0 and is_low(@plot)
+
+// A letter of the hold, and where the answer puts it.
+data Tile { letter: Letter, place: Slot? }
 
 pub fn survey(theme: Theme, scale: Scale, seed: Int) -> Puzzle {
+  // Every seed gives a puzzle.
+  claim never panics
+  claim terminates
+
+  // The clue is true, and no spire bars the way to the answer.
+  claim every column, hanger in result.answer.land.hangers {
+    hanger.is_empty() or theme.words().has(reading(result.answer, column))
+  }
+
+  claim every offset in 0..=result.answer.land.last_offset() {
+    result.answer.land.fits(Spot { offset, height: ceiling })
+  }
+
   var rng = random.new(seed)
   offset = rng.between(0, scale.plots - scale.columns)
   spot = Spot { offset, height: rng.between(lowest_answer, ceiling) }
@@ -31,24 +54,39 @@ pub fn survey(theme: Theme, scale: Scale, seed: Int) -> Puzzle {
 
   var hangers = List<Letters>.filled(scale.columns, "")
   var ground = scatter_ground(edit rng, theme, scale)
-  for leg in legs {
+  for index, leg in legs {
+    invariant hangers.size == scale.columns and ground.size == scale.plots
+    invariant are_set_up(legs[..index], hangers, ground, offset)
+
     hangers[leg.column] = leg.hanger
     ground[offset + leg.column] = leg.plot
   }
 
   center = if scale.legs < 4 { scale.columns / 2 } else { rng.between(2, scale.columns - 3) }
-  hold = pack_hold(edit rng, legs, scale.ballast)
-  answer = fill(Landscape { hangers, center, ground, hold }, spot, legs)
-  Puzzle.of(answer) else panic("every leg was cut from a word")
+  tiles = pack_hold(edit rng, legs, scale.ballast)
+  land = Landscape { hangers, center, ground, hold: tiles.map(tile => tile.letter) }
+  proof can_be_crossed(land)
+  Puzzle.of(fill(land, spot, legs, tiles)) else panic("every leg was cut from a word")
 }
 
 // The outermost columns always have legs, so that there is one on each side of any center.
 fn choose_legs(edit rng: Rng, theme: Theme, scale: Scale, height: Int) -> List<Leg> {
+  require lowest_answer <= height <= ceiling
+  claim are_level(result, scale.columns, height)
+  claim result.size == scale.legs and every leg in result { theme.words().has(leg.word) }
+  claim never panics
+
   inner = List.filled_by(scale.columns - 2, index => index + 1)
   columns = rng.sample(inner, scale.legs - 2) + [0, scale.columns - 1]
   words = rng.sample(theme.words().filter(word => word.size <= height), scale.legs)
   var legs = List<Leg>()
   for index, column in columns {
+    invariant legs.size == index and every at, leg in legs {
+      leg.column == columns[at]
+        and leg.word == words[at]
+        and leg.plot.level + leg.word.size == height
+    }
+
     legs.push(cut(edit rng, words[index], column, height, scale.widest_gap))
   }
 
@@ -56,6 +94,12 @@ fn choose_legs(edit rng: Rng, theme: Theme, scale: Scale, height: Int) -> List<L
 }
 
 fn cut(edit rng: Rng, word: Str, column: Int, height: Int, widest_gap: Int) -> Leg {
+  proved require is_word(word)
+    and shortest_word <= word.size <= height <= ceiling
+    and 2 <= widest_gap <= 3
+  claim result.column == column and result.word == word and result.plot.level + word.size == height
+  claim never panics
+
   level = height - word.size
   gap = min(rng.between(widest_gap - 1, widest_gap), word.size / 2)
   fixed = word.size - gap
@@ -64,14 +108,18 @@ fn cut(edit rng: Rng, word: Str, column: Int, height: Int, widest_gap: Int) -> L
   hanger = fixed - spire
   Leg {
     column,
+    word,
     hanger: word[..hanger],
-    filling: word[hanger..hanger + gap],
+    filling: letters(word[hanger..hanger + gap]),
     plot: Plot { level, spire: word[hanger + gap..] },
   }
 }
 
 // The other spires are endings of the theme's words too, so that they look just as promising.
 fn scatter_ground(edit rng: Rng, theme: Theme, scale: Scale) -> List<Plot> {
+  claim result.size == scale.plots and result.all(is_low)
+  claim never panics
+
   words = theme.words()
   var ground = List<Plot>()
   for _ in 0..scale.plots {
@@ -89,22 +137,56 @@ fn scatter_ground(edit rng: Rng, theme: Theme, scale: Scale) -> List<Plot> {
 }
 
 // The hold is in alphabetical order, which gives nothing away.
-fn pack_hold(edit rng: Rng, legs: [Leg], ballast: Int) -> List<Letter> {
-  var hold = rng.sample(letters("AEILNORST"), ballast)
-  for leg in legs { hold.append(letters(leg.filling)) }
-  hold.sorted()
-}
+fn pack_hold(edit rng: Rng, legs: [Leg], ballast: Size) -> List<Tile> {
+  proved require are_apart(legs)
+  claim is_hold_for(legs, result)
+  claim never panics
 
-fn fill(take land: Landscape, spot: Spot, legs: [Leg]) -> Landing {
-  var landing = Landing.at(land, spot) else panic("no spire reaches the lowest answer")
-  for leg in legs {
-    for row, letter in letters(leg.filling) {
-      tile = landing.spare_tile(letter) else panic("the hold was packed from these legs")
-      landing.put(tile, Slot { column: leg.column, row })
-    }
+  var tiles = List<Tile>()
+  for index, leg in legs {
+    invariant is_hold_for(legs[..index], tiles)
+
+    tiles.append(List.filled_by(leg.filling.size, row => Tile {
+      letter: leg.filling[row],
+      place: Slot { column: leg.column, row },
+    }))
   }
 
-  landing
+  unneeded = rng.sample(letters("AEILNORST"), ballast)
+  tiles.append(unneeded.map(letter => Tile { letter, place: none }))
+  tiles.sorted_by(tile => tile.letter)
+}
+
+// Puts every tile in its place, which makes each leg read as the word that it was cut from.
+fn fill(take land: Landscape, spot: Spot, legs: [Leg], tiles: [Tile]) -> Landing {
+  proved require 0 <= spot.offset <= land.last_offset() and lowest_answer <= spot.height <= ceiling
+  proved require 0 < land.center < land.hangers.size - 1
+  proved require are_level(legs, land.hangers.size, spot.height)
+  proved require are_set_up(legs, land.hangers, land.ground, spot.offset)
+  proved require is_hold_for(legs, tiles) and land.hold == tiles.map(tile => tile.letter)
+  claim is_perfect(result) and result.land == land
+  claim every leg in legs {
+    is_sound(result, leg.column) and reading(result, leg.column) == leg.word
+  }
+
+  claim never panics
+
+  places = tiles.map(tile => tile.place)
+  prove land.fits(spot)
+  prove every leg in legs { land.gap(spot, leg.column) == leg.filling.size }
+  prove are_allowed(land, spot, places)
+  answer = Landing.replay(land, spot, places) else panic("no spire reaches the lowest answer")
+  prove every leg in legs {
+    is_sound(answer, leg.column) and reading(answer, leg.column) == leg.word
+  } by {
+    prove every row, letter in leg.filling {
+      answer.letter_at(Slot { column: leg.column, row }) == letter
+    }
+
+    prove reading(answer, leg.column) == leg.word
+  }
+
+  answer
 }
 
 fn letters(text: Str) -> List<Letter> { text.bytes.map(byte => Letter(byte)) }

@@ -71,7 +71,8 @@ test "every word of every theme can be cut at every height" {
     for word in theme.words() {
       for height in max(word.size, lowest_answer)..=ceiling {
         leg = cut(edit rng, word, 0, height, rng.between(2, 3))
-        expect leg.hanger + leg.filling + leg.plot.spire == word and not leg.filling.is_empty()
+        expect concat([leg.hanger, leg.filling, leg.plot.spire]) == word.bytes
+          and not leg.filling.is_empty()
         expect 1 <= leg.hanger.size <= longest_piece and not leg.plot.spire.is_empty()
         expect leg.plot.level + leg.plot.spire.size <= highest_tip
       }

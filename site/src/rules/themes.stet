@@ -1,5 +1,6 @@
 // The countries that a kingdom can land in. Each has a subject, which is the player's clue, and the
 // words on that subject from which its landscapes are built.
+import ./words { is_word }
 
 pub type Climate = meadow | shore | forest | desert | snow | night
 
@@ -26,8 +27,39 @@ pub table Theme | title: Str             | subject: Str               | climate:
   greens        | "Harvest Terraces"     | "vegetables"               | :meadow
 }
 
+// A word must be long enough to cut in three. Even the lowest landing needs a word for each leg.
+pub const shortest_word = 4
+const short_word = 5
+const fewest_short_words = 6
+
+type Vocabulary { words: List<Text> }
+  claim are_usable(@words)
+
+fn are_usable(words: [Text]) -> Bool {
+  words.all(word => is_word(word) and word.size >= shortest_word)
+    and words.count(word => word.size <= short_word) >= fewest_short_words
+}
+
+// This is worked out as the page is built, so a theme that could spoil a landscape stops the build.
+const vocabularies = Theme.all.map(theme => vocabulary(theme))
+
+fn vocabulary(theme: Theme) -> Vocabulary {
+  words = word_lines(theme).words().list().map(word => word.upper_ascii())
+  if not are_usable(words) { panic("a theme needs built-in words, and enough short ones") }
+  Vocabulary { words }
+}
+
 pub fn Theme.words(self) -> List<Text> {
-  word_lines(self).words().list().map(word => word.upper_ascii())
+  claim are_usable(result)
+  claim never panics
+
+  vocabularies[Int(self)].list()
+}
+
+fn Vocabulary.list(self) -> List<Text> {
+  claim are_usable(result)
+
+  @words
 }
 
 fn word_lines(theme: Theme) -> Str {
