@@ -1,5 +1,7 @@
 import test_tabs { BrowserTab, css, role, wait }
-import ./playing { drawn_letters, middle, open_at_the_answer, point_to, position, press_all }
+import ./playing {
+  cell, cell_size, drawn_letters, middle, open_at_the_answer, point_to, position, press_all,
+}
 
 with test_tabs
 
@@ -89,4 +91,40 @@ test "a double click on Land doesn't fall through to the button that takes its p
   tab.pointer_down()
   tab.pointer_up()
   expect tab.is_visible("The Glittering Coast")
+}
+
+test "the cursor stays where it was while the kingdom is down" {
+  tab = land_after("l i")
+  tab.click("K__I, unfinished")
+  tab.click("Take off again")
+  tab.press("a")
+  expect drawn_letters(tab) == "LIA__"
+}
+
+test "a tile that is still being carried when the kingdom lands changes nothing" {
+  tab = open_at_the_answer()
+  press_all(tab, "l i")
+  ((x, y), (to_x, to_y)) = (middle(tab, "Place W"), middle(tab, cell(4, 0)))
+  tab.finger_down(css("#game"), x, y)
+  tab.finger_move(css("#game"), to_x, to_y)
+  press_all(tab, "enter")
+  tab.finger_up()
+  expect heading(tab) == "It tips to the right"
+  tab.click("Take off again")
+  tab.press("a")
+  expect drawn_letters(tab) == "LIA__"
+}
+
+test "landing in the middle of a drag ends the drag where it is" {
+  tab = open_at_the_answer()
+  size = cell_size(tab)
+  (x, y) = middle(tab, css(".crest"))
+  tab.finger_down(css("#game"), x, y)
+  tab.finger_move(css("#game"), x - size, y)
+  tab.press("enter")
+  tab.finger_move(css("#game"), x - 2.0 * size, y)
+  tab.cancel_touch()
+  expect position(tab) == "plot 3 at height 6" and heading(tab) == "Down with a crunch"
+  tab.reload()
+  expect position(tab) == "plot 3 at height 6"
 }

@@ -18,6 +18,10 @@ pub data Plot { level: Row, spire: Letters }
 pub data Spot { offset: Int, height: Int }
 Spot is Json
 
+pub fn Spot.beside(self, right: Int, up: Int) -> Spot {
+  Spot { offset: @offset + right, height: @height + up }
+}
+
 pub data Landscape {
   // The letters that hang from each of the kingdom's columns, which may be none.
   hangers: List<Letters>,

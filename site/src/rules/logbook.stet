@@ -9,6 +9,8 @@ import ./place { Place, Stop }
 pub data Draft { spot: Spot, places: List<Slot?> }
 Draft is Json
 
+pub fn Draft.of(landing: Landing) -> Draft { Draft { spot: landing.spot, places: landing.places } }
+
 pub data Logbook {
   best: Map<Text, Stars> = Map(),
   drafts: Map<Text, Draft> = Map(),
@@ -42,7 +44,7 @@ pub fn Logbook.keep_draft(edit self, code: Str, landing: Landing) {
   claim @resumes_as(code, landing)
   claim every other, draft in old @drafts { other == code or @drafts.get(other) == draft }
 
-  @drafts[code] = Draft { spot: landing.spot, places: landing.places }
+  @drafts[code] = Draft.of(landing)
 }
 
 // A draft may have been edited by hand, so it's replayed as moves, which the rules can refuse.

@@ -1,0 +1,78 @@
+import ./cursor { slots }
+import ./place { Stop }
+
+type Step = Int where -2 <= it <= 2
+
+// A tile and a cell are picked by their positions, so that most moves are allowed.
+type Move =
+  | nudge(Step, Step)
+  | put(u8, u8)
+  | take_back(u8)
+  | clear
+  | begin_drag
+  | drag_by(Step, Step)
+  | end_drag
+  | cancel_drag
+  | land
+  | take_off
+  | undo
+
+fn cell(landing: Landing, number: u8) -> Slot {
+  cells = slots(landing)
+  cells.get(Int(number) % (cells.size + 1)) else Slot { column: 9, row: 9 }
+}
+
+fn make(edit play: Play, move: Move) {
+  match move {
+    :nudge(right, up) => play.fly_to(play.landing.spot.beside(right, up))
+    :put(tile, at) => play.put(Int(tile) % play.landing.places.size, cell(play.landing, at))
+    :take_back(at) => play.take_back(cell(play.landing, at))
+    :clear => play.take_all_back()
+    :begin_drag => if play.before_drag is none { play.begin_drag() }
+    :drag_by(right, up) => play.drag_by(right, up)
+    :end_drag => play.end_drag()
+    :cancel_drag => play.cancel_drag()
+    :land => play.land()
+    :take_off => play.take_off()
+    :undo => play.undo()
+  }
+}
+
+test "Undo goes back through every landing that the player stopped at" (
+  stop: Stop,
+  moves: List<Move>,
+) {
+  var play = Play.open(:voyage(stop), Logbook {})
+  var trail: List<Landing> = [play.landing]
+  for move in moves {
+    before = copy play
+    make(edit play, move)
+    if before.is_down or play.before_drag is not none { continue }
+
+    // A move lets go of a kingdom that is being dragged, which is a step of its own.
+    if move != :cancel_drag and trail.last() != before.landing { trail.push(before.landing) }
+    if move == :undo and trail.size > 1 { _ = trail.pop() }
+    if move != :undo and trail.last() != play.landing { trail.push(play.landing) }
+    expect trail.last() == play.landing and play.can_undo() == (trail.size > 1)
+  }
+
+  play.cancel_drag()
+  play.take_off()
+  for landing in reverse trail {
+    expect play.landing == landing
+    play.undo()
+  }
+
+  expect play.landing == play.puzzle.start() and not play.can_undo()
+}
+
+test "a kingdom that is down can't be picked up or dragged" {
+  var play = Play.open(:voyage(:second), Logbook {})
+  play.begin_drag()
+  play.drag_by(1, -1)
+  play.land()
+  play.begin_drag()
+  play.drag_by(-1, 0)
+  play.cancel_drag()
+  expect play.is_down and play.landing.spot == Spot { offset: 3, height: 6 }
+}
