@@ -10,7 +10,13 @@ import ./panels/hold { CarriedTile }
 import ./panels/ledger { Ledger }
 import ./panels/menu { Menu }
 import ./panels/verdict { Verdict }
+import ./rules/logbook { Logbook }
+import ./rules/play { Play }
 import ./scene/scene { Scene }
+
+// Whatever handler is added, only landing brings the kingdom down or records stars.
+claim never uses Play.land except [game.land]
+claim never uses Logbook.record_landing except [game.land]
 
 view Page() {
   <main

@@ -12,7 +12,7 @@ import ./rules/place { Place }
 import ./rules/play { Play }
 import ./sound
 
-live saved = storage.slot("logbook", Logbook {})
+live saved = storage.slot("logbook", Logbook())
 pub live logbook = @saved.value
 
 live addressed = Place.from_code(router.query("land") else "")
@@ -136,15 +136,15 @@ pub fn take_hint() {
   }
 
   code = @place.code()
-  @saved.change(it => it.hints.get_or_insert(code, 0) += 1)
+  @saved.change(it => it.count_hint(code))
 }
 
 pub fn land() {
   if @is_down { return }
   end_drag()
   @play.land()
-  (code, earned) = (@place.code(), stars(@landing))
-  @saved.change(it => it.award(code, earned))
+  (landed, earned) = (@play, stars(@landing))
+  @saved.change(it => it.record_landing(landed))
   if earned > 0 { sound.fanfare(earned) } else { sound.crash() }
   @notice = none
 }
@@ -168,6 +168,6 @@ fn change(make_move: fn(edit Play)) {
 }
 
 fn save_draft() {
-  (code, left) = (@place.code(), @landing)
-  @saved.change(it => it.keep_draft(code, left))
+  current = @play
+  @saved.change(it => it.keep_draft(current))
 }

@@ -1,4 +1,4 @@
-import ./samples { home, hovering, spell }
+import ./samples { home, hovering }
 
 test "the voyage goes on from the first stop with no stars" {
   var logbook = Logbook {}
@@ -24,12 +24,24 @@ test "any draft at all can be resumed" (draft: Draft) {
 }
 
 test "a landing that is kept comes back from storage just as it was left" {
-  var landing = hovering()
-  landing.fly_to(Spot { offset: 2, height: 6 })
-  spell(edit landing, 3, "TAN")
-  var logbook = Logbook {}
-  logbook.keep_draft("here", landing)
+  var play = Play.open(:voyage(:second), Logbook())
+  play.fly_to(Spot { offset: 3, height: 6 })
+  play.put(4, Slot { column: 4, row: 1 })
+  var logbook = Logbook()
+  logbook.keep_draft(play)
   stored = json.decode<Logbook>(json.encode(logbook))
-  expect stored.resume("here", hovering()) == landing
-  expect stored.resume("elsewhere", hovering()) == hovering()
+  expect Play.open(:voyage(:second), stored).landing == play.landing and not play.landing.is_bare()
+  expect Play.open(:voyage(:third), stored).landing == Place.voyage(:third).puzzle().start()
+}
+
+test "a perfect landing earns nothing until the kingdom is down" {
+  var play = Play.open(:voyage(:second), Logbook()), logbook = Logbook()
+  answer = copy play.puzzle.answer
+  play.fly_to(answer.spot)
+  for tile, place in answer.places { play.put(tile, place else continue) }
+  logbook.record_landing(play)
+  expect logbook.best.is_empty()
+  play.land()
+  logbook.record_landing(play)
+  expect logbook.best.keys() == ["voyage-2"] and logbook.stars_at("voyage-2") == 3
 }

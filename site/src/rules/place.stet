@@ -79,6 +79,9 @@ pub fn Place.from_code(code: Str) -> Place? {
   :uncharted(try Scale.from_name(kind), number)
 }
 
+// A link leads back to its place, so no two places share their stars or their draft.
+pub proof fn codes_read_back(place: Place) { claim Place.from_code(place.code()) == place }
+
 pub fn Place.caption(self) -> Text {
   match self {
     :voyage(stop) => "Landing {stop.number()} of {Stop.all.size}"

@@ -42,7 +42,7 @@ test "Undo goes back through every landing that the player stopped at" (
   stop: Stop,
   moves: List<Move>,
 ) {
-  var play = Play.open(:voyage(stop), Logbook {})
+  var play = Play.open(:voyage(stop), Logbook())
   var trail: List<Landing> = [play.landing]
   for move in moves {
     before = copy play
@@ -67,7 +67,7 @@ test "Undo goes back through every landing that the player stopped at" (
 }
 
 test "a kingdom that is down can't be picked up or dragged" {
-  var play = Play.open(:voyage(:second), Logbook {})
+  var play = Play.open(:voyage(:second), Logbook())
   play.begin_drag()
   play.drag_by(1, -1)
   play.land()
