@@ -3,7 +3,6 @@ import router
 import storage
 import ./rules/balance { outcome, stars }
 import ./rules/cursor as cursors
-import ./rules/hint { next_hint }
 import ./rules/landing { Slot }
 import ./rules/landscape { Letter }
 import ./rules/legs { is_sound }
@@ -124,7 +123,7 @@ pub fn clear_gaps() { change(it => it.take_all_back()) }
 
 pub fn take_hint() {
   if @is_down { return }
-  match next_hint(@play.puzzle, @landing) else return {
+  match @play.hint() else return {
     :fly_to(spot) => {
       change(it => it.fly_to(spot))
       @notice = "The navigator takes the helm. Every leg can be a word here."

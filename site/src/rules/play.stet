@@ -1,6 +1,7 @@
 // A visit to one place: the landing being worked on, and every move that a player can make there.
 import extra/undo
 import ./cursor { next_empty }
+import ./hint { Hint, next_hint }
 import ./landing { Landing, Slot }
 import ./landscape { Spot }
 import ./logbook { Draft, Logbook }
@@ -40,6 +41,8 @@ pub fn Play.open(place: Place, logbook: Logbook) -> Play {
 }
 
 pub fn Play.can_undo(self) -> Bool { @history.can_undo() }
+
+pub fn Play.hint(self) -> Hint? { next_hint(@puzzle, @landing) }
 
 pub fn Play.fly_to(edit self, spot: Spot) {
   claim old @is_down or @landing == flown(old @landing, spot)
@@ -169,6 +172,7 @@ fn emptied(take landing: Landing, slot: Slot) -> Landing {
 // Undo brings back the spot and every letter, whatever the step was.
 pub fn undo_takes_back_a_step(take play: Play, next: Landing) -> Bool {
   claim result
+  claim never panics
 
   before = copy play.landing
   if play.is_down or next.land != before.land or next == before { return true }
@@ -180,6 +184,7 @@ pub fn undo_takes_back_a_step(take play: Play, next: Landing) -> Bool {
 // A whole drag is one step.
 pub fn undo_takes_back_a_drag(take play: Play) -> Bool {
   claim result
+  claim never panics
 
   before = copy play.before_drag else return true
   if not play.end_drag() { return true }

@@ -1,0 +1,84 @@
+// Why the navigator always has a next step, and always gets nearer to the answer.
+part of hint
+
+spec fn wrong_cells(landing: Landing, answer: Landing) -> Int {
+  answer.places.count(place => place is some(slot) and is_wrong(landing, answer, slot))
+}
+
+proof fn fewer_cells_are_wrong(before: Landing, after: Landing, answer: Landing, slot: Slot) {
+  require answer.places.has(some(slot))
+  require is_wrong(before, answer, slot) and not is_wrong(after, answer, slot)
+  require every cell: Slot {
+    is_wrong(before, answer, cell) or not is_wrong(after, answer, cell)
+  }
+
+  claim wrong_cells(after, answer) < wrong_cells(before, answer)
+}
+
+proof fn a_perfect_landing_is_full(answer: Landing, slot: Slot) {
+  require is_perfect(answer) and answer.has_slot(slot)
+  claim answer.places.has(some(slot))
+
+  prove is_whole(answer, slot.column)
+  prove answer.places.has(some(Slot { column: slot.column, row: slot.row }))
+}
+
+proof fn an_unsound_leg_has_a_wrong_cell(landing: Landing, answer: Landing) {
+  require landing.land == answer.land and landing.spot == answer.spot
+  require is_perfect(answer) and not is_perfect(landing)
+  claim any slot: Slot {
+    landing.has_slot(slot)
+      and is_wrong(landing, answer, slot)
+      and not is_sound(landing, slot.column)
+  }
+
+  prove any column in 0..answer.land.hangers.size {
+    is_sound(answer, column) and not is_sound(landing, column)
+  }
+
+  prove every column in 0..answer.land.hangers.size {
+    if is_sound(answer, column) and not is_sound(landing, column) {
+      any row in 0..landing.gap(column) { is_wrong(landing, answer, Slot { column, row }) }
+    }
+  } by {
+    if every row in 0..landing.gap(column) { not is_wrong(landing, answer, Slot { column, row }) } {
+      prove reading(landing, column) == reading(answer, column)
+    }
+  }
+}
+
+// Both have the same tiles. If each with this letter were in a cell that wants it, they would fill
+// all of those cells, and this one too.
+proof fn a_missing_letter_is_misplaced(
+  landing: Landing,
+  answer: Landing,
+  slot: Slot,
+  letter: Letter,
+) {
+  require landing.land == answer.land and landing.spare_tile(letter) is none
+  require answer.letter_at(slot) == letter and is_wrong(landing, answer, slot)
+  claim any cell: Slot {
+    landing.letter_at(cell) == letter and is_wrong(landing, answer, cell)
+  }
+
+  if every cell: Slot {
+    landing.letter_at(cell) != letter or not is_wrong(landing, answer, cell)
+  } {
+    tiles = range_list(0, landing.places.size).filter(tile => landing.land.hold.get(tile) == letter)
+    prove every tile in tiles {
+      landing.places[tile] is some(cell)
+        and landing.letter_at(cell) == letter
+        and answer.letter_at(cell) == letter
+    }
+
+    prove every tile in tiles { tiles.has(twin(landing, answer, tile)) }
+    prove tiles.all_distinct(tile => tile)
+    pigeonhole(tiles, tile => twin(landing, answer, tile), tiles)
+    prove tiles.has(answer.tile_at(slot) else -1)
+  }
+}
+
+// The tile that the answer has where the player has put this one.
+spec fn twin(landing: Landing, answer: Landing, tile: Int) -> Int {
+  answer.places.find(landing.places.get(tile) else none) else -1
+}
