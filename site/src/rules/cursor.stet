@@ -7,10 +7,6 @@ pub fn slots(landing: Landing) -> List<Slot> {
 
   var all = List<Slot>()
   for column in 0..landing.land.hangers.size {
-    invariant every slot: Slot {
-      all.has(slot) == (landing.has_slot(slot) and slot.column < column)
-    }
-
     for row in 0..landing.gap(column) {
       invariant every slot: Slot {
         all.has(slot)

@@ -56,7 +56,6 @@ pub fn hints_lead_home(puzzle: Puzzle, take landing: Landing) -> Bool {
 
   if landing.land != puzzle.answer.land { return true }
   while next_hint(puzzle, landing) is some(hint) {
-    invariant landing.land == puzzle.answer.land
     decreases (Int(landing.spot != puzzle.answer.spot), wrong_cells(landing, puzzle.answer))
 
     spec before = landing

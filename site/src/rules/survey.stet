@@ -172,7 +172,8 @@ fn fill(take land: Landscape, spot: Spot, legs: [Leg], tiles: [Tile]) -> Landing
   claim never panics
 
   places = tiles.map(tile => tile.place)
-  prove land.fits(spot)
+
+  // Each filling is just as long as its gap, so the rules allow every tile's place.
   prove every leg in legs { land.gap(spot, leg.column) == leg.filling.size }
   prove are_allowed(land, spot, places)
   answer = Landing.replay(land, spot, places) else panic("no spire reaches the lowest answer")

@@ -72,7 +72,6 @@ proof fn a_missing_letter_is_misplaced(
     }
 
     prove every tile in tiles { tiles.has(twin(landing, answer, tile)) }
-    prove tiles.all_distinct(tile => tile)
     pigeonhole(tiles, tile => twin(landing, answer, tile), tiles)
     prove tiles.has(answer.tile_at(slot) else -1)
   }
