@@ -61,3 +61,13 @@ test "a touch that is interrupted leaves the tile where it was" {
   tab.tap("Place A")
   expect drawn_letters(tab) == "LA___"
 }
+
+test "a press that slips a little is still a tap" {
+  tab = open_at_the_answer()
+  (x, y) = middle(tab, "Place L")
+  point_to(tab, x, y)
+  tab.pointer_down()
+  point_to(tab, x + 4.0, y)
+  tab.pointer_up()
+  expect drawn_letters(tab) == "L____"
+}

@@ -1,4 +1,4 @@
-import test_tabs { css }
+import test_tabs { css, open_tab }
 import ./playing {
   advice, cell, drawn_letters, open_at_the_answer, position, press_all, spare_letters,
 }
@@ -67,4 +67,17 @@ test "Space doesn't press a button that was clicked, but does press one that was
   tab.focus("Place W")
   tab.press("space")
   expect drawn_letters(tab) == "__AW_" and tab.is_focused("Take back W")
+}
+
+test "a letter that has no gap to go in stays in the hold, and the advice says why" {
+  tab = open_tab("/?land=voyage-1")
+  press_all(tab, "right right down down backspace space e")
+  expect drawn_letters(tab) == "" and spare_letters(tab) == "EER"
+  expect advice(tab) == "There are no gaps to fill here. Try raising the kingdom."
+}
+
+test "a move forgets the cursor, so typing starts again at the first gap" {
+  tab = open_at_the_answer()
+  press_all(tab, "space space up down l")
+  expect drawn_letters(tab) == "L____"
 }

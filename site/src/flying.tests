@@ -1,5 +1,8 @@
 import test_tabs { css, open_tab }
-import ./playing { cell_size, drawn_gaps, middle, open_orchard, point_to, position, press_all }
+import ./playing {
+  cell_size, drawn_gaps, drawn_letters, middle, open_at_the_answer, open_orchard, point_to,
+  position, press_all,
+}
 
 with test_tabs
 
@@ -63,4 +66,21 @@ test "a touch that is interrupted puts the kingdom back, and a second finger is 
   expect position(tab) == "plot 4 at height 7"
   tab.cancel_touch()
   expect position(tab) == "plot 3 at height 7" and tab.is_disabled("Undo")
+}
+
+test "a drag that comes back loses no letters, and one that doesn't is saved" {
+  tab = open_at_the_answer()
+  press_all(tab, "l i")
+  size = cell_size(tab)
+  (x, y) = middle(tab, css(".crest"))
+  point_to(tab, x, y)
+  tab.pointer_down()
+  point_to(tab, x, y - size)
+  expect drawn_letters(tab) == "________"
+  point_to(tab, x, y)
+  expect drawn_letters(tab) == "LI___"
+  point_to(tab, x - size, y)
+  tab.pointer_up()
+  tab.reload()
+  expect position(tab) == "plot 3 at height 6"
 }

@@ -128,3 +128,21 @@ test "landing in the middle of a drag ends the drag where it is" {
   tab.reload()
   expect position(tab) == "plot 3 at height 6"
 }
+
+test "Undo takes off again, and takes back no letter" {
+  tab = land_after("l i")
+  tab.press("ctrl+z")
+  expect tab.is_visible(role(:button, "Land")) and drawn_letters(tab) == "LI___"
+}
+
+test "a hint that is asked for while the kingdom is down isn't given or counted" {
+  tab = land_after("l i space i w")
+  tab.press("?")
+  expect drawn_letters(tab) == "LI_IW" and tab.texts(css(".score small")) == ["with no hints"]
+}
+
+test "the picture turns on the outer edge of the leg that the kingdom tips on" {
+  (keys, pivot) = each(("l i", 40), ("l i a", 120), ("space a i w", 80), ("space space i w", 160))
+  style = land_after(keys).attribute(css("#landed"), "style") else ""
+  expect style.contains("transform-origin: {pivot}px")
+}

@@ -69,3 +69,30 @@ test "the voyage has an ending, and leads on to uncharted lands of the same size
   tab.click("Fly on")
   expect tab.address().starts_with("/?land=capital-") and tab.count(css(".reading")) == 6
 }
+
+test "going back while the kingdom is down takes neither its stars nor its steps along" {
+  tab = open_tab("/?land=voyage-1")
+  press_all(tab, "right down e e r enter enter right down l i space i w enter")
+  expect best(tab) == 2
+  tab.back()
+  expect tab.is_visible("Clover Downs") and tab.is_disabled("Undo")
+  press_all(tab, "delete enter")
+  expect tab.is_visible("Down with a crunch") and best(tab) == 3
+  tab.forward()
+  expect best(tab) == 2 and drawn_letters(tab) == "LI_IW" and tab.is_disabled("Undo")
+}
+
+test "a logbook that an earlier visit saved is read in full" {
+  tab = open_blank_tab()
+  tab.store(
+    :local,
+    "logbook",
+    `{"best": {"voyage-2": 1}, "hints": {"voyage-2": 4}, "drafts": {"voyage-2": {`
+      + `"spot": {"offset": 3, "height": 6}, `
+      + `"places": [null, {"column": 0, "row": 1}, null, {"column": 0, "row": 0}, null]}}}`,
+  )
+  tab.visit("/?land=voyage-2")
+  expect best(tab) == 1 and drawn_letters(tab) == "LI___"
+  press_all(tab, "a i w enter")
+  expect tab.texts(css(".score small")) == ["with 4 hints"]
+}

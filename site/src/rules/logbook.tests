@@ -6,6 +6,8 @@ test "the voyage goes on from the first stop with no stars" {
   logbook.award("voyage-1", 1)
   logbook.award("voyage-3", 3)
   expect logbook.next_stop() == :second
+  for stop in Stop.all { logbook.award(Place.voyage(stop).code(), 2) }
+  expect logbook.next_stop() == :twelfth and logbook.voyage_stars() == 25
 }
 
 test "a draft that breaks the rules keeps only the moves that they allow" {
