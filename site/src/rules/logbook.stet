@@ -17,8 +17,9 @@ pub type Logbook {
   drafts: Map<Text, Draft> = Map(),
   hints: Map<Text, u32> = Map(),
 }
-  // Stars come only from a landing.
+  // Stars come only from a landing, and a draft is only ever replaced by a newer one.
   claim every pub method except [record_landing] { identical(@best, old @best) }
+  claim every pub method except [keep_draft] { identical(@drafts, old @drafts) }
 
 pub Logbook is Json
 
