@@ -52,6 +52,7 @@ pub fn Play.fly_to(edit self, spot: Spot) {
 
 pub fn Play.put(edit self, tile: Int, slot: Slot) {
   claim old @is_down or @landing == with_tile(old @landing, tile, slot)
+  claim old @is_down or @chosen == (next_empty(@landing, slot) else slot)
 
   if @is_down { return }
   @step_to(with_tile(@landing, tile, slot))
