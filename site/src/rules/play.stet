@@ -170,14 +170,24 @@ fn emptied(take landing: Landing, slot: Slot) -> Landing {
   landing
 }
 
+pub type Step = flight(Spot) | placing(tile: Int, slot: Slot) | emptying(Slot) | clearing
+
 // Undo brings back the spot and every letter, whatever the step was.
-pub fn undo_takes_back_a_step(take play: Play, next: Landing) -> Bool {
+pub fn undo_takes_back_a_step(take play: Play, step: Step) -> Bool {
   claim result
   claim never panics
 
   before = copy play.landing
-  if play.is_down or next.land != before.land or next == before { return true }
-  play.step_to(next)
+  match step {
+    :flight(spot) => play.fly_to(spot)
+    :placing(tile, slot) => play.put(tile, slot)
+    :emptying(slot) => play.take_back(slot)
+    :clearing => play.take_all_back()
+  }
+
+  if play.landing == before { return true }
+  prove play.before_drag is none and not play.is_down and play.landing.land == before.land
+  prove last_step(play.history) == Draft.of(before) by { cases step }
   play.undo()
   play.landing == before
 }
@@ -191,4 +201,10 @@ pub fn undo_takes_back_a_drag(take play: Play) -> Bool {
   if not play.end_drag() { return true }
   play.undo()
   play.landing == before
+}
+
+// For the proof above, which can't read the history's own fields.
+fn last_step(take history: undo.History<Draft>) -> Draft? {
+  var draft = Draft { spot: Spot { offset: 0, height: 0 }, places: [] }
+  if history.undo(edit draft) { draft } else { none }
 }

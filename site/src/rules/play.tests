@@ -1,16 +1,16 @@
 import ./cursor { slots }
 import ./place { Stop }
 
-type Step = Int where -2 <= it <= 2
+type Cells = Int where -2 <= it <= 2
 
 // A tile and a cell are picked by their positions, so that most moves are allowed.
 type Move =
-  | nudge(Step, Step)
+  | nudge(Cells, Cells)
   | put(u8, u8)
   | take_back(u8)
   | clear
   | begin_drag
-  | drag_by(Step, Step)
+  | drag_by(Cells, Cells)
   | end_drag
   | cancel_drag
   | land
