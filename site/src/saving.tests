@@ -1,5 +1,5 @@
 import test_tabs { BrowserTab, css, open_blank_tab, open_tab }
-import ./playing { drawn_letters, open_at_the_answer, position, press_all }
+import ./playing { drawn_letters, open_at_the_answer, open_orchard, position, press_all }
 
 with test_tabs
 
@@ -49,6 +49,15 @@ test "two tabs that play at once keep each other's stars" {
   farm.reload()
   orchard.reload()
   expect best(farm) == 3 and best(orchard) == 3
+}
+
+test "a key in a tab that was left open doesn't wipe the letters that were placed in another" {
+  left_open = open_orchard()
+  tab = open_at_the_answer()
+  press_all(tab, "l i a i")
+  left_open.press("ctrl+z")
+  tab.reload()
+  expect position(tab) == "plot 4 at height 6" and drawn_letters(tab) == "LIAI_"
 }
 
 test "the game can be played with a damaged logbook and nowhere to save" {
