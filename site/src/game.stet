@@ -11,7 +11,7 @@ import ./rules/place { Place }
 import ./rules/play { Play }
 import ./sound
 
-live saved = storage.slot("logbook", Logbook())
+live saved = storage.slot("logbook", Logbook(), on.outside_change: catch_up())
 pub live logbook = @saved.value
 
 live addressed = Place.from_code(router.query("land") else "")
@@ -49,6 +49,13 @@ task follow_address {
 fn open(wanted: Place) {
   @play = Play.open(wanted, @logbook)
   @notice = none
+}
+
+// Each move saves the whole landing, so a tab that fell behind would wipe another's work.
+fn catch_up() {
+  landing_before = copy @landing
+  @play.catch_up(@logbook)
+  if @landing != landing_before { @notice = none }
 }
 
 pub fn can_nudge(right: Int, up: Int) -> Bool {
@@ -148,7 +155,10 @@ pub fn land() {
   @notice = none
 }
 
-pub fn take_off() { @play.take_off() }
+pub fn take_off() {
+  @play.take_off()
+  catch_up()
+}
 
 pub fn undo_step() {
   if @is_down { return take_off() }

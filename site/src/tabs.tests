@@ -1,6 +1,7 @@
 // Several tabs share one logbook.
-import test_tabs { BrowserTab, css, open_blank_tab }
-import ./playing { drawn_letters, position }
+import random
+import test_tabs { BrowserTab, css, open_blank_tab, open_tab }
+import ./playing { drawn_letters, position, press_all }
 
 with test_tabs
 
@@ -14,8 +15,6 @@ table Move | key: Str {
   clear    | "delete"
   land     | "enter"
 }
-
-type Turns = List<(Bool, Move)> where it.size <= 12
 
 // With no sound to make, the page can run in the simulated browser, which is much quicker.
 fn open_muted(browser: Str) -> BrowserTab {
@@ -34,11 +33,13 @@ fn make(tab: BrowserTab, move: Move) {
 
 fn shown(tab: BrowserTab) -> Text { "{position(tab)} {drawn_letters(tab)}" }
 
-test "moves that are shared between two tabs come to the same as in one" (turns: Turns) {
+test "moves that are shared between two tabs come to the same as in one" {
   set_time_limit(120s)
+  var rng = random.new(each(0..4))
   (first, second, alone) = (open_muted("shared"), open_muted("shared"), open_muted("alone"))
-  for (is_first, move) in turns {
-    (tab, other) = if is_first { (first, second) } else { (second, first) }
+  for _ in 0..60 {
+    move = Move.all[rng.below(Move.all.size)]
+    (tab, other) = if rng.below(2) == 0 { (first, second) } else { (second, first) }
     before = shown(other)
     make(tab, move)
     make(alone, move)
@@ -47,4 +48,24 @@ test "moves that are shared between two tabs come to the same as in one" (turns:
   }
 
   expect shown(open_muted("shared")) == shown(alone)
+}
+
+test "Undo can't erase another tab's letters, but outlasts its moves in another landscape" {
+  tab = open_muted("shared")
+  press_all(tab, "right down l")
+  open_tab("/?land=voyage-1", browser: "shared").press("right")
+  expect drawn_letters(tab) == "L____" and tab.is_enabled("Undo")
+  open_muted("shared").press("i")
+  tab.press("ctrl+z")
+  expect drawn_letters(tab) == "LI___" and tab.is_disabled("Undo")
+}
+
+test "letters that couldn't be saved aren't given up for the older ones that were" {
+  tab = open_muted("shared")
+  press_all(tab, "right down l")
+  tab.set_storage_full(true)
+  press_all(tab, "i a")
+  tab.set_storage_full(false)
+  open_tab("/?land=voyage-1", browser: "shared").press("right")
+  expect drawn_letters(tab) == "LIA__"
 }

@@ -40,6 +40,26 @@ pub fn Play.open(place: Place, logbook: Logbook) -> Play {
   Play { place, puzzle, landing: logbook.resume(place.code(), puzzle.start()) }
 }
 
+// The landing that belongs in the logbook. A drag doesn't count until it ends.
+fn Play.settled(self) -> Landing { @before_drag else @landing }
+
+// Takes up what another tab has done here. Undo starts afresh, or it would erase that work.
+pub fn Play.catch_up(edit self, logbook: Logbook) {
+  claim every kept: Landing {
+    if kept.land == old @landing.land and logbook.resumes_as(@place.code(), kept) {
+      if old @is_down or kept == old @settled() {
+        identical(self, old self)
+      } else {
+        @landing == kept and @before_drag is none and not @can_undo()
+      }
+    }
+  }
+
+  kept = logbook.resume(@place.code(), @settled())
+  if @is_down or kept == @settled() { return }
+  self = Play { place: @place, puzzle: @puzzle, landing: kept }
+}
+
 pub fn Play.can_undo(self) -> Bool { @history.can_undo() }
 
 pub fn Play.hint(self) -> Hint? { next_hint(@puzzle, @landing) }
