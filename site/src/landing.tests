@@ -93,6 +93,21 @@ test "a double click on Land doesn't fall through to the button that takes its p
   expect tab.is_visible("The Glittering Coast")
 }
 
+test "a double click on Take off again doesn't fall through to the helm" {
+  tab = open_at_the_answer()
+  tab.resize(390, 844)
+  press_all(tab, "l i a i w enter")
+  (x, y) = middle(tab, "Take off again")
+  point_to(tab, x + 45.0, y)
+  for _ in 0..2 {
+    tab.pointer_down()
+    tab.pointer_up()
+    wait(100ms)
+  }
+
+  expect position(tab) == "plot 4 at height 6" and drawn_letters(tab) == "LIAIW"
+}
+
 test "the cursor stays where it was while the kingdom is down" {
   tab = land_after("l i")
   tab.click("K__I, unfinished")
