@@ -1,0 +1,64 @@
+// A click that changes what is under the pointer mustn't leave its echo to press what comes next.
+import test_tabs { BrowserTab, css, open_tab, wait }
+
+with test_tabs
+
+fn state(tab: BrowserTab) -> Text {
+  logbook = tab.stored(:local, "logbook") else ""
+  "{tab.address()} {tab.count(css(".verdict"))} {tab.count(css("dialog"))} {logbook}"
+}
+
+fn click_here(tab: BrowserTab) {
+  tab.pointer_down()
+  tab.pointer_up()
+  wait(100ms)
+}
+
+// `across` is how far along the target the pointer is, from 0 to 1.
+fn expect_one_press(tab: BrowserTab, target: Str, across: F64) {
+  wait(600ms)
+  tab.hover(target)
+  box = tab.bounding_box(target)
+  tab.point_at(target, box.width * across, box.height / 2.0)
+  before = state(tab)
+  click_here(tab)
+  after = state(tab)
+  click_here(tab)
+  expect after != before and state(tab) == after
+}
+
+// The last two stops, with every gap full, so that there are many letters to disturb.
+fn open_solved(width: Int, height: Int) -> BrowserTab {
+  tab = open_tab("/")
+  tab.resize(width, height)
+  for stop in [12, 11] {
+    tab.visit("/?land=voyage-{stop}")
+    for _ in 0..17 { tab.press("?") }
+  }
+
+  tab
+}
+
+test "a double click on Land or a verdict's button does what one click does" {
+  set_time_limit(120s)
+  (width, height) = each((390, 844), (844, 390), (1280, 800))
+  tab = open_solved(width, height)
+  for across in [0.15, 0.5, 0.85] {
+    expect_one_press(tab, "Land", across)
+    expect_one_press(tab, "Take off again", across)
+    tab.press("enter")
+    expect_one_press(tab, "Fly on", across)
+    tab.back()
+  }
+}
+
+test "a double click that closes the atlas doesn't reach the game behind it" {
+  set_time_limit(120s)
+  (width, height) = each((390, 844), (1280, 800))
+  tab = open_solved(width, height)
+  cards = List.filled_by(12, index => css(".cards > :nth-child({index + 1})"))
+  for target in cards + [css("dialog [aria-label=Close]")] {
+    tab.click(css(".menu [aria-label=Atlas]"))
+    expect_one_press(tab, target, 0.5)
+  }
+}
