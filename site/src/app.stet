@@ -9,6 +9,7 @@ import ./panels/controls { Controls }
 import ./panels/hold { CarriedTile }
 import ./panels/ledger { Ledger }
 import ./panels/menu { Menu }
+import ./panels/presses { EchoCover }
 import ./panels/verdict { Verdict }
 import ./rules/logbook { Logbook }
 import ./rules/play { Play }
@@ -36,6 +37,7 @@ view Page() {
     <Controls/>
     if game.verdict is some(outcome) { <Verdict outcome={outcome}/> }
     <CarriedTile/>
+    <EchoCover/>
     <toasts.ToastList/>
     <tooltips.Tooltips/>
   </main>

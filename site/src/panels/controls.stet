@@ -5,7 +5,7 @@ import ../keys
 import ../rules/balance { is_perfect }
 import ./advice { Advice }
 import ./hold { Hold }
-import ./presses { is_fresh }
+import ./presses { absorb_echo }
 
 pub view Controls() {
   // A click leaves the keys to the game. Someone who tabbed to a button keeps their place.
@@ -31,14 +31,20 @@ pub view Controls() {
       <Control
         label="Hint"
         disabled={is_perfect(game.landing)}
-        on.click={if is_fresh(event) { game.take_hint() }}
+        on.click={
+          game.take_hint()
+          absorb_echo(event)
+        }
       >
         <Icon name={icons.lightbulb}/>
       </Control>
       <button
         class="land gold"
         class.ready={is_perfect(game.landing)}
-        on.click={if is_fresh(event) { game.land() }}
+        on.click={
+          game.land()
+          absorb_echo(event)
+        }
       >
         "Land"
       </button>

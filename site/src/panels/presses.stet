@@ -1,24 +1,35 @@
-// The controls and the verdict take each other's place, so the second half of a double click or a
-// double tap can fall on a button that wasn't there for the first.
+// Some clicks change what is under the pointer, so the second half of a double click or a double
+// tap could fall on a control that wasn't there for the first. A phone doesn't count its taps, so
+// that point of the screen is covered for a moment, whatever comes to be under it.
 
-const double_click_ms = 400.0
-const double_click_pixels = 12.0
+const double_click_time = 400ms
 
-data Click { x: F64, y: F64, time: F64 }
+data Point { x: F64, y: F64 }
 
-var last: Click? = none
+var covered: Point? = none
 
-// Whether this click is meant. A phone doesn't count its taps, so this goes by time and place.
-pub fn is_fresh(event: PointerEvent) -> Bool {
+pub fn absorb_echo(event: PointerEvent) {
   is_from_keyboard = event.click_count == 0
-  if is_from_keyboard { return true }
-  click = Click { x: event.client_x, y: event.client_y, time: event.time_stamp }
-  if @last is some(before) and is_echo(before, click) { return false }
-  @last = click
-  true
+  if not is_from_keyboard { cover(Point { x: event.client_x, y: event.client_y }) }
 }
 
-fn is_echo(first: Click, second: Click) -> Bool {
-  second.time - first.time < double_click_ms
-    and (second.x - first.x).hypot(second.y - first.y) < double_click_pixels
+action cover(point: Point) {
+  restart if running
+
+  @covered = point
+  await sleep(double_click_time)
+  @covered = none
+}
+
+// Pressing it doesn't even move the focus.
+pub view EchoCover() {
+  point = @covered else return
+
+  <div
+    class="cover"
+    role="presentation"
+    style.left="{point.x}px"
+    style.top="{point.y}px"
+    on.mousedown.prevent={}
+  ></div>
 }

@@ -4,7 +4,7 @@ import ../game
 import ../keys
 import ../rules/balance { Outcome, idle_legs, stars }
 import ../travel
-import ./presses { is_fresh }
+import ./presses { absorb_echo }
 import ./sharing { help_taken }
 import ./star_row { StarRow }
 
@@ -16,11 +16,11 @@ pub view Verdict(outcome: Outcome) {
       <div class="score"><StarRow earned={stars(game.landing)}/><small>{help_taken()}</small></div>
     }
     <div role="alert"><h2>{heading}</h2><p>{detail}</p></div>
-    <div class="choices">
+    <div class="choices" on.click={absorb_echo(event)}>
       <button
         class={if outcome == :stands { "control worded" } else { "gold" }}
         autofocus={outcome != :stands}
-        on.click={if is_fresh(event) { take_off() }}
+        on.click={take_off()}
       >
         "Take off again"
       </button>
@@ -29,11 +29,11 @@ pub view Verdict(outcome: Outcome) {
           class="control"
           aria-label="Share"
           data-tip="Share"
-          on.click={if is_fresh(event) { sharing.share() }}
+          on.click={sharing.share()}
         >
           <Icon name={icons.share_2}/>
         </button>
-        <button class="gold" autofocus on.click={if is_fresh(event) { fly_on() }}>
+        <button class="gold" autofocus on.click={fly_on()}>
           "Fly on"
         </button>
       }
