@@ -22,3 +22,11 @@ test "the page says when the hold has letters to spare" {
   expect open_tab("/?land=voyage-8").is_visible("It can be done with letters to spare.")
   expect not open_tab("/?land=voyage-7").is_visible("It can be done with letters to spare.")
 }
+
+test "Enter lands the kingdom after a click on Mute, and doesn't turn the sound back on" {
+  tab = open_tab("/")
+  tab.click(role(:button, "Mute"))
+  tab.press("enter")
+  expect tab.attribute(role(:button, "Mute"), "aria-pressed") == "true"
+  expect tab.is_visible("Down with a crunch")
+}
