@@ -9,7 +9,8 @@ type Opened = atlas | help
 pub view Menu() {
   var opened: Opened? = none
 
-  <nav class="menu" aria-label="Game">
+  // A click doesn't take the focus, so Enter and Space stay with the game, even after a dialog.
+  <nav class="menu" aria-label="Game" on.mousedown.prevent={}>
     <button aria-label="Atlas" on.click={@opened = :atlas}>
       <Icon name={icons.map}/>
       <span>"Atlas"</span>
