@@ -81,3 +81,10 @@ test "a move forgets the cursor, so typing starts again at the first gap" {
   press_all(tab, "space space up down l")
   expect drawn_letters(tab) == "L____"
 }
+
+test "with every leg over water, the advice isn't to raise a kingdom that is at its highest" {
+  tab = open_tab("/?land=hamlet-3")
+  tab.click(css(".spare:first-child"))
+  expect drawn_letters(tab) == "" and tab.is_disabled("Raise")
+  expect advice(tab) == "There are no gaps to fill here. Try sliding the kingdom."
+}
