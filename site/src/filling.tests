@@ -1,6 +1,6 @@
 import test_tabs { css, open_tab }
 import ./playing {
-  advice, cell, drawn_letters, open_at_the_answer, position, press_all, spare_letters,
+  advice, cell, drawn_letters, open_at_the_answer, open_muted, position, press_all, spare_letters,
 }
 
 with test_tabs
@@ -87,4 +87,20 @@ test "with every leg over water, the advice isn't to raise a kingdom that is at 
   tab.click(css(".spare:first-child"))
   expect drawn_letters(tab) == "" and tab.is_disabled("Raise")
   expect advice(tab) == "There are no gaps to fill here. Try sliding the kingdom."
+}
+
+test "where there are no gaps, the advice is to raise the kingdom exactly when that opens one" {
+  tab = open_muted("hamlet-{each(0..24)}")
+  press_all(tab, "left left left")
+  for _ in 0..4 {
+    while tab.is_enabled("Lower") { tab.press("down") }
+    if drawn_letters(tab) == "" {
+      tab.click(css(".spare:first-child"))
+      is_told_to_raise = advice(tab).contains("raising")
+      while tab.is_enabled("Raise") { tab.press("up") }
+      expect is_told_to_raise == (drawn_letters(tab) != "")
+    }
+
+    tab.press("right")
+  }
 }

@@ -7,9 +7,17 @@
 //     plot    1   2   3   4   5   6   7   8   9
 //     spire   ~   CE  AR  VE  ~   PE  R   I   I
 //     level   0   0   0   1   0   1   2   2   2
-import test_tabs { BrowserTab, css, open_tab, wait }
+import test_tabs { BrowserTab, css, open_blank_tab, open_tab, wait }
 
 pub fn open_orchard() -> BrowserTab { open_tab("/?land=voyage-2") }
+
+// With no sound to make, the page can run in the simulated browser, which is much quicker.
+pub fn open_muted(code: Str, browser: Str = "tab") -> BrowserTab {
+  tab = open_blank_tab(browser: browser)
+  tab.store(:local, "muted", "true")
+  tab.visit("/?land={code}")
+  tab
+}
 
 pub fn press_all(tab: BrowserTab, keys: Str) {
   for key in keys.words() { tab.press(key) }

@@ -1,7 +1,7 @@
 // Several tabs share one logbook.
 import random
-import test_tabs { BrowserTab, css, open_blank_tab, open_tab }
-import ./playing { drawn_letters, position, press_all }
+import test_tabs { BrowserTab, css, open_tab }
+import ./playing { drawn_letters, open_muted, position, press_all }
 
 with test_tabs
 
@@ -16,13 +16,7 @@ table Move | key: Str {
   land     | "enter"
 }
 
-// With no sound to make, the page can run in the simulated browser, which is much quicker.
-fn open_muted(browser: Str) -> BrowserTab {
-  tab = open_blank_tab(browser: browser)
-  tab.store(:local, "muted", "true")
-  tab.visit("/?land=voyage-2")
-  tab
-}
+fn open_in(browser: Str) -> BrowserTab { open_muted("voyage-2", browser: browser) }
 
 fn is_down(tab: BrowserTab) -> Bool { tab.count(css(".verdict")) > 0 }
 
@@ -36,7 +30,7 @@ fn shown(tab: BrowserTab) -> Text { "{position(tab)} {drawn_letters(tab)}" }
 test "moves that are shared between two tabs come to the same as in one" {
   set_time_limit(120s)
   var rng = random.new(each(0..4))
-  (first, second, alone) = (open_muted("shared"), open_muted("shared"), open_muted("alone"))
+  (first, second, alone) = (open_in("shared"), open_in("shared"), open_in("alone"))
   for _ in 0..60 {
     move = Move.all[rng.below(Move.all.size)]
     (tab, other) = if rng.below(2) == 0 { (first, second) } else { (second, first) }
@@ -47,21 +41,21 @@ test "moves that are shared between two tabs come to the same as in one" {
     expect shown(other) == if is_down(other) { before } else { shown(alone) }
   }
 
-  expect shown(open_muted("shared")) == shown(alone)
+  expect shown(open_in("shared")) == shown(alone)
 }
 
 test "Undo can't erase another tab's letters, but outlasts its moves in another landscape" {
-  tab = open_muted("shared")
+  tab = open_in("shared")
   press_all(tab, "right down l")
   open_tab("/?land=voyage-1", browser: "shared").press("right")
   expect drawn_letters(tab) == "L____" and tab.is_enabled("Undo")
-  open_muted("shared").press("i")
+  open_in("shared").press("i")
   tab.press("ctrl+z")
   expect drawn_letters(tab) == "LI___" and tab.is_disabled("Undo")
 }
 
 test "letters that couldn't be saved aren't given up for the older ones that were" {
-  tab = open_muted("shared")
+  tab = open_in("shared")
   press_all(tab, "right down l")
   tab.set_storage_full(true)
   press_all(tab, "i a")
