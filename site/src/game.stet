@@ -99,7 +99,8 @@ pub fn play_tile(tile: Int) {
   if @cursor is some(slot) {
     put(tile, slot)
   } else {
-    @notice = "There are no gaps to fill here. Try raising the kingdom."
+    remedy = if @landing.has_gaps_at_ceiling() { "raising" } else { "sliding" }
+    @notice = "There are no gaps to fill here. Try {remedy} the kingdom."
   }
 }
 

@@ -1,6 +1,6 @@
 // A landing in progress: where the kingdom hovers, and where each spare letter has been put.
 import json { Json }
-import ./landscape { Landscape, Letter, Spot }
+import ./landscape { Landscape, Letter, Spot, ceiling }
 
 // One cell of a gap. Rows count down from the last hanging letter.
 pub data Slot { column: Int, row: Int }
@@ -74,6 +74,11 @@ pub fn Landing.is_bare(self) -> Bool { @places.all(place => place is none) }
 pub fn Landing.gap(self, column: Int) -> Int { @land.gap(@spot, column) }
 
 pub fn Landing.has_slot(self, slot: Slot) -> Bool { 0 <= slot.row < @gap(slot.column) }
+
+// If not, no height over these plots has a gap.
+pub fn Landing.has_gaps_at_ceiling(self) -> Bool {
+  any column in 0..@land.hangers.size { @land.gap(Spot { ..@spot, height: ceiling }, column) > 0 }
+}
 
 pub fn Landing.tile_at(self, slot: Slot) -> Int? { @places.find(some(slot)) }
 
