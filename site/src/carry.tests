@@ -71,3 +71,23 @@ test "a press that slips a little is still a tap" {
   tab.pointer_up()
   expect drawn_letters(tab) == "L____"
 }
+
+// The orchard, with LIA in its gaps, is one step back from the farm, which has EE in its own.
+fn open_after_the_orchard() -> BrowserTab {
+  tab = open_at_the_answer()
+  press_all(tab, "l i a")
+  tab.click("Atlas")
+  tab.click(css(".cards > :first-child"))
+  press_all(tab, "right down e e")
+  tab
+}
+
+test "a tile that is being carried when the player goes back takes no letter from that landscape" {
+  tab = open_after_the_orchard()
+  move_to(tab, cell(0, 0))
+  tab.pointer_down()
+  move_to(tab, css(".brief"))
+  tab.back()
+  tab.pointer_up()
+  expect drawn_letters(tab) == "LIA__"
+}
