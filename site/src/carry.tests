@@ -91,3 +91,18 @@ test "a tile that is being carried when the player goes back takes no letter fro
   tab.pointer_up()
   expect drawn_letters(tab) == "LIA__"
 }
+
+test "nothing that was picked up in one landscape can be put down in another" {
+  set_time_limit(120s)
+  held = each(css(".spare:last-child"), cell(0, 1), css(".crest"))
+  has_moved = each(true, false)
+  tab = open_after_the_orchard()
+  move_to(tab, held)
+  tab.pointer_down()
+  if has_moved { move_to(tab, css(".brief")) }
+  tab.back()
+  move_to(tab, cell(4, 0))
+  expect tab.count(css(".carried, .lifted, #kingdom.held")) == 0
+  tab.pointer_up()
+  expect drawn_letters(tab) == "LIA__" and tab.is_disabled("Undo")
+}
