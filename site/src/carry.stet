@@ -16,6 +16,16 @@ pub var carried: Carried? = none
 // The browser follows a drag with a click, which mustn't count as a tap.
 var was_dragged = false
 
+// A tile is a position in one landscape's hold, and would be another letter in the next.
+task leave_behind {
+  restart on game.place
+
+  // Letting go isn't a tap either.
+  if @press is not none { @was_dragged = true }
+  @press = none
+  @carried = none
+}
+
 pub fn is_tap(event: PointerEvent) -> Bool { event.click_count == 0 or not @was_dragged }
 
 // An empty cell has no tile, but pressing it still begins a new tap.
