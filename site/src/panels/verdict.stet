@@ -25,17 +25,10 @@ pub view Verdict(outcome: Outcome) {
         "Take off again"
       </button>
       if outcome == :stands {
-        <button
-          class="control"
-          aria-label="Share"
-          data-tip="Share"
-          on.click={sharing.share()}
-        >
+        <button class="control" aria-label="Share" data-tip="Share" on.click={sharing.share()}>
           <Icon name={icons.share_2}/>
         </button>
-        <button class="gold" autofocus on.click={fly_on()}>
-          "Fly on"
-        </button>
+        <button class="gold" autofocus on.click={fly_on()}>"Fly on"</button>
       }
     </div>
   </section>
