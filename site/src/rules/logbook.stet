@@ -17,7 +17,7 @@ pub type Logbook {
   drafts: Map<Text, Draft> = Map(),
   hints: Map<Text, u32> = Map(),
 }
-  // Stars come only from a landing, and a draft is only ever replaced by a newer one.
+  // Stars come only from a landing, and only keeping a draft changes the drafts.
   claim every pub method except [record_landing] { identical(@best, old @best) }
   claim every pub method except [keep_draft] { identical(@drafts, old @drafts) }
 

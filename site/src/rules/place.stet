@@ -1,6 +1,7 @@
 // Names each landscape that can be played. A name always gives the same puzzle, so it can be saved
 // or sent to a friend.
 import time { Date }
+import ./legs { reading }
 import ./puzzle { Puzzle }
 import ./survey { Scale, survey }
 import ./themes { Theme }
@@ -34,6 +35,11 @@ pub fn Place.puzzle(self) -> Puzzle {
   // Every stop, every date and every seed has one.
   claim never panics
   claim terminates
+
+  // Its answer fits the clue that this place shows.
+  claim every column, hanger in result.answer.land.hangers {
+    hanger.is_empty() or @theme().words().has(reading(result.answer, column))
+  }
 
   survey(@theme(), @scale(), @seed())
 }

@@ -1,5 +1,6 @@
 // A visit to one place: the landing being worked on, and every move that a player can make there.
 import extra/undo
+import ./balance { is_perfect }
 import ./cursor { next_empty }
 import ./hint { Hint, next_hint }
 import ./landing { Landing, Slot }
@@ -62,16 +63,25 @@ pub fn Play.catch_up(edit self, logbook: Logbook) {
 
 pub fn Play.can_undo(self) -> Bool { @history.can_undo() }
 
-pub fn Play.hint(self) -> Hint? { next_hint(@puzzle, @landing) }
+pub fn Play.hint(self) -> Hint? {
+  claim (result is none) == is_perfect(@landing)
+
+  next_hint(@puzzle, @landing)
+}
 
 pub fn Play.fly_to(edit self, spot: Spot) {
   claim old @is_down or @landing == flown(old @landing, spot)
+  claim old @is_down or @landing.spot == (@landing.land.nearest_spot(spot) else old @landing.spot)
 
   @step_to(flown(@landing, spot))
 }
 
 pub fn Play.put(edit self, tile: Int, slot: Slot) {
   claim old @is_down or @landing == with_tile(old @landing, tile, slot)
+  claim if not old @is_down and 0 <= tile < @landing.places.size and @landing.has_slot(slot) {
+    @landing.places[tile] == some(slot)
+  }
+
   claim old @is_down or @chosen == (next_empty(@landing, slot) else slot)
 
   if @is_down { return }
@@ -82,6 +92,9 @@ pub fn Play.put(edit self, tile: Int, slot: Slot) {
 // Empties a cell, and leaves the cursor there.
 pub fn Play.take_back(edit self, slot: Slot) {
   claim old @is_down or @landing == emptied(old @landing, slot)
+  claim old @is_down or every tile, place in old @landing.places {
+    @landing.places[tile] == if place == some(slot) { none } else { place }
+  }
 
   @step_to(emptied(@landing, slot))
   @point_at(slot)
