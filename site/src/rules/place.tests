@@ -1,6 +1,7 @@
 import fnv
 import json
 import ./legs { is_sound, reading }
+import ./samples { painted_lines }
 
 fn answer_words(place: Place) -> Text {
   answer = place.puzzle().answer
@@ -69,4 +70,17 @@ test "each day of a year has a different puzzle" {
   first = Date { year: 2027, month: 1, day: 1 }
   days = first.through(Date { year: 2027, month: 12, day: 31 })
   expect Set.of(days.map(day => answer_words(:daily(day)))).size == 365
+}
+
+fn named(code: Str) -> Place { Place.from_code(code) else panic("that code names no place") }
+
+test "the places that once spelled a rude word don't" {
+  (code, word) = each(
+    ("daily-2027-04-13", "COON"),
+    ("daily-2027-11-18", "SHIT"),
+    ("daily-2027-10-03", "ASS"),
+    ("town-26", "KKK"),
+    ("village-41", "COON"),
+  )
+  expect not painted_lines(named(code).puzzle().answer.land).any(line => line.contains(word))
 }

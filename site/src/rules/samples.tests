@@ -42,3 +42,36 @@ pub fn spell(edit landing: Landing, column: Int, text: Str) {
     expect landing.put(tile, Slot { column, row })
   }
 }
+
+// Paints the picture at each spot, with no letter placed, and gives all its rows and columns. It
+// shares no code with the rules.
+pub fn painted_lines(land: Landscape) -> List<Text> {
+  var lines = List<Text>()
+  for offset in 0..=land.ground.size - land.hangers.size {
+    for height in 0..=7 {
+      columns = painted_columns(land, offset, height) else continue
+      lines.extend(columns)
+      for row in 0..7 { lines.push(columns.map(column => Text(column[row..row + 1])).join("")) }
+    }
+  }
+
+  lines
+}
+
+// Each plot's seven rows from the top, with a space for air and a # for earth.
+fn painted_columns(land: Landscape, offset: Int, height: Int) -> List<Text>? {
+  var columns = List<Text>()
+  for index, plot in land.ground {
+    below = plot.spire + "#".repeat(plot.level)
+    above = if land.hangers.get(index - offset) is some(hanger) {
+      " ".repeat(7 - height) + hanger
+    } else {
+      ""
+    }
+
+    if above.size + below.size > 7 { return none }
+    columns.push(above + below.pad_start(7 - above.size))
+  }
+
+  columns
+}
