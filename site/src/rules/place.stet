@@ -3,6 +3,7 @@
 import time { Date }
 import ./legs { reading }
 import ./puzzle { Puzzle }
+import ./screening { is_clean }
 import ./survey { Scale, survey }
 import ./themes { Theme }
 
@@ -40,6 +41,9 @@ pub fn Place.puzzle(self) -> Puzzle {
   claim every column, hanger in result.answer.land.hangers {
     hanger.is_empty() or @theme().words().has(reading(result.answer, column))
   }
+
+  // Nothing rude is on show before the player places a letter.
+  claim is_clean(result.answer.land)
 
   survey(@theme(), @scale(), @seed())
 }

@@ -2,6 +2,7 @@ import fnv
 import json
 import ./legs { is_sound, reading }
 import ./samples { painted_lines }
+import ./screening { shows_unwelcome_word }
 
 fn answer_words(place: Place) -> Text {
   answer = place.puzzle().answer
@@ -83,4 +84,8 @@ test "the places that once spelled a rude word don't" {
     ("village-41", "COON"),
   )
   expect not painted_lines(named(code).puzzle().answer.land).any(line => line.contains(word))
+}
+
+test "no place shows an unwelcome word in its painted picture" (place: Place) {
+  expect not shows_unwelcome_word(place.puzzle().answer.land)
 }

@@ -51,7 +51,9 @@ pub fn painted_lines(land: Landscape) -> List<Text> {
     for height in 0..=7 {
       columns = painted_columns(land, offset, height) else continue
       lines.extend(columns)
-      for row in 0..7 { lines.push(columns.map(column => Text(column[row..row + 1])).join("")) }
+      for row in 0..7 {
+        lines.push(columns.map(column => Text(column[row..row + 1])).join(""))
+      }
     }
   }
 

@@ -1,0 +1,15 @@
+// The common English slurs and obscenities, which the game keeps out of its landscapes.
+
+// A change here also changes what the links to some places lead to.
+const listing = """
+  anal anus anuses arse arsed arses ass asses asshole bastard bitch bitched bitches bitchy blowjob
+  bollock boner boners boob boobies boobs bugger buggers buggery chink chinks clit cock cocks coolie
+  coon crap crapped crapper crappy cum cunt dago darkie darky dick dicks dildo dyke fag faggot fuck
+  gipsy gook gypsies gypsy heeb homo honky injun jap jism jizz kaffir kike kkk kraut lesbo mongol
+  mongols nazi negro nig nigga nigger paki penis penises piss pissed pisser pissers pisses pissing
+  poof poofs poofter porn porno prick pricks pussies pussy raghead rape rapist redskin retard sambo
+  shit skank slut spastic spaz spic squaw tit tits titties titty tosser tossers tranny turd turds
+  twat wank wanker wetback whitey whiteys whore wog wop yid
+  """
+
+pub const unwelcome_words: List<Text> = listing.words().list().map(word => word.upper_ascii())
