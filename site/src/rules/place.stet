@@ -1,6 +1,7 @@
 // Names each landscape that can be played. A name always gives the same puzzle, so it can be saved
 // or sent to a friend.
 import time { Date }
+import ./editions { clean_puzzle }
 import ./legs { reading }
 import ./puzzle { Puzzle }
 import ./screening { is_clean }
@@ -45,7 +46,11 @@ pub fn Place.puzzle(self) -> Puzzle {
   // Nothing rude is on show before the player places a letter.
   claim is_clean(result.answer.land)
 
-  survey(@theme(), @scale(), @seed())
+  // A landscape that never was rude stays as it was.
+  spec original = survey(@theme(), @scale(), @seed())
+  claim if is_clean(original.answer.land) { result == original }
+
+  clean_puzzle(@theme(), @scale(), @seed())
 }
 
 pub fn Place.theme(self) -> Theme {

@@ -1,5 +1,6 @@
 import fnv
 import json
+import ./editions { size_of }
 import ./legs { is_sound, reading }
 import ./samples { painted_lines }
 import ./screening { shows_unwelcome_word }
@@ -32,11 +33,11 @@ test "the voyage is the twelve puzzles that were picked for it" {
   ]
 }
 
-// A checksum of all that these places' puzzles hold.
-fn fingerprint(places: [Place]) -> u32 {
+// A checksum of all that these puzzles hold.
+fn fingerprint(puzzles: [Puzzle]) -> u32 {
   var text = ""
-  for place in places {
-    answer = place.puzzle().answer
+  for puzzle in puzzles {
+    answer = puzzle.answer
     text.add("{answer.land.hangers.join(",")} {answer.land.center} {json.encode(answer.spot)}")
     for plot in answer.land.ground { text.add(" {plot.level}{plot.spire}") }
     for tile, letter in answer.land.hold {
@@ -47,13 +48,20 @@ fn fingerprint(places: [Place]) -> u32 {
   fnv.hash_32(text)
 }
 
+fn first_edition(place: Place) -> Puzzle { survey(place.theme(), place.scale(), place.seed()) }
+
 // A link or a saved draft names only the place, so a new spire or a reordered hold would spoil it.
 test "every kind of place still leads to the very same landscape, hold and answer" {
-  expect fingerprint(Stop.all.map(stop => Place.voyage(stop))) == 3583112581
-  days = Date { year: 2027, month: 1, day: 1 }.through(Date { year: 2027, month: 3, day: 1 })
-  expect fingerprint(days.map(day => Place.daily(day))) == 4108123274
-  expect fingerprint(List.filled_by(500, n => Place.uncharted(Scale.all[n / 100], n * 1999)))
-    == 1932910041
+  expect fingerprint(Stop.all.map(stop => Place.voyage(stop).puzzle())) == 3583112581
+  dates = Date { year: 2027, month: 1, day: 1 }.through(Date { year: 2027, month: 3, day: 1 })
+  days = dates.map(day => Place.daily(day))
+  lands = List.filled_by(500, n => Place.uncharted(Scale.all[n / 100], n * 1999))
+  expect fingerprint(days.map(first_edition)) == 4108123274
+  expect fingerprint(lands.map(first_edition)) == 1932910041
+
+  // A few of these have a later edition.
+  expect fingerprint(days.map(place => place.puzzle())) == 2318861036
+  expect fingerprint(lands.map(place => place.puzzle())) == 3095563473
 }
 
 test "any place has a puzzle, and its code leads back to it" (place: Place) {
@@ -88,4 +96,13 @@ test "the places that once spelled a rude word don't" {
 
 test "no place shows an unwelcome word in its painted picture" (place: Place) {
   expect not shows_unwelcome_word(place.puzzle().answer.land)
+}
+
+test "a place gets another landscape only if its first was rude, and then one of the same size" {
+  for seed in 0..300 {
+    place = Place.uncharted(Scale.all[seed % 5], seed)
+    (first, puzzle) = (first_edition(place), place.puzzle())
+    expect (puzzle != first) == shows_unwelcome_word(first.answer.land)
+    expect size_of(puzzle) == size_of(first)
+  }
 }

@@ -1,9 +1,18 @@
 // Reads what a landscape spells by itself, before the player has placed a letter.
 import ./landscape { Landscape, Spot, ceiling }
-import ./unwelcome { unwelcome_words }
+import ./unwelcome { is_unwelcome }
 
 // One cell of the picture. Rows count up from the lowest ground.
 data Cell { plot: Int, row: Int }
+
+type Direction = down | across
+
+fn Cell.after(self, steps: Int, direction: Direction) -> Cell {
+  match direction {
+    :down => Cell { ..self, row: @row - steps }
+    :across => Cell { ..self, plot: @plot + steps }
+  }
+}
 
 // Whether the landscape shows no unwelcome word, wherever the kingdom is flown.
 pub fn is_clean(land: Landscape) -> Bool {
@@ -42,7 +51,15 @@ fn is_clean_at(land: Landscape, spot: Spot) -> Bool {
   claim result == every cell: Cell { not starts_unwelcome_word(land, spot, cell) }
 
   for plot, ground in land.ground {
+    invariant every seen: Cell {
+      if seen.plot < plot { not starts_unwelcome_word(land, spot, seen) }
+    }
+
     for row in 0..max(spot.height, ground.level + ground.spire.size) {
+      invariant every seen: Cell {
+        if seen.plot == plot and seen.row < row { not starts_unwelcome_word(land, spot, seen) }
+      }
+
       if starts_unwelcome_word(land, spot, Cell { plot, row }) { return false }
     }
   }
@@ -51,25 +68,47 @@ fn is_clean_at(land: Landscape, spot: Spot) -> Bool {
 }
 
 fn starts_unwelcome_word(land: Landscape, spot: Spot, cell: Cell) -> Bool {
-  first = letter_at(land, spot, cell) else return false
-  unwelcome_words.any(word => word.bytes.first() == first and spells(land, spot, cell, word))
+  proved require land.fits(spot)
+  claim if result { letter_at(land, spot, cell) is not none }
+
+  begins_badly(run_from(land, spot, cell, :down))
+    or begins_badly(run_from(land, spot, cell, :across))
 }
 
-// Whether the word runs from this cell, either downward or to the right.
-fn spells(land: Landscape, spot: Spot, from: Cell, word: Str) -> Bool {
-  (every step, letter in word.bytes {
-    letter_at(land, spot, Cell { ..from, row: from.row - step }) == letter
-  })
-    or every step, letter in word.bytes {
-      letter_at(land, spot, Cell { ..from, plot: from.plot + step }) == letter
-    }
+fn begins_badly(run: [u8]) -> Bool {
+  any size in 1..=run.size { is_unwelcome(run[..size]) }
+}
+
+// The unbroken run of letters that starts in this cell.
+fn run_from(land: Landscape, spot: Spot, from: Cell, direction: Direction) -> List<u8> {
+  proved require land.fits(spot)
+  claim every step, letter in result {
+    letter_at(land, spot, from.after(step, direction)) == letter
+  }
+
+  claim letter_at(land, spot, from.after(result.size, direction)) is none
+  claim never panics
+  claim terminates
+
+  var run = List<u8>()
+  while letter_at(land, spot, from.after(run.size, direction)) is some(letter) {
+    decreases land.ground.size - from.plot + from.row - run.size
+    invariant every step, seen in run { letter_at(land, spot, from.after(step, direction)) == seen }
+
+    run.push(letter)
+  }
+
+  run
 }
 
 // The letter of a spire or a hanger that is in this cell.
 fn letter_at(land: Landscape, spot: Spot, cell: Cell) -> u8? {
+  proved require land.fits(spot)
+
   plot = try land.ground.get(cell.plot)
   tip = plot.level + plot.spire.size
-  if cell.row < tip { return plot.spire.bytes.get(tip - 1 - cell.row) }
+  if cell.row < plot.level { return none }
+  if cell.row < tip { return plot.spire[tip - 1 - cell.row] }
   hanger = try land.hangers.get(cell.plot - spot.offset)
   hanger.bytes.get(spot.height - 1 - cell.row)
 }

@@ -1,6 +1,7 @@
 import random
 import ./landscape { Plot }
 import ./samples { painted_lines }
+import ./unwelcome { unwelcome_words }
 
 pub fn shows_unwelcome_word(land: Landscape) -> Bool {
   painted_lines(land).any(line => unwelcome_words.any(word => line.contains(word)))

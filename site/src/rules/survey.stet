@@ -33,7 +33,8 @@ type Leg { column: Int, word: Text, hanger: Letters, filling: List<Letter>, plot
 // A letter of the hold, and where the answer puts it.
 data Tile { letter: Letter, place: Slot? }
 
-pub fn survey(theme: Theme, scale: Scale, seed: Int) -> Puzzle {
+// Each edition of a seed is a different puzzle.
+pub fn survey(theme: Theme, scale: Scale, seed: Int, edition: Int = 0) -> Puzzle {
   // Every seed gives a puzzle.
   claim never panics
   claim terminates
@@ -47,7 +48,7 @@ pub fn survey(theme: Theme, scale: Scale, seed: Int) -> Puzzle {
     result.answer.land.fits(Spot { offset, height: ceiling })
   }
 
-  var rng = random.new(seed)
+  var rng = random.stream(seed, edition)
   offset = rng.between(0, scale.plots - scale.columns)
   spot = Spot { offset, height: rng.between(lowest_answer, ceiling) }
   legs = choose_legs(edit rng, theme, scale, spot.height)

@@ -1,6 +1,7 @@
 // The common English slurs and obscenities, which the game keeps out of its landscapes.
 
-// A change here also changes what the links to some places lead to.
+// Keep them in alphabetical order. A change here also changes what the links to some places lead
+// to.
 const listing = """
   anal anus anuses arse arsed arses ass asses asshole bastard bitch bitched bitches bitchy blowjob
   bollock boner boners boob boobies boobs bugger buggers buggery chink chinks clit cock cocks coolie
@@ -12,4 +13,17 @@ const listing = """
   twat wank wanker wetback whitey whiteys whore wog wop yid
   """
 
-pub const unwelcome_words: List<Text> = listing.words().list().map(word => word.upper_ascii())
+// A landscape has thousands of runs to look up. Most are too short to need it, and the rest are
+// searched for by halves.
+const shortest = 3
+type Searchable = List<Text> where it.is_sorted() and it.all(word => word.size >= shortest)
+
+pub const unwelcome_words: Searchable = listing.words().list().map(word => word.upper_ascii())
+
+pub fn is_unwelcome(letters: [u8]) -> Bool {
+  claim result == any word in unwelcome_words { word.bytes == letters }
+
+  if letters.size < shortest { return false }
+  nearest = unwelcome_words.get(unwelcome_words.partition_point(word => word.bytes < letters))
+  nearest?.bytes == letters
+}

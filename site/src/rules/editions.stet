@@ -1,0 +1,75 @@
+// Picks which edition of its seed a place gets: the first that shows no unwelcome word.
+import ./legs { reading }
+import ./puzzle { Puzzle }
+import ./screening { is_clean }
+import ./survey { Scale, survey }
+import ./themes { Theme }
+
+// About one landscape in 35 is turned down, so no place is likely to need this many.
+const most_editions = 20
+
+pub fn clean_puzzle(
+  theme: Theme,
+  scale: Scale,
+  seed: Int,
+  editions: Size = most_editions,
+) -> Puzzle {
+  claim suits(result, theme)
+
+  // A place is given another landscape only if it needs one.
+  spec first = survey(theme, scale, seed)
+  claim if editions > 0 and is_clean(first.answer.land) { result == first }
+  claim never panics
+  claim terminates
+
+  for edition in 0..editions {
+    puzzle = survey(theme, scale, seed, edition: edition)
+    if is_clean(puzzle.answer.land) { return puzzle }
+  }
+
+  reserves.puzzle(theme, scale)
+}
+
+// It shows no unwelcome word, and its answer fits the clue.
+pub spec fn suits(puzzle: Puzzle, theme: Theme) -> Bool {
+  is_clean(puzzle.answer.land) and every column, hanger in puzzle.answer.land.hangers {
+    hanger.is_empty() or theme.words().has(reading(puzzle.answer, column))
+  }
+}
+
+// A puzzle for each theme at each scale, so that the search has an answer however unlucky it is.
+type Reserves { puzzles: List<Puzzle> }
+  claim @puzzles.size == Theme.all.size * Scale.all.size
+  claim every index, puzzle in @puzzles { suits(puzzle, Theme.all[index / Scale.all.size]) }
+
+// These are found as the page is built.
+const reserves = Reserves.find()
+
+fn Reserves.find() -> Reserves {
+  var puzzles = List<Puzzle>()
+  for index in 0..Theme.all.size * Scale.all.size {
+    invariant puzzles.size == index
+    invariant every at, puzzle in puzzles { suits(puzzle, Theme.all[at / Scale.all.size]) }
+
+    puzzles.push(find_reserve(Theme.all[index / Scale.all.size], Scale.all[index % Scale.all.size]))
+  }
+
+  Reserves { puzzles }
+}
+
+fn find_reserve(theme: Theme, scale: Scale) -> Puzzle {
+  claim suits(result, theme)
+
+  for seed in 0..100 {
+    puzzle = survey(theme, scale, seed, edition: most_editions)
+    if is_clean(puzzle.answer.land) { return puzzle }
+  }
+
+  panic("a theme needs landscapes that show no unwelcome word")
+}
+
+fn Reserves.puzzle(self, theme: Theme, scale: Scale) -> Puzzle {
+  claim suits(result, theme)
+
+  @puzzles[Int(theme) * Scale.all.size + Int(scale)]
+}
