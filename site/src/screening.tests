@@ -1,6 +1,6 @@
 // The places whose first landscape spelled an unwelcome word.
-import test_tabs { css }
-import ./playing { open_muted }
+import test_tabs { css, open_blank_tab }
+import ./playing { drawn_letters, open_muted, position, press_all }
 
 with test_tabs
 
@@ -15,4 +15,25 @@ test "a place that was given another landscape keeps its clue, and its hints lea
   for _ in 0..16 { tab.press("?") }
   tab.press("enter")
   expect tab.is_visible("A perfect landing") and tab.count(css(".brief .earned")) == 3
+}
+
+// The draft is the answer to town-1153's first landscape. In its second, those tiles spell a slur.
+test "such a place keeps its stars, and starts afresh in place of its old unfinished landing" {
+  code = each("town-26", "town-1153")
+  cells = [(0, 0), (2, 1), (0, 1), (0, 2), (4, 1), (4, 0), (5, 0), (2, 0), (5, 1)]
+  places = cells.map(((column, row)) => "\{\"column\": {column}, \"row\": {row}}").join(", ")
+  draft = `{"spot": {"offset": 4, "height": 6}, "places": [` + places + "]}"
+  tab = open_blank_tab()
+  tab.store(:local, "logbook", "\{\"best\": \{\"{code}\": 2}, \"drafts\": \{\"{code}\": {draft}}}")
+  tab.visit("/?land={code}")
+  expect tab.count(css(".brief .earned")) == 2
+  expect tab.count(css(".spare.used")) == 0
+  expect position(tab) == position(open_muted(code, browser: "newcomer"))
+
+  // What is done in the new landscape is kept.
+  press_all(tab, "? ? ?")
+  (spot, letters) = (position(tab), drawn_letters(tab))
+  tab.reload()
+  expect position(tab) == spot and drawn_letters(tab) == letters
+  expect tab.count(css(".spare.used")) == 2 and tab.count(css(".brief .earned")) == 2
 }
