@@ -29,6 +29,8 @@ pub data Landscape {
   center: Int,
   ground: List<Plot>,
   hold: List<Letter>,
+  // This tells it from the other landscapes that its place has had.
+  edition: Int = 0,
 } where 0 <= center < hangers.size <= ground.size
 
 pub fn Landscape.last_offset(self) -> Int { @ground.size - @hangers.size }

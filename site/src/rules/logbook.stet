@@ -7,10 +7,12 @@ import ./place { Place, Stop }
 import ./play { Play }
 
 // A landing that was left part of the way through.
-pub data Draft { spot: Spot, places: List<Slot?> }
+pub data Draft { spot: Spot, places: List<Slot?>, edition: Int = 0 }
 Draft is Json
 
-pub fn Draft.of(landing: Landing) -> Draft { Draft { spot: landing.spot, places: landing.places } }
+pub fn Draft.of(landing: Landing) -> Draft {
+  Draft { spot: landing.spot, places: landing.places, edition: landing.land.edition }
+}
 
 pub type Logbook {
   pub readonly best: Map<Text, Stars> = Map(),
@@ -77,7 +79,11 @@ pub fn Logbook.keep_draft(edit self, play: Play) {
 // A draft may have been edited by hand, so it's replayed as moves, which the rules can refuse.
 pub fn Logbook.resume(self, code: Str, take start: Landing) -> Landing {
   claim result.land == start.land
-  claim if @drafts.get(code) is some(draft) and start.land.fits(draft.spot) {
+
+  // A draft for another edition is left, since its tiles are other letters here.
+  claim if @drafts.get(code) is some(draft)
+      and draft.edition == start.land.edition
+      and start.land.fits(draft.spot) {
     result == Landing.replay(start.land, draft.spot, draft.places)
   } else {
     result == start

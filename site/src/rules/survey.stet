@@ -39,6 +39,8 @@ pub fn survey(theme: Theme, scale: Scale, seed: Int, edition: Int = 0) -> Puzzle
   claim never panics
   claim terminates
 
+  claim result.answer.land.edition == edition
+
   // The clue is true, and no spire bars the way to the answer.
   claim every column, hanger in result.answer.land.hangers {
     hanger.is_empty() or theme.words().has(reading(result.answer, column))
@@ -65,7 +67,7 @@ pub fn survey(theme: Theme, scale: Scale, seed: Int, edition: Int = 0) -> Puzzle
 
   center = if scale.legs < 4 { scale.columns / 2 } else { rng.between(2, scale.columns - 3) }
   tiles = pack_hold(edit rng, legs, scale.ballast)
-  land = Landscape { hangers, center, ground, hold: tiles.map(tile => tile.letter) }
+  land = Landscape { hangers, center, ground, hold: tiles.map(tile => tile.letter), edition }
   proof can_be_crossed(land)
   Puzzle.of(fill(land, spot, legs, tiles)) else panic("every leg was cut from a word")
 }
