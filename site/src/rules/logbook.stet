@@ -90,6 +90,7 @@ pub fn Logbook.resume(self, code: Str, take start: Landing) -> Landing {
   }
 
   draft = @drafts.get(code) else return start
+  if draft.edition != start.land.edition { return start }
   Landing.replay(start.land, draft.spot, draft.places) else start
 }
 
