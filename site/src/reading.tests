@@ -1,5 +1,7 @@
-import test_tabs { css }
-import ./playing { advice, drawn_letters, open_at_the_answer, open_orchard, press_all }
+import test_tabs { BrowserTab, css }
+import ./playing {
+  advice, drawn_letters, open_at_the_answer, open_muted, open_orchard, position, press_all,
+}
 
 with test_tabs
 
@@ -44,4 +46,32 @@ test "the advice doesn't suggest filling the gaps while a leg is over water" {
   tab = open_orchard()
   press_all(tab, "down down")
   expect advice(tab) == "The gaps here take 3 letters, and the hold has 5. GR hangs over water."
+}
+
+// Flies to plot 2, and then down to this height.
+fn open_over_second_plot(code: Str, height: Int) -> BrowserTab {
+  tab = open_muted(code)
+  press_all(tab, "left left left left right")
+  for _ in height..7 { tab.press("down") }
+  expect position(tab) == "plot 2 at height {height}"
+  tab
+}
+
+test "SPELT bears weight" {
+  tab = open_over_second_plot("village-358", 5)
+  tab.press("l")
+  expect tab.is_visible("SPELT, sound")
+}
+
+test "TEL bears no weight" {
+  tab = open_over_second_plot("hamlet-184", 4)
+  tab.press("e")
+  expect tab.is_visible("TEL, not a word")
+}
+
+test "a spot where every leg is already a word earns three stars" {
+  tab = open_over_second_plot("hamlet-51", 6)
+  tab.press("enter")
+  expect tab.texts(css(".reading")) == ["LACE", "MOT"] and tab.count(css(".spare.used")) == 0
+  expect tab.is_visible("A perfect landing") and tab.count(css(".brief .earned")) == 3
 }

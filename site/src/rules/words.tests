@@ -28,3 +28,20 @@ test "a list that a lookup could miss a word in is refused" {
     expect Dictionary.of(list) is none
   }
 }
+
+test "slurs and scraps bear no weight, but a word that merely contains one does" {
+  refused =
+    "ASS PISSED GYPSY GYPSIES SPASTIC WHITEY WHITEYS MONGOL MONGOLS ABBREV ABBREVS OBS TEL SOC MUN"
+  for word in refused.words() { expect not is_word(word) }
+  for word in "BRASS GRAPE RACCOON TITLE PEACOCK SCRAP KNIGHT HOTEL JOBS".words() {
+    expect is_word(word)
+  }
+}
+
+test "British spellings, and the words of a fairy tale, are known" {
+  known = """
+    LEAPT DREAMT LEARNT LEANT SPELT SPILT SPOILT STOREY STOREYS AMONGST DRAUGHT PYJAMAS SULPHUR
+    WHISKY CHILLI GAOL KOI ORCA MAGE ELVEN
+    """
+  for word in known.words() { expect is_word(word) }
+}
