@@ -1,4 +1,5 @@
 // The built-in words: common English of two to seven letters, in capitals.
+import ./unwelcome { is_unwelcome }
 
 pub const longest_word = 7
 
@@ -12,6 +13,7 @@ const built_in =
 pub fn is_word(reading: Str) -> Bool {
   claim result == built_in.lists(reading)
   claim if result { has_word_shape(reading) }
+  claim if is_unwelcome(reading) { not result }
 
   built_in.has(reading)
 }
