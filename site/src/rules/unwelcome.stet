@@ -1,7 +1,6 @@
-// The common English slurs and obscenities, which the game keeps out of its landscapes.
+// The common English slurs and obscenities, which no landscape shows and no leg can stand on.
 
-// Keep them in alphabetical order. A change here also changes what the links to some places lead
-// to.
+// Keep them in alphabetical order. A change here can give some places another landscape.
 const listing = """
   anal anus anuses arse arsed arses ass asses asshole bastard bitch bitched bitches bitchy blowjob
   bollock boner boners boob boobies boobs bugger buggers buggery chink chinks clit cock cocks coolie

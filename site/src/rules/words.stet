@@ -6,9 +6,9 @@ pub const longest_word = 7
 // The file is in alphabetical order, with several words to a line.
 const word_list: Str = embed "words.txt"
 
-// This is worked out as the page is built, so a list that is out of order stops the build.
+// This is worked out as the page is built, so a list that has a fault stops the build.
 const built_in =
-  Dictionary.of(word_list) else panic("words.txt must be capitals, in alphabetical order")
+  Dictionary.of(word_list) else panic("words.txt must be capitals in order, and none unwelcome")
 
 pub fn is_word(reading: Str) -> Bool {
   claim result == built_in.lists(reading)
@@ -22,6 +22,8 @@ pub fn is_word(reading: Str) -> Bool {
 pub fn has_word_shape(text: Str) -> Bool {
   2 <= text.size <= longest_word and text.bytes.all(letter => letter is 'A'..='Z')
 }
+
+fn may_be_listed(word: Str) -> Bool { has_word_shape(word) and not is_unwelcome(word) }
 
 type Dictionary { lines: List<Str> }
   claim every index in 0..@lines.size { is_in_order(@lines[index], @lines.get(index + 1)) }
@@ -47,7 +49,7 @@ spec fn Dictionary.lists(self, word: Str) -> Bool {
 // Finds the one line that could have the word, as the guide words of a dictionary do.
 fn Dictionary.has(self, word: Str) -> Bool {
   claim result == @lists(word)
-  claim if result { has_word_shape(word) }
+  claim if result { may_be_listed(word) }
   claim never panics
 
   lines_before = @lines.partition_point(line => guide_word(line) <= word)
@@ -64,12 +66,12 @@ fn Dictionary.has(self, word: Str) -> Bool {
 
 fn guide_word(line: Str) -> Str { line.cut(' ').0 }
 
-// Every word on a line comes between its guide word and the next line's.
+// Every word on a line may be listed, and comes between its guide word and the next line's.
 fn is_in_order(line: Str, next: Str?) -> Bool {
   is_before(guide_word(line), next)
     and line.words()
       .list()
-      .all(word => has_word_shape(word) and guide_word(line) <= word and is_before(word, next))
+      .all(word => may_be_listed(word) and guide_word(line) <= word and is_before(word, next))
 }
 
 fn is_before(word: Str, line: Str?) -> Bool { word < guide_word(line else return true) }

@@ -45,3 +45,7 @@ test "British spellings, and the words of a fairy tale, are known" {
     """
   for word in known.words() { expect is_word(word) }
 }
+
+test "a list that has an unwelcome word is refused" {
+  expect Dictionary.of("BEE BRASS\nCAT") is not none and Dictionary.of("ASS BEE\nCAT") is none
+}

@@ -1,5 +1,5 @@
 AAH ABACK ABACUS ABAFT ABALONE ABANDON ABASE ABASED ABASES ABASH ABASHED ABASHES ABASING ABATE
-ABATED ABATES ABATING ABBE ABBES ABBESS ABBEY ABBEYS ABBOT ABBOTS ABBREV ABBREVS ABDOMEN ABDUCT
+ABATED ABATES ABATING ABBE ABBES ABBESS ABBEY ABBEYS ABBOT ABBOTS ABDOMEN ABDUCT
 ABDUCTS ABEAM ABED ABET ABETS ABETTED ABETTOR ABHOR ABHORS ABIDE ABIDES ABIDING ABILITY ABJECT
 ABJURE ABJURED ABJURER ABJURES ABLATE ABLATED ABLATES ABLAZE ABLE ABLER ABLEST ABLOOM ABLY ABOARD
 ABODE ABODES ABOLISH ABORT ABORTED ABORTS ABOUND ABOUNDS ABOUT ABOVE ABRADE ABRADED ABRADES ABREAST
@@ -43,9 +43,10 @@ ALUMNI ALUMNUS ALUMS ALWAYS AM AMALGAM AMASS AMASSED AMASSES AMATEUR AMATORY AMA
 AMAZING AMAZON AMAZONS AMBER AMBIENT AMBIT AMBLE AMBLED AMBLER AMBLERS AMBLES AMBLING AMBUSH AMEN
 AMEND AMENDED AMENDS AMENITY AMERCE AMERCED AMERCES AMIABLE AMIABLY AMID AMIDE AMIDES AMIGO AMIGOS
 AMINO AMISS AMITY AMMETER AMMO AMMONIA AMNESIA AMNESIC AMNESTY AMNION AMNIONS AMOEBA AMOEBAE AMOEBAS
-AMOEBIC AMOK AMONG AMORAL AMOROUS AMOUNT AMOUNTS AMOUR AMOURS AMP AMPERE AMPERES AMPHORA AMPLE
+AMOEBIC AMOK AMONG AMONGST AMORAL AMOROUS AMOUNT
+AMOUNTS AMOUR AMOURS AMP AMPERE AMPERES AMPHORA AMPLE
 AMPLER AMPLEST AMPLIFY AMPLY AMPS AMPULE AMPULES AMPUTEE AMULET AMULETS AMUSE AMUSED AMUSES AMUSING
-AMYLASE AN ANAGRAM ANAL ANALLY ANALOG ANALOGS ANALOGY ANALYST ANALYZE ANAPEST ANARCHY ANATOMY ANCHOR
+AMYLASE AN ANAGRAM ANALLY ANALOG ANALOGS ANALOGY ANALYST ANALYZE ANAPEST ANARCHY ANATOMY ANCHOR
 ANCHORS ANCHOVY ANCIENT AND ANDANTE ANDIRON ANDROID ANEMIA ANEMIC ANEMONE ANENT ANEW ANGEL ANGELIC
 ANGELS ANGER ANGERED ANGERS ANGINA ANGLE ANGLED ANGLER ANGLERS ANGLES ANGLING ANGORA ANGORAS ANGRIER
 ANGRILY ANGRY ANGST ANGUISH ANGULAR ANILINE ANIMAL ANIMALS ANIMATE ANIME ANIMISM ANIMIST ANIMUS
@@ -53,8 +54,8 @@ ANION ANIONIC ANIONS ANISE ANISEED ANKH ANKHS ANKLE ANKLES ANKLET ANKLETS ANNALS
 ANNELID ANNEX ANNEXED ANNEXES ANNOY ANNOYED ANNOYS ANNUAL ANNUALS ANNUITY ANNUL ANNULAR ANNULS ANODE
 ANODES ANODISE ANODIZE ANODYNE ANOINT ANOINTS ANOMALY ANON ANONS ANORAK ANORAKS ANOTHER ANSWER
 ANSWERS ANT ANTACID ANTE ANTED ANTEING ANTENNA ANTES ANTHEM ANTHEMS ANTHER ANTHERS ANTHILL ANTHRAX
-ANTI ANTIC ANTICS ANTIGEN ANTIQUE ANTIS ANTIWAR ANTLER ANTLERS ANTONYM ANTS ANTSIER ANTSY ANUS
-ANUSES ANVIL ANVILS ANXIETY ANXIOUS ANY ANYBODY ANYHOW ANYMORE ANYONE ANYTIME ANYWAY ANYWAYS ANYWISE
+ANTI ANTIC ANTICS ANTIGEN ANTIQUE ANTIS ANTIWAR ANTLER ANTLERS ANTONYM ANTS ANTSIER ANTSY
+ANVIL ANVILS ANXIETY ANXIOUS ANY ANYBODY ANYHOW ANYMORE ANYONE ANYTIME ANYWAY ANYWAYS ANYWISE
 AORTA AORTAS AORTIC APACE APART APATHY APATITE APE APED APELIKE APES APEX APEXES APHASIA APHASIC
 APHELIA APHID APHIDS APIARY APICAL APIECE APING APISH APISHLY APLENTY APLOMB APOGEE APOGEES APOLOGY
 APOSTLE APP APPALL APPALLS APPAREL APPEAL APPEALS APPEAR APPEARS APPEASE APPEND APPENDS APPLAUD
@@ -68,14 +69,14 @@ ARGYLE ARGYLES ARIA ARIAS ARID ARIDITY ARIDLY ARIGHT ARISE ARISEN ARISES ARISING
 ARMADAS ARMBAND ARMED ARMFUL ARMFULS ARMHOLE ARMIES ARMING ARMLET ARMLETS ARMLOAD ARMOR ARMORED
 ARMORER ARMORS ARMORY ARMOUR ARMOURS ARMOURY ARMPIT ARMPITS ARMREST ARMS ARMY AROMA AROMAS AROSE
 AROUND AROUSAL AROUSE AROUSED AROUSES ARRAIGN ARRANGE ARRANT ARRAS ARRASES ARRAY ARRAYED ARRAYS
-ARREARS ARREST ARRESTS ARRIVAL ARRIVE ARRIVED ARRIVES ARROW ARROWS ARROYO ARROYOS ARSED ARSENAL
+ARREARS ARREST ARRESTS ARRIVAL ARRIVE ARRIVED ARRIVES ARROW ARROWS ARROYO ARROYOS ARSENAL
 ARSENIC ARSING ARSON ART ARTERY ARTFUL ARTICLE ARTIER ARTIEST ARTISAN ARTIST ARTISTE ARTISTS ARTLESS
 ARTS ARTSIER ARTSY ARTWORK ARTY ARUGULA ARUM ARUMS AS ASCEND ASCENDS ASCENT ASCENTS ASCETIC ASCOT
 ASCOTS ASCRIBE ASEPTIC ASEXUAL ASH ASHAMED ASHCAN ASHCANS ASHED ASHEN ASHES ASHIER ASHIEST ASHING
 ASHLAR ASHLARS ASHORE ASHRAM ASHRAMS ASHTRAY ASHY ASIDE ASIDES ASININE ASK ASKANCE ASKED ASKEW
 ASKING ASKS ASLANT ASLEEP ASOCIAL ASP ASPECT ASPECTS ASPEN ASPENS ASPHALT ASPIC ASPICS ASPIRE
-ASPIRED ASPIRES ASPIRIN ASPS ASS ASSAIL ASSAILS ASSAULT ASSAY ASSAYED ASSAYER ASSAYS ASSENT ASSENTS
-ASSERT ASSERTS ASSES ASSESS ASSET ASSETS ASSIGN ASSIGNS ASSIST ASSISTS ASSIZE ASSIZES ASSORT ASSORTS
+ASPIRED ASPIRES ASPIRIN ASPS ASSAIL ASSAILS ASSAULT ASSAY ASSAYED ASSAYER ASSAYS ASSENT ASSENTS
+ASSERT ASSERTS ASSESS ASSET ASSETS ASSIGN ASSIGNS ASSIST ASSISTS ASSIZE ASSIZES ASSORT ASSORTS
 ASSUAGE ASSUME ASSUMED ASSUMES ASSURE ASSURED ASSURES ASTER ASTERN ASTERS ASTHMA ASTIR ASTOUND
 ASTRAL ASTRAY ASTRIDE ASTUTE ASTUTER ASUNDER ASYLUM ASYLUMS AT ATAVISM ATAVIST ATAXIA ATAXIC ATAXICS
 ATE ATELIER ATHEISM ATHEIST ATHIRST ATHLETE ATHWART ATILT ATISHOO ATLAS ATLASES ATOLL ATOLLS ATOM
@@ -115,7 +116,7 @@ BARONS BARONY BAROQUE BARQUE BARQUES BARRACK BARRAGE BARRE BARRED BARREL BARRELS
 BARRES BARRIER BARRING BARRIO BARRIOS BARROOM BARROW BARROWS BARS BARTER BARTERS BARYON BARYONS
 BASAL BASALLY BASALT BASE BASED BASELY BASEMAN BASEMEN BASER BASES BASEST BASH BASHED BASHES BASHFUL
 BASHING BASIC BASICS BASIL BASIN BASING BASINS BASIS BASK BASKED BASKET BASKETS BASKING BASKS BASQUE
-BASQUES BASS BASSES BASSET BASSETS BASSIST BASSO BASSOON BASSOS BAST BASTARD BASTE BASTED BASTER
+BASQUES BASS BASSES BASSET BASSETS BASSIST BASSO BASSOON BASSOS BAST BASTE BASTED BASTER
 BASTERS BASTES BASTING BASTION BAT BATCH BATCHED BATCHES BATE BATED BATES BATH BATHE BATHED BATHER
 BATHERS BATHES BATHING BATHMAT BATHOS BATHS BATHTUB BATIK BATIKS BATING BATISTE BATMAN BATMEN BATON
 BATONS BATS BATSMAN BATSMEN BATTED BATTEN BATTENS BATTER BATTERS BATTERY BATTIER BATTING BATTLE
@@ -155,8 +156,8 @@ BILLOW BILLOWS BILLOWY BILLS BILLY BIMBO BIMBOS BIN BINARY BIND BINDER BINDERS B
 BINGE BINGED BINGES BINGO BINMAN BINMEN BINNED BINNING BINS BIO BIOLOGY BIOMASS BIONIC BIONICS
 BIOPIC BIOPICS BIOPSY BIOS BIOTIN BIPED BIPEDAL BIPEDS BIPLANE BIPOLAR BIRCH BIRCHED BIRCHES BIRD
 BIRDED BIRDER BIRDERS BIRDIE BIRDIED BIRDIES BIRDING BIRDS BIRETTA BIRTH BIRTHED BIRTHER BIRTHS
-BISCUIT BISECT BISECTS BISHOP BISHOPS BISMUTH BISON BISQUE BISTRO BISTROS BIT BITCH BITCHED BITCHES
-BITCHY BITCOIN BITE BITER BITERS BITES BITING BITMAP BITMAPS BITS BITTEN BITTER BITTERN BITTERS
+BISCUIT BISECT BISECTS BISHOP BISHOPS BISMUTH BISON BISQUE BISTRO BISTROS BIT
+BITCOIN BITE BITER BITERS BITES BITING BITMAP BITMAPS BITS BITTEN BITTER BITTERN BITTERS
 BITTIER BITTY BITUMEN BIVALVE BIVOUAC BIZ BIZARRE BLAB BLABBED BLABBER BLABS BLACK BLACKED BLACKEN
 BLACKER BLACKLY BLACKS BLADDER BLADE BLADED BLADES BLAG BLAGGED BLAGS BLAH BLAHS BLAME BLAMED BLAMER
 BLAMES BLAMING BLAMMO BLANCH BLAND BLANDER BLANDLY BLANK BLANKED BLANKER BLANKET BLANKLY BLANKS
@@ -182,9 +183,9 @@ BOGYMAN BOGYMEN BOIL BOILED BOILER BOILERS BOILING BOILS BOINK BOINKED BOINKS BO
 BOLDEST BOLDLY BOLE BOLERO BOLEROS BOLES BOLIVAR BOLL BOLLARD BOLLIX BOLLS BOLOGNA BOLSHIE BOLSTER
 BOLT BOLTED BOLTING BOLTS BOLUS BOLUSES BOMB BOMBARD BOMBAST BOMBED BOMBER BOMBERS BOMBING BOMBS
 BONANZA BONBON BONBONS BONCE BONCES BOND BONDAGE BONDED BONDING BONDMAN BONDMEN BONDS BONE BONED
-BONER BONERS BONES BONFIRE BONG BONGED BONGING BONGO BONGOS BONGS BONIER BONIEST BONING BONITO
+BONES BONFIRE BONG BONGED BONGING BONGO BONGOS BONGS BONIER BONIEST BONING BONITO
 BONITOS BONK BONKED BONKERS BONKING BONKS BONNET BONNETS BONNIER BONNY BONOBO BONOBOS BONSAI BONUS
-BONUSES BONY BOO BOOB BOOBED BOOBIES BOOBING BOOBS BOOBY BOODLE BOODLES BOOED BOOGER BOOGERS BOOGIE
+BONUSES BONY BOO BOOBED BOOBING BOOBY BOODLE BOODLES BOOED BOOGER BOOGERS BOOGIE
 BOOGIED BOOGIES BOOHOO BOOHOOS BOOING BOOK BOOKED BOOKEND BOOKIE BOOKIES BOOKING BOOKISH BOOKLET
 BOOKS BOOM BOOMBOX BOOMED BOOMER BOOMERS BOOMING BOOMS BOON BOONIES BOONS BOOR BOORISH BOORS BOOS
 BOOST BOOSTED BOOSTER BOOSTS BOOT BOOTED BOOTEE BOOTEES BOOTH BOOTHS BOOTIES BOOTING BOOTLEG BOOTS
@@ -220,7 +221,7 @@ BRUNT BRUSH BRUSHED BRUSHES BRUSQUE BRUTAL BRUTE BRUTES BRUTISH BUB BUBBLE BUBBL
 BUBO BUBOES BUBS BUCK BUCKED BUCKET BUCKETS BUCKEYE BUCKING BUCKLE BUCKLED BUCKLER BUCKLES BUCKRAM
 BUCKS BUCKSAW BUCOLIC BUD BUDDED BUDDIES BUDDING BUDDY BUDGE BUDGED BUDGES BUDGET BUDGETS BUDGIE
 BUDGIES BUDGING BUDS BUFF BUFFALO BUFFED BUFFER BUFFERS BUFFET BUFFETS BUFFING BUFFOON BUFFS BUG
-BUGABOO BUGBEAR BUGGED BUGGER BUGGERS BUGGERY BUGGIER BUGGIES BUGGING BUGGY BUGLE BUGLED BUGLER
+BUGABOO BUGBEAR BUGGED BUGGIER BUGGIES BUGGING BUGGY BUGLE BUGLED BUGLER
 BUGLERS BUGLES BUGLING BUGS BUILD BUILDER BUILDS BUILDUP BUILT BUILTIN BULB BULBOUS BULBS BULGE
 BULGED BULGES BULGIER BULGING BULGY BULIMIA BULIMIC BULK BULKED BULKIER BULKING BULKS BULKY BULL
 BULLDOG BULLED BULLET BULLETS BULLIED BULLIES BULLING BULLION BULLISH BULLOCK BULLPEN BULLS BULLY
@@ -296,8 +297,9 @@ CHEESED CHEESES CHEESY CHEETAH CHEF CHEFS CHEMISE CHEMIST CHEMO CHEQUE CHERISH C
 CHERUB CHERUBS CHERVIL CHESS CHEST CHESTED CHESTS CHESTY CHEVIOT CHEVRON CHEW CHEWED CHEWER CHEWERS
 CHEWIER CHEWING CHEWS CHEWY CHI CHIC CHICANE CHICER CHICEST CHICHI CHICHIS CHICK CHICKEN CHICKS
 CHICLE CHICORY CHIDE CHIDED CHIDES CHIDING CHIEF CHIEFER CHIEFLY CHIEFS CHIFFON CHIGGER CHIGNON
-CHILD CHILI CHILIES CHILL CHILLED CHILLER CHILLS CHILLY CHIME CHIMED CHIMER CHIMERA CHIMERS CHIMES
-CHIMING CHIMNEY CHIMP CHIMPS CHIN CHINA CHINE CHINES CHINK CHINKED CHINKS CHINNED CHINO CHINOS CHINS
+CHILD CHILI CHILIES CHILL CHILLED CHILLER CHILLI
+CHILLS CHILLY CHIME CHIMED CHIMER CHIMERA CHIMERS CHIMES
+CHIMING CHIMNEY CHIMP CHIMPS CHIN CHINA CHINE CHINES CHINKED CHINNED CHINO CHINOS CHINS
 CHINTZ CHINTZY CHINWAG CHIP CHIPPED CHIPPER CHIPPIE CHIPPY CHIPS CHIRP CHIRPED CHIRPS CHIRPY CHIRRUP
 CHIS CHISEL CHISELS CHIT CHITIN CHITS CHIVE CHIVES CHIVIED CHIVIES CHIVY CHLORAL CHOC CHOCK CHOCKED
 CHOCKS CHOCS CHOICE CHOICER CHOICES CHOIR CHOIRS CHOKE CHOKED CHOKER CHOKERS CHOKES CHOKING CHOLER
@@ -329,8 +331,8 @@ CLUBS CLUCK CLUCKED CLUCKS CLUE CLUED CLUES CLUING CLUMP CLUMPED CLUMPS CLUMPY C
 CLUNKED CLUNKER CLUNKS CLUNKY CLUSTER CLUTCH CLUTTER COACH COACHED COACHES COAL COALED COALING COALS
 COARSE COARSEN COARSER COAST COASTAL COASTED COASTER COASTS COAT COATED COATING COATS COAX COAXED
 COAXER COAXERS COAXES COAXIAL COAXING COB COBALT COBBER COBBERS COBBLE COBBLED COBBLER COBBLES
-COBNUT COBNUTS COBRA COBRAS COBS COBWEB COBWEBS COCA COCAINE COCCI COCCIS COCCUS COCCYX COCHLEA COCK
-COCKADE COCKED COCKIER COCKILY COCKING COCKLE COCKLES COCKNEY COCKPIT COCKS COCKY COCO COCOA COCOAS
+COBNUT COBNUTS COBRA COBRAS COBS COBWEB COBWEBS COCA COCAINE COCCI COCCIS COCCUS COCCYX COCHLEA
+COCKADE COCKED COCKIER COCKILY COCKING COCKLE COCKLES COCKNEY COCKPIT COCKY COCO COCOA COCOAS
 COCONUT COCOON COCOONS COCOS COD CODA CODAS CODDED CODDING CODDLE CODDLED CODDLES CODE CODED CODEINE
 CODER CODERS CODES CODEX CODFISH CODGER CODGERS CODICES CODICIL CODIFY CODING CODS COED COEDS
 COEQUAL COERCE COERCED COERCER COERCES COEVAL COEVALS COEXIST COFFEE COFFEES COFFER COFFERS COFFIN
@@ -377,7 +379,7 @@ COYEST COYLY COYNESS COYOTE COYOTES COYPU COYPUS COZEN COZENED COZENS COZIER COZ
 COZY CRAB CRABBED CRABBER CRABBY CRABS CRACK CRACKED CRACKER CRACKLE CRACKLY CRACKS CRACKUP CRADLE
 CRADLED CRADLES CRAFT CRAFTED CRAFTS CRAFTY CRAG CRAGGY CRAGS CRAM CRAMMED CRAMMER CRAMP CRAMPED
 CRAMPON CRAMPS CRAMS CRANE CRANED CRANES CRANIAL CRANING CRANIUM CRANK CRANKED CRANKS CRANKY CRANNY
-CRAP CRAPE CRAPES CRAPPED CRAPPER CRAPPIE CRAPPY CRAPS CRASH CRASHED CRASHES CRASS CRASSER CRASSLY
+CRAPE CRAPES CRAPPIE CRAPS CRASH CRASHED CRASHES CRASS CRASSER CRASSLY
 CRATE CRATED CRATER CRATERS CRATES CRATING CRAVAT CRAVATS CRAVE CRAVED CRAVEN CRAVENS CRAVES CRAVING
 CRAW CRAWDAD CRAWL CRAWLED CRAWLER CRAWLS CRAWLY CRAWS CRAY CRAYOLA CRAYON CRAYONS CRAYS CRAZE
 CRAZED CRAZES CRAZIER CRAZIES CRAZILY CRAZING CRAZY CREAK CREAKED CREAKS CREAKY CREAM CREAMED
@@ -460,8 +462,8 @@ DEVELOP DEVIANT DEVIATE DEVICE DEVICES DEVIL DEVILED DEVILRY DEVILS DEVIOUS DEVI
 DEVOID DEVOLVE DEVOTE DEVOTED DEVOTEE DEVOTES DEVOUR DEVOURS DEVOUT DEW DEWCLAW DEWDROP DEWIER
 DEWIEST DEWLAP DEWLAPS DEWY DHARMA DHOTI DHOTIS DHOW DHOWS DIADEM DIADEMS DIAGRAM DIAL DIALECT
 DIALED DIALING DIALOG DIALS DIAMOND DIAPER DIAPERS DIARIES DIARIST DIARY DIATOM DIATOMS DIBBLE
-DIBBLED DIBBLES DIBS DICE DICED DICES DICEY DICIER DICIEST DICING DICK DICKENS DICKER DICKERS DICKEY
-DICKEYS DICKS DICTA DICTATE DICTION DICTUM DID DIDDLE DIDDLED DIDDLER DIDDLES DIDDLY DIDDUMS DIDO
+DIBBLED DIBBLES DIBS DICE DICED DICES DICEY DICIER DICIEST DICING DICKENS DICKER DICKERS DICKEY
+DICKEYS DICTA DICTATE DICTION DICTUM DID DIDDLE DIDDLED DIDDLER DIDDLES DIDDLY DIDDUMS DIDO
 DIDOES DIDST DIE DIED DIES DIESEL DIESELS DIET DIETARY DIETED DIETER DIETERS DIETING DIETS DIFF
 DIFFED DIFFER DIFFERS DIFFING DIFFS DIFFUSE DIG DIGEST DIGESTS DIGGER DIGGERS DIGGING DIGICAM DIGIT
 DIGITAL DIGITS DIGNIFY DIGNITY DIGRAPH DIGRESS DIGS DIKE DIKED DIKES DIKING DIKTAT DIKTATS DILATE
@@ -502,8 +504,10 @@ DOWSER DOWSERS DOWSES DOWSING DOYEN DOYENNE DOYENS DOZE DOZED DOZEN DOZENS DOZEN
 DOZIEST DOZILY DOZING DOZY DRAB DRABBER DRABLY DRABS DRACHMA DRAFT DRAFTED DRAFTEE DRAFTER DRAFTS
 DRAFTY DRAG DRAGGED DRAGGY DRAGNET DRAGON DRAGONS DRAGOON DRAGS DRAIN DRAINED DRAINER DRAINS DRAKE
 DRAKES DRAM DRAMA DRAMAS DRAMS DRANK DRAPE DRAPED DRAPER DRAPERS DRAPERY DRAPES DRAPING DRASTIC DRAT
-DRATTED DRAW DRAWER DRAWERS DRAWING DRAWL DRAWLED DRAWLS DRAWN DRAWS DRAY DRAYS DREAD DREADED DREADS
-DREAM DREAMED DREAMER DREAMS DREAMY DREAR DREARY DREDGE DREDGED DREDGER DREDGES DREGS DRENCH DRESS
+DRATTED DRAUGHT DRAW DRAWER DRAWERS DRAWING DRAWL DRAWLED
+DRAWLS DRAWN DRAWS DRAY DRAYS DREAD DREADED DREADS
+DREAM DREAMED DREAMER DREAMS DREAMT DREAMY DREAR
+DREARY DREDGE DREDGED DREDGER DREDGES DREGS DRENCH DRESS
 DRESSED DRESSER DRESSES DRESSY DREW DRIBBLE DRIBLET DRIED DRIER DRIERS DRIES DRIEST DRIFT DRIFTED
 DRIFTER DRIFTS DRILL DRILLED DRILLER DRILLS DRINK DRINKER DRINKS DRIP DRIPPED DRIPPY DRIPS DRIVE
 DRIVEL DRIVELS DRIVEN DRIVER DRIVERS DRIVES DRIVING DRIZZLE DRIZZLY DROGUE DROGUES DROID DROIDS
@@ -541,7 +545,8 @@ EKED EKES EKING ELAN ELAND ELANDS ELAPSE ELAPSED ELAPSES ELASTIC ELATE ELATED EL
 ELBOW ELBOWED ELBOWS ELDER ELDERLY ELDERS ELDEST ELECT ELECTED ELECTOR ELECTS ELEGANT ELEGIAC
 ELEGIES ELEGY ELEMENT ELEVATE ELEVEN ELEVENS ELF ELFIN ELFISH ELICIT ELICITS ELIDE ELIDED ELIDES
 ELIDING ELISION ELITE ELITES ELITISM ELITIST ELIXIR ELIXIRS ELK ELKS ELL ELLIPSE ELLS ELM ELMS
-ELODEA ELODEAS ELOPE ELOPED ELOPES ELOPING ELSE ELUDE ELUDED ELUDES ELUDING ELUSIVE ELVER ELVERS
+ELODEA ELODEAS ELOPE ELOPED ELOPES ELOPING ELSE
+ELUDE ELUDED ELUDES ELUDING ELUSIVE ELVEN ELVER ELVERS
 ELVES ELVISH EMAIL EMAILED EMAILS EMANATE EMBALM EMBALMS EMBANK EMBANKS EMBARGO EMBARK EMBARKS
 EMBASSY EMBED EMBEDS EMBER EMBERS EMBLEM EMBLEMS EMBODY EMBOSS EMBOWER EMBRACE EMBROIL EMBRYO
 EMBRYOS EMCEE EMCEED EMCEES EMEND EMENDED EMENDS EMERALD EMERGE EMERGED EMERGES EMERITA EMERY EMETIC
@@ -693,7 +698,8 @@ GALLED GALLEON GALLERY GALLEY GALLEYS GALLING GALLIUM GALLON GALLONS GALLOP GALL
 GALOOT GALOOTS GALORE GALOSH GALS GALUMPH GAMBIT GAMBITS GAMBLE GAMBLED GAMBLER GAMBLES GAMBOL
 GAMBOLS GAME GAMED GAMELY GAMER GAMES GAMEST GAMETE GAMETES GAMETIC GAMIER GAMIEST GAMIN GAMINE
 GAMINES GAMING GAMINS GAMMA GAMMAS GAMMON GAMMY GAMUT GAMUTS GAMY GANDER GANDERS GANG GANGED GANGING
-GANGLIA GANGS GANGSTA GANGWAY GANJA GANNET GANNETS GANTLET GANTRY GAP GAPE GAPED GAPES GAPING GAPS
+GANGLIA GANGS GANGSTA GANGWAY GANJA GANNET GANNETS GANTLET
+GANTRY GAOL GAP GAPE GAPED GAPES GAPING GAPS
 GAR GARAGE GARAGED GARAGES GARB GARBAGE GARBED GARBING GARBLE GARBLED GARBLES GARBS GARCON GARCONS
 GARDEN GARDENS GARFISH GARGLE GARGLED GARGLES GARISH GARLAND GARLIC GARMENT GARNER GARNERS GARNET
 GARNETS GARNISH GARRET GARRETS GARROTE GARS GARTER GARTERS GAS GASBAG GASBAGS GASEOUS GASES GASH
@@ -770,7 +776,7 @@ GUNNY GUNS GUNSHIP GUNSHOT GUNWALE GUPPIES GUPPY GURGLE GURGLED GURGLES GURNEY G
 GUSH GUSHED GUSHER GUSHERS GUSHES GUSHIER GUSHING GUSHY GUSSET GUSSETS GUSSIED GUSSIES GUSSY GUST
 GUSTED GUSTIER GUSTILY GUSTING GUSTO GUSTS GUSTY GUT GUTLESS GUTS GUTSIER GUTSY GUTTED GUTTER
 GUTTERS GUTTIER GUTTING GUTTY GUV GUVNOR GUVNORS GUVS GUY GUYED GUYING GUYS GUZZLE GUZZLED GUZZLER
-GUZZLES GYM GYMNAST GYMS GYMSLIP GYPSIES GYPSUM GYPSY GYRATE GYRATED GYRATES GYRATOR GYRO GYROS GYVE
+GUZZLES GYM GYMNAST GYMS GYMSLIP GYPSUM GYRATE GYRATED GYRATES GYRATOR GYRO GYROS GYVE
 GYVED GYVES GYVING
 HA HABIT HABITAT HABITS HABITUE HACK HACKED HACKER HACKERS HACKING HACKISH HACKLE HACKLES HACKNEY
 HACKS HACKSAW HAD HADDOCK HADST HAFNIUM HAFT HAFTS HAG HAGGARD HAGGIS HAGGISH HAGGLE HAGGLED HAGGLER
@@ -940,7 +946,7 @@ KNAVERY KNAVES KNAVISH KNEAD KNEADED KNEADER KNEADS KNEE KNEECAP KNEED KNEEING K
 KNELL KNELLED KNELLS KNELT KNEW KNICKER KNIFE KNIFED KNIFES KNIFING KNIGHT KNIGHTS KNISH KNISHES
 KNIT KNITS KNITTED KNITTER KNIVES KNOB KNOBBLY KNOBBY KNOBS KNOCK KNOCKED KNOCKER KNOCKS KNOLL
 KNOLLS KNOT KNOTS KNOTTED KNOTTY KNOW KNOWING KNOWN KNOWS KNUCKLE KNURL KNURLED KNURLS KOALA KOALAS
-KOAN KOANS KOHL KOLA KOLAS KOOK KOOKIER KOOKS KOOKY KOPECK KOPECKS KORMA KOSHER KOSHERS KOWTOW
+KOAN KOANS KOHL KOI KOLA KOLAS KOOK KOOKIER KOOKS KOOKY KOPECK KOPECKS KORMA KOSHER KOSHERS KOWTOW
 KOWTOWS KRAAL KRAALS KRILL KRONA KRONE KRONER KRONOR KRONUR KRYPTON KUCHEN KUCHENS KUDOS KUDZU
 KUDZUS KUMQUAT KVETCH
 LAB LABEL LABELED LABELS LABIA LABIAL LABIALS LABILE LABIUM LABOR LABORED LABORER LABORS LABOUR
@@ -966,8 +972,10 @@ LAXLY LAXNESS LAY LAYAWAY LAYER LAYERED LAYERS LAYETTE LAYING LAYMAN LAYMEN LAYO
 LAYOUTS LAYOVER LAYS LAYUP LAYUPS LAZE LAZED LAZES LAZIED LAZIER LAZIES LAZIEST LAZILY LAZING LAZY
 LAZYING LEA LEACH LEACHED LEACHES LEAD LEADED LEADEN LEADER LEADERS LEADING LEADS LEAF LEAFAGE
 LEAFED LEAFIER LEAFING LEAFLET LEAFS LEAFY LEAGUE LEAGUED LEAGUES LEAK LEAKAGE LEAKED LEAKIER
-LEAKING LEAKS LEAKY LEAN LEANED LEANER LEANEST LEANING LEANS LEAP LEAPED LEAPER LEAPERS LEAPING
-LEAPS LEARN LEARNED LEARNER LEARNS LEAS LEASE LEASED LEASER LEASERS LEASES LEASH LEASHED LEASHES
+LEAKING LEAKS LEAKY LEAN LEANED LEANER LEANEST
+LEANING LEANS LEANT LEAP LEAPED LEAPER LEAPERS LEAPING
+LEAPS LEAPT LEARN LEARNED LEARNER LEARNS LEARNT LEAS
+LEASE LEASED LEASER LEASERS LEASES LEASH LEASHED LEASHES
 LEASING LEAST LEATHER LEAVE LEAVED LEAVEN LEAVENS LEAVER LEAVERS LEAVES LEAVING LECH LECHED LECHER
 LECHERS LECHERY LECHES LECHING LECTERN LECTURE LED LEDGE LEDGER LEDGERS LEDGES LEE LEECH LEECHED
 LEECHES LEEK LEEKS LEER LEERED LEERIER LEERING LEERS LEERY LEES LEEWARD LEEWAY LEFT LEFTER LEFTEST
@@ -1028,7 +1036,8 @@ LYMPH LYNCH LYNCHED LYNCHER LYNCHES LYNX LYNXES LYRE LYRES LYRIC LYRICAL LYRICS
 MA MAC MACABRE MACADAM MACAQUE MACAW MACAWS MACE MACED MACES MACH MACHETE MACHINE MACHO MACING
 MACRAME MACRO MACRON MACRONS MACROS MACS MAD MADAM MADAME MADAMS MADCAP MADCAPS MADDEN MADDENS
 MADDER MADDERS MADDEST MADDING MADE MADLY MADMAN MADMEN MADNESS MADRAS MADRASA MADS MAESTRO MAFIA
-MAFIAS MAFIOSI MAFIOSO MAG MAGENTA MAGGOT MAGGOTS MAGGOTY MAGI MAGIC MAGICAL MAGICS MAGMA MAGNATE
+MAFIAS MAFIOSI MAFIOSO MAG MAGE MAGENTA MAGGOT
+MAGGOTS MAGGOTY MAGI MAGIC MAGICAL MAGICS MAGMA MAGNATE
 MAGNET MAGNETO MAGNETS MAGNIFY MAGNUM MAGNUMS MAGPIE MAGPIES MAGS MAGUS MAHATMA MAHOUT MAHOUTS MAID
 MAIDEN MAIDENS MAIDS MAIL MAILBAG MAILBOX MAILED MAILER MAILERS MAILING MAILLOT MAILMAN MAILMEN
 MAILS MAIM MAIMED MAIMING MAIMS MAIN MAINLY MAINS MAINTOP MAIZE MAIZES MAJESTY MAJOR MAJORED MAJORLY
@@ -1098,7 +1107,7 @@ MODULES MODULO MODULUS MOGGY MOGUL MOGULS MOHAIR MOI MOIETY MOIL MOILED MOILING 
 MOIST MOISTEN MOISTER MOISTLY MOLAR MOLARS MOLD MOLDED MOLDER MOLDERS MOLDIER MOLDING MOLDS MOLDY
 MOLE MOLES MOLEST MOLESTS MOLL MOLLIES MOLLIFY MOLLS MOLLUSK MOLLY MOLT MOLTED MOLTEN MOLTER MOLTERS
 MOLTING MOLTS MOM MOMENT MOMENTA MOMENTS MOMMIES MOMMY MOMS MONARCH MONEY MONEYED MONEYS MONGER
-MONGERS MONGOL MONGOLS MONGREL MONIES MONIKER MONISM MONIST MONISTS MONITOR MONK MONKEY MONKEYS
+MONGERS MONGREL MONIES MONIKER MONISM MONIST MONISTS MONITOR MONK MONKEY MONKEYS
 MONKISH MONKS MONO MONOCLE MONODIC MONODY MONOMER MONSOON MONSTER MONTAGE MONTH MONTHLY MONTHS MOO
 MOOCH MOOCHED MOOCHER MOOCHES MOOD MOODIER MOODILY MOODS MOODY MOOED MOOING MOON MOONED MOONING
 MOONLIT MOONS MOOR MOORED MOORHEN MOORING MOORS MOOS MOOSE MOOT MOOTED MOOTING MOOTS MOP MOPE MOPED
@@ -1118,7 +1127,7 @@ MUDROOM MUESLI MUEZZIN MUFF MUFFED MUFFIN MUFFING MUFFINS MUFFLE MUFFLED MUFFLER
 MUFTIS MUG MUGFUL MUGFULS MUGGED MUGGER MUGGERS MUGGIER MUGGING MUGGINS MUGGLE MUGGLES MUGGY MUGS
 MUGSHOT MUGWUMP MUKLUK MUKLUKS MULCH MULCHED MULCHES MULCT MULCTED MULCTS MULE MULES MULISH MULL
 MULLAH MULLAHS MULLED MULLEIN MULLET MULLETS MULLING MULLION MULLS MULTI MUM MUMBLE MUMBLED MUMBLER
-MUMBLES MUMMER MUMMERS MUMMERY MUMMIES MUMMIFY MUMMY MUMPS MUMS MUN MUNCH MUNCHED MUNCHES MUNDANE
+MUMBLES MUMMER MUMMERS MUMMERY MUMMIES MUMMIFY MUMMY MUMPS MUMS MUNCH MUNCHED MUNCHES MUNDANE
 MUNG MUNGED MUNGING MUNGS MURAL MURALS MURDER MURDERS MURK MURKIER MURKILY MURKS MURKY MURMUR
 MURMURS MURRAIN MUS MUSCAT MUSCATS MUSCLE MUSCLED MUSCLES MUSCLY MUSE MUSED MUSES MUSETTE MUSEUM
 MUSEUMS MUSH MUSHED MUSHER MUSHERS MUSHES MUSHIER MUSHING MUSHY MUSIC MUSICAL MUSICS MUSING MUSINGS
@@ -1171,7 +1180,7 @@ NYMPH NYMPHET NYMPHO NYMPHOS NYMPHS
 OAF OAFISH OAFS OAK OAKEN OAKS OAKUM OAR OARED OARING OARLOCK OARS OARSMAN OARSMEN OASES OASIS OAT
 OATCAKE OATEN OATH OATHS OATMEAL OATS OBELISK OBESE OBESITY OBEY OBEYED OBEYING OBEYS OBI OBIS OBIT
 OBITS OBJECT OBJECTS OBLATE OBLIGE OBLIGED OBLIGES OBLIQUE OBLONG OBLONGS OBLOQUY OBOE OBOES OBOIST
-OBOISTS OBS OBSCENE OBSCURE OBSEQUY OBSERVE OBSESS OBTAIN OBTAINS OBTRUDE OBTUSE OBTUSER OBVERSE
+OBOISTS OBSCENE OBSCURE OBSEQUY OBSERVE OBSESS OBTAIN OBTAINS OBTRUDE OBTUSE OBTUSER OBVERSE
 OBVIATE OBVIOUS OCARINA OCCLUDE OCCULT OCCUPY OCCUR OCCURS OCEAN OCEANIC OCEANS OCELOT OCELOTS OCH
 OCHER OCKER OCKERS OCTAGON OCTAL OCTANE OCTANES OCTAVE OCTAVES OCTAVO OCTAVOS OCTET OCTETS OCTOPUS
 OCULAR OCULARS OCULIST ODD ODDBALL ODDER ODDEST ODDITY ODDLY ODDMENT ODDNESS ODDS ODE ODES ODIOUS
@@ -1189,7 +1198,8 @@ OPED OPEN OPENED OPENER OPENERS OPENEST OPENING OPENLY OPENS OPERA OPERAND OPERA
 OPIATE OPIATES OPINE OPINED OPINES OPING OPINING OPINION OPIUM OPOSSUM OPPOSE OPPOSED OPPOSES
 OPPRESS OPS OPT OPTED OPTIC OPTICAL OPTICS OPTIMA OPTIMAL OPTIMUM OPTING OPTION OPTIONS OPTS OPULENT
 OPUS OPUSES OR ORACLE ORACLES ORAL ORALLY ORALS ORANGE ORANGES ORATE ORATED ORATES ORATING ORATION
-ORATOR ORATORS ORATORY ORB ORBIT ORBITAL ORBITED ORBITER ORBITS ORBS ORC ORCHARD ORCHID ORCHIDS ORCS
+ORATOR ORATORS ORATORY ORB ORBIT ORBITAL ORBITED ORBITER
+ORBITS ORBS ORC ORCA ORCHARD ORCHID ORCHIDS ORCS
 ORDAIN ORDAINS ORDEAL ORDEALS ORDER ORDERED ORDERLY ORDERS ORDINAL ORDURE ORE OREGANO ORES ORGAN
 ORGANDY ORGANIC ORGANS ORGANZA ORGASM ORGASMS ORGIES ORGY ORIEL ORIELS ORIENT ORIENTS ORIFICE
 ORIGAMI ORIGIN ORIGINS ORIOLE ORIOLES ORISON ORISONS ORMOLU ORNATE ORNERY OROTUND ORPHAN ORPHANS
@@ -1246,7 +1256,7 @@ PEEN PEENS PEEP PEEPBO PEEPED PEEPER PEEPERS PEEPING PEEPS PEER PEERAGE PEERED P
 PEES PEEVE PEEVED PEEVES PEEVING PEEVISH PEEWEE PEEWEES PEEWIT PEEWITS PEG PEGGED PEGGING PEGS PEKE
 PEKES PEKOE PELAGIC PELF PELICAN PELLET PELLETS PELMET PELMETS PELT PELTED PELTING PELTS PELVIC
 PELVIS PEN PENAL PENALTY PENANCE PENCE PENCIL PENCILS PEND PENDANT PENDED PENDENT PENDING PENDS
-PENGUIN PENILE PENIS PENISES PENMAN PENMEN PENNANT PENNED PENNIES PENNING PENNON PENNONS PENNY PENS
+PENGUIN PENILE PENMAN PENMEN PENNANT PENNED PENNIES PENNING PENNON PENNONS PENNY PENS
 PENSION PENSIVE PENT PENUCHE PENURY PEON PEONAGE PEONIES PEONS PEONY PEOPLE PEOPLED PEOPLES PEP
 PEPPED PEPPER PEPPERS PEPPERY PEPPIER PEPPING PEPPY PEPS PEPSIN PEPTIC PEPTICS PEPTIDE PER PERCALE
 PERCENT PERCH PERCHED PERCHES PERFECT PERFIDY PERFORM PERFUME PERGOLA PERHAPS PERIGEE PERIL PERILED
@@ -1276,7 +1286,7 @@ PINION PINIONS PINK PINKED PINKER PINKEST PINKEYE PINKIE PINKIES PINKING PINKISH
 PINKY PINNATE PINNED PINNIES PINNING PINNY PINON PINONS PINS PINT PINTO PINTOS PINTS PINUP PINUPS
 PINYIN PINYON PINYONS PIONEER PIOUS PIOUSLY PIP PIPE PIPED PIPER PIPERS PIPES PIPETTE PIPING PIPIT
 PIPITS PIPPED PIPPIN PIPPING PIPPINS PIPS PIQUANT PIQUE PIQUED PIQUES PIQUING PIRACY PIRANHA PIRATE
-PIRATED PIRATES PIROGI PIS PISMIRE PISS PISSED PISSER PISSERS PISSES PISSING PISSOIR PISTE PISTES
+PIRATED PIRATES PIROGI PIS PISMIRE PISSOIR PISTE PISTES
 PISTIL PISTILS PISTOL PISTOLS PISTON PISTONS PIT PITA PITAPAT PITAS PITCH PITCHED PITCHER PITCHES
 PITEOUS PITFALL PITH PITHEAD PITHIER PITHILY PITHY PITIED PITIES PITIFUL PITON PITONS PITS PITTA
 PITTAS PITTED PITTING PITY PITYING PIVOT PIVOTAL PIVOTED PIVOTS PIX PIXEL PIXELS PIXIE PIXIES PIZZA
@@ -1304,11 +1314,11 @@ POLLED POLLEN POLLING POLLS POLLUTE POLO POLS POLY POLYGON POLYMER POLYP POLYPS 
 POMADED POMADES POMMEL POMMELS POMMIES POMMY POMP POMPANO POMPOM POMPOMS POMPOUS POMS PONCE PONCED
 PONCES PONCHO PONCHOS PONCING PONCY POND PONDER PONDERS PONDS PONE PONES PONG PONGED PONGEE PONGING
 PONGS PONIARD PONIED PONIES PONTIFF PONTOON PONY PONYING POO POOCH POOCHED POOCHES POODLE POODLES
-POOED POOF POOFS POOH POOHED POOHING POOHS POOING POOL POOLED POOLING POOLS POOP POOPED POOPING
+POOED POOH POOHED POOHING POOHS POOING POOL POOLED POOLING POOLS POOP POOPED POOPING
 POOPS POOR POORBOY POORER POOREST POORLY POOS POP POPCORN POPE POPES POPGUN POPGUNS POPLAR POPLARS
 POPLIN POPOVER POPPA POPPAS POPPED POPPER POPPERS POPPET POPPETS POPPIES POPPING POPPY POPS POPULAR
 PORCH PORCHES PORCINE PORE PORED PORES PORGIES PORGY PORING PORK PORKER PORKERS PORKIER PORKIES
-PORKY PORN PORNO POROUS PORT PORTAGE PORTAL PORTALS PORTED PORTEND PORTENT PORTER PORTERS PORTICO
+PORKY POROUS PORT PORTAGE PORTAL PORTALS PORTED PORTEND PORTENT PORTER PORTERS PORTICO
 PORTING PORTION PORTLY PORTRAY PORTS POSE POSED POSER POSERS POSES POSEUR POSEURS POSH POSHER
 POSHEST POSIES POSING POSIT POSITED POSITS POSS POSSE POSSES POSSESS POSSUM POSSUMS POST POSTAGE
 POSTAL POSTBAG POSTBOX POSTDOC POSTED POSTER POSTERS POSTIE POSTIES POSTING POSTMAN POSTMEN POSTS
@@ -1326,7 +1336,7 @@ PREMED PREMEDS PREMIER PREMISE PREMIUM PREMIX PRENUP PRENUPS PREP PREPAID PREPAR
 PREPPED PREPPY PREPS PREPUCE PREQUEL PRESAGE PRESENT PRESET PRESETS PRESIDE PRESORT PRESS PRESSED
 PRESSER PRESSES PRESSIE PRESTO PRESTOS PRESUME PRETAX PRETEEN PRETEND PRETERM PRETEST PRETEXT PRETTY
 PRETZEL PREVAIL PREVENT PREVIEW PREWAR PREY PREYED PREYING PREYS PREZZIE PRIAPIC PRICE PRICED PRICES
-PRICEY PRICIER PRICING PRICK PRICKED PRICKER PRICKLE PRICKLY PRICKS PRIDE PRIDED PRIDES PRIDING
+PRICEY PRICIER PRICING PRICKED PRICKER PRICKLE PRICKLY PRIDE PRIDED PRIDES PRIDING
 PRIED PRIER PRIERS PRIES PRIEST PRIESTS PRIG PRIGS PRIM PRIMACY PRIMAL PRIMARY PRIMATE PRIME PRIMED
 PRIMER PRIMERS PRIMES PRIMING PRIMLY PRIMMER PRIMP PRIMPED PRIMPS PRIMULA PRINCE PRINCES PRINT
 PRINTED PRINTER PRINTS PRION PRIONS PRIOR PRIORS PRIORY PRISE PRISED PRISES PRISM PRISMS PRISON
@@ -1354,9 +1364,10 @@ PUREE PUREED PUREES PURELY PURER PUREST PURGE PURGED PURGER PURGERS PURGES PURGI
 PURINES PURISM PURIST PURISTS PURITAN PURITY PURL PURLED PURLIEU PURLING PURLOIN PURLS PURPLE
 PURPLER PURPLES PURPORT PURPOSE PURR PURRED PURRING PURRS PURSE PURSED PURSER PURSERS PURSES PURSING
 PURSUE PURSUED PURSUER PURSUES PURSUIT PURVEY PURVEYS PURVIEW PUS PUSH PUSHED PUSHER PUSHERS PUSHES
-PUSHIER PUSHILY PUSHING PUSHPIN PUSHY PUSS PUSSES PUSSIER PUSSIES PUSSY PUSTULE PUT PUTOUT PUTOUTS
+PUSHIER PUSHILY PUSHING PUSHPIN PUSHY PUSS PUSSES PUSSIER PUSTULE PUT PUTOUT PUTOUTS
 PUTREFY PUTRID PUTS PUTSCH PUTT PUTTED PUTTEE PUTTEES PUTTER PUTTERS PUTTIED PUTTIES PUTTING PUTTS
-PUTTY PUTZ PUTZES PUZZLE PUZZLED PUZZLER PUZZLES PWNED PWNING PYGMIES PYGMY PYLON PYLONS PYLORI
+PUTTY PUTZ PUTZES PUZZLE PUZZLED PUZZLER PUZZLES
+PWNED PWNING PYGMIES PYGMY PYJAMAS PYLON PYLONS PYLORI
 PYLORIC PYLORUS PYRAMID PYRE PYRES PYRITE PYRITES PYTHON PYTHONS PYX PYXES PZAZZ
 QUA QUACK QUACKED QUACKS QUAD QUADS QUAFF QUAFFED QUAFFS QUAHOG QUAHOGS QUAIL QUAILED QUAILS QUAINT
 QUAKE QUAKED QUAKES QUAKING QUAKY QUALIFY QUALITY QUALM QUALMS QUANGO QUANGOS QUANTA QUANTUM QUARK
@@ -1628,7 +1639,7 @@ SNOOZES SNORE SNORED SNORER SNORERS SNORES SNORING SNORKEL SNORT SNORTED SNORTER
 SNOTTY SNOUT SNOUTS SNOW SNOWED SNOWIER SNOWING SNOWMAN SNOWMEN SNOWS SNOWY SNUB SNUBBED SNUBS SNUFF
 SNUFFED SNUFFER SNUFFLE SNUFFLY SNUFFS SNUG SNUGGED SNUGGER SNUGGLE SNUGLY SNUGS SO SOAK SOAKED
 SOAKING SOAKS SOAP SOAPBOX SOAPED SOAPIER SOAPING SOAPS SOAPY SOAR SOARED SOARING SOARS SOB SOBBED
-SOBBING SOBER SOBERED SOBERER SOBERLY SOBERS SOBS SOC SOCCER SOCIAL SOCIALS SOCIETY SOCK SOCKED
+SOBBING SOBER SOBERED SOBERER SOBERLY SOBERS SOBS SOCCER SOCIAL SOCIALS SOCIETY SOCK SOCKED
 SOCKET SOCKETS SOCKEYE SOCKING SOCKS SOD SODA SODAS SODDED SODDEN SODDING SODIUM SODOMY SODS SOEVER
 SOFA SOFAS SOFT SOFTEN SOFTENS SOFTER SOFTEST SOFTIES SOFTLY SOFTY SOGGIER SOGGILY SOGGY SOIGNE
 SOIGNEE SOIL SOILED SOILING SOILS SOIREE SOIREES SOJOURN SOL SOLACE SOLACED SOLACES SOLAR SOLARIA
@@ -1646,19 +1657,22 @@ SOUTH SOVIET SOVIETS SOW SOWED SOWER SOWERS SOWING SOWN SOWS SOY SOYBEAN SOZZLED
 SPACER SPACERS SPACES SPACEY SPACIAL SPACIER SPACING SPADE SPADED SPADES SPADING SPADIX SPAKE SPAM
 SPAMMED SPAMMER SPAMS SPAN SPANDEX SPANGLE SPANGLY SPANIEL SPANK SPANKED SPANKS SPANNED SPANNER
 SPANS SPAR SPARE SPARED SPARELY SPARER SPARES SPAREST SPARING SPARK SPARKED SPARKLE SPARKLY SPARKS
-SPARKY SPARRED SPARROW SPARS SPARSE SPARSER SPARTAN SPAS SPASM SPASMS SPASTIC SPAT SPATE SPATES
+SPARKY SPARRED SPARROW SPARS SPARSE SPARSER SPARTAN SPAS SPASM SPASMS SPAT SPATE SPATES
 SPATHE SPATHES SPATIAL SPATS SPATTED SPATTER SPATULA SPAVIN SPAWN SPAWNED SPAWNS SPAY SPAYED SPAYING
 SPAYS SPEAK SPEAKER SPEAKS SPEAR SPEARED SPEARS SPEC SPECIAL SPECIE SPECIES SPECIF SPECIFY SPECK
 SPECKED SPECKLE SPECKS SPECS SPECTER SPECTRA SPECTRE SPED SPEECH SPEED SPEEDER SPEEDS SPEEDUP SPEEDY
-SPELL SPELLED SPELLER SPELLS SPEND SPENDER SPENDS SPENT SPERM SPERMS SPEW SPEWED SPEWER SPEWERS
+SPELL SPELLED SPELLER SPELLS SPELT SPEND SPENDER
+SPENDS SPENT SPERM SPERMS SPEW SPEWED SPEWER SPEWERS
 SPEWING SPEWS SPHERE SPHERES SPHINX SPICE SPICED SPICES SPICIER SPICILY SPICING SPICULE SPICY SPIDER
 SPIDERS SPIDERY SPIED SPIEL SPIELED SPIELS SPIES SPIFF SPIFFED SPIFFS SPIFFY SPIGOT SPIGOTS SPIKE
-SPIKED SPIKES SPIKIER SPIKING SPIKY SPILL SPILLED SPILLS SPIN SPINACH SPINAL SPINALS SPINDLE SPINDLY
+SPIKED SPIKES SPIKIER SPIKING SPIKY SPILL SPILLED
+SPILLS SPILT SPIN SPINACH SPINAL SPINALS SPINDLE SPINDLY
 SPINE SPINES SPINET SPINETS SPINIER SPINNER SPINNEY SPINS SPINY SPIRAL SPIRALS SPIRE SPIREA SPIREAS
 SPIRES SPIRIT SPIRITS SPIRY SPIT SPITE SPITED SPITES SPITING SPITS SPITTED SPITTLE SPIV SPIVS SPLASH
 SPLASHY SPLAT SPLATS SPLAY SPLAYED SPLAYS SPLEEN SPLEENS SPLICE SPLICED SPLICER SPLICES SPLIFF
 SPLIFFS SPLINE SPLINES SPLINT SPLINTS SPLIT SPLITS SPLODGE SPLOSH SPLOTCH SPLURGE SPOIL SPOILED
-SPOILER SPOILS SPOKE SPOKEN SPOKES SPONGE SPONGED SPONGER SPONGES SPONGY SPONSOR SPOOF SPOOFED
+SPOILER SPOILS SPOILT SPOKE SPOKEN SPOKES SPONGE
+SPONGED SPONGER SPONGES SPONGY SPONSOR SPOOF SPOOFED
 SPOOFS SPOOK SPOOKED SPOOKS SPOOKY SPOOL SPOOLED SPOOLS SPOON SPOONED SPOONS SPOOR SPOORED SPOORS
 SPORE SPORED SPORES SPORING SPORRAN SPORT SPORTED SPORTS SPORTY SPOT SPOTLIT SPOTS SPOTTED SPOTTER
 SPOTTY SPOUSAL SPOUSE SPOUSES SPOUT SPOUTED SPOUTS SPRAIN SPRAINS SPRANG SPRAT SPRATS SPRAWL SPRAWLS
@@ -1691,7 +1705,8 @@ STIPPLE STIR STIRRED STIRRER STIRRUP STIRS STITCH STOAT STOATS STOCK STOCKED STO
 STODGY STOGIE STOGIES STOIC STOICAL STOICS STOKE STOKED STOKER STOKERS STOKES STOKING STOLE STOLEN
 STOLES STOLID STOLON STOLONS STOMACH STOMP STOMPED STOMPS STONE STONED STONER STONERS STONES STONIER
 STONILY STONING STONY STOOD STOOGE STOOGES STOOL STOOLS STOOP STOOPED STOOPS STOP STOPGAP STOPPED
-STOPPER STOPPLE STOPS STORAGE STORE STORED STORES STORIED STORIES STORING STORK STORKS STORM STORMED
+STOPPER STOPPLE STOPS STORAGE STORE STORED STORES STOREY
+STOREYS STORIED STORIES STORING STORK STORKS STORM STORMED
 STORMS STORMY STORY STOUP STOUPS STOUT STOUTER STOUTLY STOUTS STOVE STOVES STOW STOWAGE STOWED
 STOWING STOWS STRAFE STRAFED STRAFES STRAIN STRAINS STRAIT STRAITS STRAND STRANDS STRANGE STRAP
 STRAPS STRATA STRATI STRATUM STRATUS STRAW STRAWED STRAWS STRAY STRAYED STRAYS STREAK STREAKS
@@ -1711,7 +1726,8 @@ SUCCORS SUCCOUR SUCCUBI SUCCUMB SUCH SUCK SUCKED SUCKER SUCKERS SUCKING SUCKLE S
 SUCROSE SUCTION SUDDEN SUDS SUDSIER SUDSY SUE SUED SUEDE SUES SUET SUETY SUFFER SUFFERS SUFFICE
 SUFFIX SUFFUSE SUGAR SUGARED SUGARS SUGARY SUGGEST SUICIDE SUING SUIT SUITE SUITED SUITES SUITING
 SUITOR SUITORS SUITS SULFA SULFATE SULFIDE SULFUR SULFURS SULK SULKED SULKIER SULKIES SULKILY
-SULKING SULKS SULKY SULLEN SULLIED SULLIES SULLY SULTAN SULTANA SULTANS SULTRY SUM SUMAC SUMMARY
+SULKING SULKS SULKY SULLEN SULLIED SULLIES SULLY
+SULPHUR SULTAN SULTANA SULTANS SULTRY SUM SUMAC SUMMARY
 SUMMAT SUMMED SUMMER SUMMERS SUMMERY SUMMING SUMMIT SUMMITS SUMMON SUMMONS SUMO SUMP SUMPS SUMS SUN
 SUNBATH SUNBEAM SUNBED SUNBEDS SUNBELT SUNBURN SUNDAE SUNDAES SUNDECK SUNDER SUNDERS SUNDIAL SUNDOWN
 SUNDRY SUNFISH SUNG SUNHAT SUNHATS SUNK SUNKEN SUNLAMP SUNLESS SUNLIT SUNNED SUNNIER SUNNING SUNNY
@@ -1759,7 +1775,7 @@ TEACH TEACHER TEACHES TEACUP TEACUPS TEAK TEAKS TEAL TEALS TEAM TEAMED TEAMING T
 TEAR TEARED TEARFUL TEARGAS TEARIER TEARING TEAROOM TEARS TEARY TEAS TEASE TEASED TEASEL TEASELS
 TEASER TEASERS TEASES TEASING TEAT TEATIME TEATS TECH TECHIE TECHIES TECHNO TECHS TED TEDDIES TEDDY
 TEDIOUS TEDIUM TEDS TEE TEED TEEING TEEM TEEMED TEEMING TEEMS TEEN TEENAGE TEENIER TEENS TEENY TEES
-TEETER TEETERS TEETH TEETHE TEETHED TEETHES TEKTITE TEL TELEX TELEXED TELEXES TELL TELLER TELLERS
+TEETER TEETERS TEETH TEETHE TEETHED TEETHES TEKTITE TELEX TELEXED TELEXES TELL TELLER TELLERS
 TELLIES TELLING TELLS TELLY TELNET TEMBLOR TEMP TEMPED TEMPER TEMPERA TEMPERS TEMPEST TEMPING TEMPLE
 TEMPLES TEMPO TEMPOS TEMPS TEMPT TEMPTED TEMPTER TEMPTS TEMPURA TEN TENABLE TENABLY TENANCY TENANT
 TENANTS TENCH TEND TENDED TENDER TENDERS TENDING TENDON TENDONS TENDRIL TENDS TENET TENETS TENFOLD
@@ -1793,9 +1809,9 @@ TINDER TINE TINES TINFOIL TING TINGE TINGED TINGES TINGING TINGLE TINGLED TINGLE
 TINIER TINIEST TINKER TINKERS TINKLE TINKLED TINKLES TINNED TINNIER TINNING TINNY TINPOT TINS TINSEL
 TINSELS TINT TINTED TINTING TINTS TINTYPE TINWARE TINY TIP TIPPED TIPPER TIPPERS TIPPET TIPPETS
 TIPPEX TIPPING TIPPLE TIPPLED TIPPLER TIPPLES TIPS TIPSIER TIPSILY TIPSTER TIPSY TIPTOE TIPTOED
-TIPTOES TIPTOP TIPTOPS TIRADE TIRADES TIRE TIRED TIREDER TIREDLY TIRES TIRING TISSUE TISSUES TIT
+TIPTOES TIPTOP TIPTOPS TIRADE TIRADES TIRE TIRED TIREDER TIREDLY TIRES TIRING TISSUE TISSUES
 TITAN TITANIC TITANS TITCH TITCHES TITCHY TITHE TITHED TITHER TITHERS TITHES TITHING TITIAN TITLE
-TITLED TITLES TITLING TITLIST TITMICE TITS TITTER TITTERS TITTLE TITTLES TITULAR TIZZ TIZZIES TIZZY
+TITLED TITLES TITLING TITLIST TITMICE TITTER TITTERS TITTLE TITTLES TITULAR TIZZ TIZZIES TIZZY
 TO TOAD TOADIED TOADIES TOADS TOADY TOAST TOASTED TOASTER TOASTS TOASTY TOBACCO TOCCATA TOCSIN
 TOCSINS TODAY TODDIES TODDLE TODDLED TODDLER TODDLES TODDY TOE TOECAP TOECAPS TOED TOEHOLD TOEING
 TOENAIL TOERAG TOERAGS TOES TOFF TOFFEE TOFFEES TOFFS TOFU TOG TOGA TOGAED TOGAS TOGGED TOGGING
@@ -1809,7 +1825,7 @@ TOOTLE TOOTLED TOOTLES TOOTS TOOTSIE TOP TOPAZ TOPAZES TOPCOAT TOPEE TOPEES TOPI
 TOPICAL TOPICS TOPKNOT TOPLESS TOPMAST TOPMOST TOPPED TOPPER TOPPERS TOPPING TOPPLE TOPPLED TOPPLES
 TOPS TOPSAIL TOPSIDE TOPSOIL TOPSPIN TOQUE TOQUES TOR TORCH TORCHED TORCHES TORE TORMENT TORN
 TORNADO TORPEDO TORPID TORPOR TORQUE TORQUED TORQUES TORRENT TORRID TORS TORSION TORSO TORSOS TORT
-TORTE TORTES TORTONI TORTS TORTURE TORUS TOSH TOSS TOSSED TOSSER TOSSERS TOSSES TOSSING TOSSUP
+TORTE TORTES TORTONI TORTS TORTURE TORUS TOSH TOSS TOSSED TOSSES TOSSING TOSSUP
 TOSSUPS TOT TOTAL TOTALED TOTALLY TOTALS TOTE TOTED TOTEM TOTEMIC TOTEMS TOTES TOTING TOTS TOTTED
 TOTTER TOTTERS TOTTING TOUCAN TOUCANS TOUCH TOUCHE TOUCHED TOUCHES TOUCHY TOUGH TOUGHED TOUGHEN
 TOUGHER TOUGHIE TOUGHLY TOUGHS TOUPEE TOUPEES TOUR TOURED TOURING TOURISM TOURIST TOURNEY TOURS
@@ -1843,7 +1859,7 @@ TUFTER TUFTERS TUFTING TUFTS TUG TUGBOAT TUGGED TUGGING TUGS TUITION TULIP TULIP
 TUMBLED TUMBLER TUMBLES TUMBREL TUMID TUMMIES TUMMY TUMOR TUMORS TUMOUR TUMOURS TUMS TUMULT TUMULTS
 TUN TUNA TUNAS TUNDRA TUNDRAS TUNE TUNED TUNEFUL TUNER TUNERS TUNES TUNEUP TUNEUPS TUNIC TUNICS
 TUNING TUNNEL TUNNELS TUNNIES TUNNY TUNS TUPLE TUPLES TUQUE TUQUES TURBAN TURBANS TURBID TURBINE
-TURBO TURBOS TURBOT TURBOTS TURD TURDS TUREEN TUREENS TURF TURFED TURFING TURFS TURFY TURGID TURKEY
+TURBO TURBOS TURBOT TURBOTS TUREEN TUREENS TURF TURFED TURFING TURFS TURFY TURGID TURKEY
 TURKEYS TURMOIL TURN TURNED TURNER TURNERS TURNING TURNIP TURNIPS TURNKEY TURNOFF TURNOUT TURNS
 TURPS TURRET TURRETS TURTLE TURTLES TUSH TUSHES TUSK TUSKED TUSKS TUSSLE TUSSLED TUSSLES TUSSOCK TUT
 TUTOR TUTORED TUTORS TUTS TUTTED TUTTI TUTTING TUTTIS TUTU TUTUS TUX TUXEDO TUXEDOS TUXES TWADDLE
@@ -1960,8 +1976,9 @@ WHELPS WHEN WHENCE WHENS WHERE WHEREAS WHEREAT WHEREBY WHEREIN WHEREOF WHEREON W
 WHET WHETHER WHETS WHETTED WHEW WHEY WHICH WHIFF WHIFFED WHIFFS WHILE WHILED WHILES WHILING WHILOM
 WHILST WHIM WHIMPER WHIMS WHIMSY WHINE WHINED WHINER WHINERS WHINES WHINGE WHINGED WHINGER WHINGES
 WHINIER WHINING WHINNY WHINY WHIP WHIPPED WHIPPER WHIPPET WHIPS WHIPSAW WHIR WHIRL WHIRLED WHIRLS
-WHIRRED WHIRS WHISK WHISKED WHISKER WHISKEY WHISKS WHISKYS WHISPER WHIST WHISTLE WHIT WHITE WHITED
-WHITEN WHITENS WHITER WHITES WHITEST WHITEY WHITEYS WHITHER WHITING WHITISH WHITS WHITTLE WHIZ
+WHIRRED WHIRS WHISK WHISKED WHISKER WHISKEY WHISKS
+WHISKY WHISKYS WHISPER WHIST WHISTLE WHIT WHITE WHITED
+WHITEN WHITENS WHITER WHITES WHITEST WHITHER WHITING WHITISH WHITS WHITTLE WHIZ
 WHIZKID WHIZZED WHIZZES WHO WHOA WHOEVER WHOLE WHOLES WHOLLY WHOM WHOOP WHOOPED WHOOPEE WHOOPER
 WHOOPS WHOOSH WHOP WHOPPED WHOPPER WHOPS WHORL WHORLED WHORLS WHOSE WHOSO WHUP WHUPPED WHUPS WHY
 WHYS WICK WICKED WICKER WICKERS WICKET WICKETS WICKS WIDE WIDELY WIDEN WIDENED WIDENER WIDENS WIDER
