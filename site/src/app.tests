@@ -1,4 +1,7 @@
 import test_tabs { BrowserTab, css, open_tab, wait }
+import ./rules/place { Place }
+import ./rules/survey { Scale }
+import ./rules/themes { Theme }
 
 with test_tabs
 
@@ -23,9 +26,7 @@ fn open_on_short_phone(code: Str) -> BrowserTab {
 // Every tile and button is wholly on a short phone's screen, and none covers another.
 fn expect_all_in_view(tab: BrowserTab) {
   wait(1s)
-  boxes = tab.bounding_boxes(
-    css(".tile, .menu button, .leg, .console:not(.away) button, .verdict button")
-  )
+  boxes = tab.bounding_boxes(css(".tile, .menu button, .leg, .console button"))
   for index, box in boxes {
     expect box.x >= 0.0 and box.x + box.width <= 390.0
     expect box.y >= 0.0 and box.y + box.height <= 664.0
@@ -35,6 +36,65 @@ fn expect_all_in_view(tab: BrowserTab) {
 
 test "the last two stops of the voyage fit on a short phone" {
   expect_all_in_view(open_on_short_phone(each("voyage-11", "voyage-12")))
+}
+
+// The legs on the fuller side of the ledger, and the tiles in the hold.
+fn crowding(place: Place) -> (Int, Int) {
+  land = place.puzzle().answer.land
+  sides = [land.hangers[..land.center], land.hangers[land.center + 1..]]
+  (sides.map(side => side.count(hanger => not hanger.is_empty())).max() else 0, land.hold.size)
+}
+
+test "the most crowded landscapes of every theme fit on a short phone" {
+  set_time_limit(120s)
+  scale = each(Scale.town, :city, :capital)
+  tab = open_on_short_phone("voyage-1")
+  for theme in Theme.all {
+    // High seeds have the longest captions.
+    places =
+      List.filled_by(30, n => Place.uncharted(scale, 900_000 + n * Theme.all.size + Int(theme)))
+    place = places.max_by(crowding) else panic("there are thirty")
+    tab.visit("/?land={place.code()}")
+    expect tab.is_visible(theme.title)
+    expect_all_in_view(tab)
+    expect letter_height(tab) >= 21.6
+  }
+}
+
+// Of 40,000 capitals, none is more crowded than the first. The daily has the longest clue.
+test "a short phone has room for each step of a landing, and for its verdict" {
+  set_time_limit(120s)
+  tab = open_on_short_phone(each("capital-993968", "daily-2027-09-30", "voyage-12", "voyage-1"))
+  tab.press("enter")
+  expect_verdict_in_view(tab)
+  tab.press("ctrl+z")
+  while tab.is_enabled("Hint") {
+    tab.press("?")
+    expect tab.bounding_box(css("#game")).height <= 664.0
+  }
+
+  expect_all_in_view(tab)
+  tab.press("enter")
+  expect_verdict_in_view(tab)
+}
+
+fn expect_verdict_in_view(tab: BrowserTab) {
+  wait(1s)
+  for box in tab.bounding_boxes(css(".verdict, .verdict button")) {
+    expect box.y + box.height <= 664.0
+  }
+
+  expect tab.count(css(".verdict")) == 1
+}
+
+fn letter_height(tab: BrowserTab) -> F64 { tab.bounding_boxes(css(".tile .edge"))[0].height }
+
+test "on a short phone, the room isn't taken from the picture's letters" {
+  tab = open_on_short_phone("voyage-1")
+  for index, least in [26.3, 26.3, 24.5, 24.5, 21.6, 24.5, 21.6, 21.6, 21.6, 21.6, 21.6, 21.6] {
+    tab.visit("/?land=voyage-{index + 1}")
+    expect letter_height(tab) >= least
+  }
 }
 
 test "a random run of clicks, keys and reloads doesn't break the page" {
