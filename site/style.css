@@ -147,6 +147,12 @@ h1, h2, h3 { font-family: var(--font-heading) }
   .land { padding: 0 0.7rem }
 }
 
+/* On a short phone, the panels give up the room that the picture needs. */
+@media (max-width: 38rem) and (max-height: 50rem) {
+  .console { gap: 0.3rem 0.6rem; padding-block: 0.25rem 0.4rem }
+  .advice { font-size: 0.82rem; min-height: 2.5em; line-height: 1.25 }
+}
+
 /* A phone on its side has little height to spare. */
 @media (max-height: 32rem) and (min-width: 38.01rem) {
   :root { --tile-size: 1.9rem }

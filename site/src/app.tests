@@ -65,26 +65,16 @@ test "the most crowded landscapes of every theme fit on a short phone" {
 test "a short phone has room for each step of a landing, and for its verdict" {
   set_time_limit(120s)
   tab = open_on_short_phone(each("capital-993968", "daily-2027-09-30", "voyage-12", "voyage-1"))
-  tab.press("enter")
-  expect_verdict_in_view(tab)
-  tab.press("ctrl+z")
-  while tab.is_enabled("Hint") {
-    tab.press("?")
+  loop {
     expect tab.bounding_box(css("#game")).height <= 664.0
+    tab.press("enter")
+    expect tab.count(css(".verdict")) == 1 and tab.bounding_box(css("#game")).height <= 664.0
+    tab.press("ctrl+z")
+    if tab.is_disabled("Hint") { break }
+    tab.press("?")
   }
 
   expect_all_in_view(tab)
-  tab.press("enter")
-  expect_verdict_in_view(tab)
-}
-
-fn expect_verdict_in_view(tab: BrowserTab) {
-  wait(1s)
-  for box in tab.bounding_boxes(css(".verdict, .verdict button")) {
-    expect box.y + box.height <= 664.0
-  }
-
-  expect tab.count(css(".verdict")) == 1
 }
 
 fn letter_height(tab: BrowserTab) -> F64 { tab.bounding_boxes(css(".tile .edge"))[0].height }

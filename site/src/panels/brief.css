@@ -26,3 +26,12 @@ p { margin: 0 }
   .ballast { margin: 0 }
   .primer { display: none }
 }
+
+@media (max-width: 38rem) and (max-height: 50rem) {
+  .brief { margin-top: 0.35rem; padding-block: 0.3rem; line-height: 1.25 }
+  .clue, .ballast { display: inline }
+  .clue::after { content: " " }
+
+  /* The largest landscapes need this line too, so it's left to screen readers. */
+  .brief:has(.ballast) h1 { position: absolute; clip-path: inset(50%) }
+}

@@ -40,3 +40,8 @@
 @media (max-width: 60rem) and (orientation: portrait), (max-width: 38rem) {
   .hold { justify-self: center; gap: 0.25rem; padding: 0.35rem }
 }
+
+/* With ten to a row, the fullest hold takes two. */
+@media (max-width: 38rem) and (max-height: 50rem) {
+  .hold:has(> :nth-child(9)) { --tile-size: clamp(1.8rem, 8.2vw, 2.7rem) }
+}

@@ -51,3 +51,8 @@ h3 small { font: 0.75rem var(--font-sans); color: #625870 }
   .leg { min-height: 0; padding: 0 0.3rem }
   .reading { font-size: 0.85rem }
 }
+
+@media (max-width: 38rem) and (max-height: 50rem) {
+  .ledger { padding-block: 0.2rem 0.3rem }
+  .leg { margin-top: 0.15rem; padding-block: 0.05rem }
+}

@@ -20,3 +20,8 @@ button:hover { background: #ffeec4 }
 @media (max-height: 32rem) and (min-width: 38.01rem) {
   .menu { margin: 0.5rem 0.5rem 0 0 }
 }
+
+/* The last button hangs down into the sky, so that the picture can start higher. */
+@media (max-width: 38rem) and (max-height: 50rem) {
+  .menu { grid-row-end: stage; align-self: start; margin-top: 0.35rem }
+}
