@@ -1,5 +1,5 @@
 // A click that changes what is under the pointer mustn't leave its echo to press what comes next.
-import test_tabs { BrowserTab, css, open_tab, wait }
+import test_tabs { BrowserTab, css, open_tab, role, wait }
 
 with test_tabs
 
@@ -61,4 +61,14 @@ test "a double click that closes the atlas doesn't reach the game behind it" {
     tab.click(css(".menu [aria-label=Atlas]"))
     expect_one_press(tab, target, 0.5)
   }
+}
+
+test "a double click on Atlas or How to play leaves it open" {
+  tab = open_tab("/")
+  tab.resize(1280, 800)
+  tab.hover(role(:button, each("Atlas", "How to play")))
+  click_here(tab)
+  click_here(tab)
+  wait(1s)
+  expect tab.is_visible(role(:dialog))
 }
