@@ -72,3 +72,28 @@ test "a double click on Atlas or How to play leaves it open" {
   wait(1s)
   expect tab.is_visible(role(:dialog))
 }
+
+// On a phone, what comes under the pointer is the dialog's Close button or one of its cards.
+test "a double click on any button of the menu that opens a dialog does what one click does" {
+  set_time_limit(120s)
+  (width, height) = each((390, 664), (390, 844), (844, 390), (1280, 800))
+  tab = open_tab("/?land=voyage-12")
+  tab.resize(width, height)
+  for label in ["Atlas", "How to play"] {
+    for across in [0.15, 0.5, 0.85] {
+      expect_one_press(tab, role(:button, label), across)
+      tab.press("escape")
+    }
+  }
+}
+
+test "a later click on the same point, outside the dialog, still closes it" {
+  tab = open_tab("/")
+  tab.resize(1280, 800)
+  tab.hover(role(:button, "Atlas"))
+  for _ in 0..3 { click_here(tab) }
+  expect tab.is_visible(role(:dialog))
+  wait(150ms)
+  click_here(tab)
+  expect not tab.is_visible(role(:dialog))
+}
