@@ -3,19 +3,25 @@ import icons { Icon }
 import ../sound
 import ./atlas { Atlas }
 import ./help { Help }
+import ./presses { absorb_echo }
 
 type Opened = atlas | help
 
 pub view Menu() {
   var opened: Opened? = none
 
+  fn open(dialog: Opened, event: PointerEvent) {
+    @opened = dialog
+    absorb_echo(event)
+  }
+
   // A click doesn't take the focus, so Enter and Space stay with the game, even after a dialog.
   <nav class="menu" aria-label="Game" on.mousedown.prevent={}>
-    <button aria-label="Atlas" on.click={@opened = :atlas}>
+    <button aria-label="Atlas" on.click={open(:atlas, event)}>
       <Icon name={icons.map}/>
       <span>"Atlas"</span>
     </button>
-    <button aria-label="How to play" data-tip="How to play" on.click={@opened = :help}>
+    <button aria-label="How to play" data-tip="How to play" on.click={open(:help, event)}>
       <Icon name={icons.circle_question_mark}/>
     </button>
     <button

@@ -21,15 +21,19 @@ action cover(point: Point) {
   @covered = none
 }
 
-// Pressing it doesn't even move the focus.
+// Pressing it doesn't even move the focus, or count as a click on a dialog that it's in. It's a
+// popover so that it stays on its point while that dialog slides into place.
 pub view EchoCover() {
   point = @covered else return
 
   <div
     class="cover"
     role="presentation"
+    popover="manual"
+    open
     style.left="{point.x}px"
     style.top="{point.y}px"
     on.mousedown.prevent={}
+    on.click={event.stop_propagation()}
   ></div>
 }
