@@ -105,3 +105,22 @@ test "a logbook that an earlier visit saved is read in full" {
   press_all(tab, "a i w enter")
   expect tab.texts(css(".score small")) == ["with 4 hints"]
 }
+
+const fresh_start = "Your saved progress couldn't be read, so this is a fresh start."
+
+fn open_with_logbook(text: Str) -> BrowserTab {
+  tab = open_blank_tab()
+  tab.store(:local, "muted", "true")
+  tab.store(:local, "logbook", text)
+  tab.visit("/")
+  tab
+}
+
+test "a logbook that can't be read is reported, until play has begun again" {
+  damaged = `{"best": {"voyage-1": 3, "voyage-2": 9}}`
+  tab = open_with_logbook(damaged)
+  expect tab.address() == "/?land=voyage-1" and best(tab) == 0 and tab.is_visible(fresh_start)
+  tab.press("right")
+  tab.reload()
+  expect not tab.is_visible(fresh_start) and tab.stored(:local, "logbook.unread") == damaged
+}
