@@ -1,5 +1,7 @@
+import json
 import test_tabs { BrowserTab, css, open_blank_tab, open_tab }
-import ./playing { drawn_letters, open_at_the_answer, open_orchard, position, press_all }
+import ./playing { advice, drawn_letters, open_at_the_answer, open_orchard, position, press_all }
+import ./rules/logbook { Logbook }
 
 with test_tabs
 
@@ -123,4 +125,40 @@ test "a logbook that can't be read is reported, until play has begun again" {
   tab.press("right")
   tab.reload()
   expect not tab.is_visible(fresh_start) and tab.stored(:local, "logbook.unread") == damaged
+}
+
+test "the player is told exactly when the logbook can't be read, whatever the damage" {
+  sound = `{"best":{"voyage-1":3},"hints":{"voyage-1":2},"drafts":{"town-7":{"spot":{"offset":1,"height":6},"places":[null]}}}`
+  at = each(0..=sound.size / 4) * 4
+  for text in [
+    Text(sound[..at]),
+    sound[..at] + "9" + sound[at..],
+    sound[..at] + " " + sound[at..],
+  ] {
+    tab = open_with_logbook(text)
+    expect tab.is_visible(fresh_start) == (json.try_decode<Logbook>(text) is none)
+    tab.close()
+  }
+}
+
+test "a first visit, and one with a sound logbook, say nothing of a fresh start" {
+  expect not open_tab("/").is_visible(fresh_start)
+  expect not open_with_logbook(each("\{}", `{"best": {"voyage-1": 3}}`)).is_visible(fresh_start)
+}
+
+test "a logbook that is damaged while the page is open is reported too" {
+  tab = open_with_logbook(`{"best": {"voyage-1": 3, "voyage-2": 1}}`)
+  is_down = each(false, true)
+  if is_down { tab.press("enter") }
+  tab.store(:local, "logbook", "[")
+  if is_down { tab.click("Take off again") }
+  expect tab.is_visible(fresh_start)
+}
+
+test "the report gives way to the advice after a move, even if nothing can be saved" {
+  tab = open_with_logbook("[")
+  tab.set_storage_full(each(false, true))
+  expect tab.is_visible(fresh_start)
+  tab.press("right")
+  expect advice(tab).starts_with("The gaps here take")
 }
