@@ -18,7 +18,7 @@ live addressed = Place.from_code(router.query("land") else "")
 
 var play = Play.open(@addressed else :voyage(@logbook.next_stop()), @logbook)
 
-// What the navigator just did, or why the last thing that the player tried did nothing.
+// What just happened that the player didn't do, or why the last thing that they tried did nothing.
 pub var notice: Text? = none
 
 pub live place = @play.place
@@ -44,6 +44,13 @@ task follow_address {
     some(wanted) => if wanted != @place { open(wanted) }
     none => router.replace("?land={@place.code()}")
   }
+}
+
+// The old text is kept under "logbook.unread" at the next save.
+task report_unreadable_logbook {
+  run while @saved.is_unreadable
+
+  @notice = "Your saved progress couldn't be read, so this is a fresh start."
 }
 
 fn open(wanted: Place) {
