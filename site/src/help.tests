@@ -11,6 +11,12 @@ test "the help lists the keys, and closes" {
   expect not tab.is_visible(role(:dialog))
 }
 
+test "the help says where the word list comes from" {
+  tab = open_tab("/")
+  tab.click("How to play")
+  expect tab.has_text(role(:dialog), "The word list comes from Vim's English spelling dictionary")
+}
+
 test "a newcomer sees the rules in short on any landscape, until a first landing" {
   tab = open_tab("/?land=voyage-2")
   expect tab.count(css(".primer li")) == 3

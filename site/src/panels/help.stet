@@ -32,6 +32,7 @@ pub view Help(on.close) {
           "word, and three if they all are. Every landscape has a three-star landing that fits its "
           "clue, but any built-in word will do."
         </p>
+        <p>"The word list comes from Vim's English spelling dictionary, with a few changes."</p>
       </div>
       <shortcuts.Sheet commands={keys.commands}/>
     </div>
