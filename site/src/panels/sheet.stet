@@ -22,7 +22,8 @@ pub view Sheet(title: Str, on.close, children: view()) {
       </button>
     </header>
     <div>children()</div>
-    // The page's own cover can't be hit while a dialog is open, so the click that opened it needs this.
+    // The page's own cover can't be hit while a dialog is open, so the click that opened it needs
+    // this.
     if not @has_been_clicked { <EchoCover/> }
   </Dialog>
 }

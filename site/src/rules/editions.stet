@@ -1,4 +1,5 @@
 // Picks which edition of its seed a place gets: the first that shows no unwelcome word.
+import ./landscape { Spot, ceiling }
 import ./legs { reading }
 import ./puzzle { Puzzle }
 import ./screening { is_clean }
@@ -30,11 +31,14 @@ pub fn clean_puzzle(
   reserves.puzzle(theme, scale)
 }
 
-// It shows no unwelcome word, and its answer fits the clue.
-pub spec fn suits(puzzle: Puzzle, theme: Theme) -> Bool {
-  is_clean(puzzle.answer.land) and every column, hanger in puzzle.answer.land.hangers {
-    hanger.is_empty() or theme.words().has(reading(puzzle.answer, column))
-  }
+// It shows no unwelcome word, its answer fits the clue, and the kingdom can cross it.
+spec fn suits(puzzle: Puzzle, theme: Theme) -> Bool {
+  land = puzzle.answer.land
+  is_clean(land)
+    and (every column, hanger in land.hangers {
+      hanger.is_empty() or theme.words().has(reading(puzzle.answer, column))
+    })
+    and every offset in 0..=land.last_offset() { land.fits(Spot { offset, height: ceiling }) }
 }
 
 // A puzzle for each theme at each scale, so that the search has an answer however unlucky it is.
@@ -48,9 +52,6 @@ const reserves = Reserves.find()
 fn Reserves.find() -> Reserves {
   var puzzles = List<Puzzle>()
   for index in 0..Theme.all.size * Scale.all.size {
-    invariant puzzles.size == index
-    invariant every at, puzzle in puzzles { suits(puzzle, Theme.all[at / Scale.all.size]) }
-
     puzzles.push(find_reserve(Theme.all[index / Scale.all.size], Scale.all[index % Scale.all.size]))
   }
 
@@ -71,5 +72,9 @@ fn find_reserve(theme: Theme, scale: Scale) -> Puzzle {
 fn Reserves.puzzle(self, theme: Theme, scale: Scale) -> Puzzle {
   claim suits(result, theme)
 
-  @puzzles[Int(theme) * Scale.all.size + Int(scale)]
+  index = Int(theme) * Scale.all.size + Int(scale)
+
+  // Naming the theme saves the prover a long search.
+  prove Theme.all[index / Scale.all.size] == theme
+  @puzzles[index]
 }

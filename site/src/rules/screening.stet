@@ -93,7 +93,6 @@ fn run_from(land: Landscape, spot: Spot, from: Cell, direction: Direction) -> Li
   var run = List<u8>()
   while letter_at(land, spot, from.after(run.size, direction)) is some(letter) {
     decreases land.ground.size - from.plot + from.row - run.size
-    invariant every step, seen in run { letter_at(land, spot, from.after(step, direction)) == seen }
 
     run.push(letter)
   }
