@@ -107,6 +107,12 @@ pub fn Landing.spare_tile(self, letter: Letter) -> Int? {
   none
 }
 
+// Both draw on the same hold, and no tile is in the gaps of both.
+pub fn Landing.shares_hold_with(self, other: Landing) -> Bool {
+  @land.hold == other.land.hold
+    and every tile, place in @places { place is none or other.places[tile] is none }
+}
+
 // Flies as near to `wanted` as the land allows. Any move changes the gaps, so it empties them.
 pub fn Landing.fly_to(edit self, wanted: Spot) {
   claim identical(@land, old @land)
