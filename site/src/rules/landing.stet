@@ -107,6 +107,8 @@ pub fn Landing.spare_tile(self, letter: Letter) -> Int? {
   none
 }
 
+pub fn Landing.uses(self, tile: Int) -> Bool { @places.get(tile) is some(some(_)) }
+
 // Both draw on the same hold, and no tile is in the gaps of both.
 pub fn Landing.shares_hold_with(self, other: Landing) -> Bool {
   @land.hold == other.land.hold
