@@ -16,14 +16,14 @@ pub live logbook = @saved.value
 
 live addressed = Place.from_code(router.query("land") else "")
 
-var play = Play.open(@addressed else :voyage(@logbook.next_stop()), @logbook)
+var play = Play.open(:lone(@addressed else :voyage(@logbook.next_stop())), @logbook)
 
 // What just happened that the player didn't do, or why the last thing that they tried did nothing.
 pub var notice: Text? = none
 
-pub live place = @play.place
-pub live landing = @play.landing
-pub live is_down = @play.is_down
+pub live place = @play.place()
+pub live landing = @play.landing()
+pub live is_down = @play.is_down()
 pub live is_dragged = @play.before_drag is not none
 pub live can_undo = @play.can_undo()
 pub live verdict = if @is_down { some(outcome(@landing)) } else { none }
@@ -54,7 +54,7 @@ task report_unreadable_logbook {
 }
 
 fn open(wanted: Place) {
-  @play = Play.open(wanted, @logbook)
+  @play = Play.open(:lone(wanted), @logbook)
   @notice = none
 }
 
@@ -70,7 +70,7 @@ pub fn can_nudge(right: Int, up: Int) -> Bool {
   reached != @landing.spot
 }
 
-pub fn nudge(right: Int, up: Int) { change(it => it.fly_to(it.landing.spot.beside(right, up))) }
+pub fn nudge(right: Int, up: Int) { change(it => it.fly_to(it.landing().spot.beside(right, up))) }
 
 pub fn begin_drag() {
   @play.begin_drag()

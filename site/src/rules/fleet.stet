@@ -129,7 +129,10 @@ pub fn Fleet.replay(edit self, drafts: [Draft]) -> Bool {
   // A draft for another edition is left, since its tiles are other letters here.
   claim if result {
     drafts.size == @size() and every kingdom, landing in @landings {
-      @is_down[kingdom] or drafts[kingdom].edition == landing.land.edition
+      draft = drafts[kingdom]
+      @is_down[kingdom]
+        or (draft.edition == landing.land.edition
+          and landing == Landing.replay(landing.land, draft.spot, draft.places))
     }
   }
 

@@ -1,11 +1,8 @@
 import ./cursor { slots }
 import ./destination { Destination }
+import ./samples { hamlet, town, village }
 
-pub const hamlet = 0
-pub const village = 1
-pub const town = 2
-
-pub fn first_convoy() -> Fleet { Fleet(Destination.convoy(1).puzzles()) }
+fn first_convoy() -> Fleet { Fleet(Destination.convoy(1).puzzles()) }
 
 // The kingdom's answer, without the letters of these columns.
 fn answer_without(fleet: Fleet, kingdom: Int, columns: [Int]) -> Landing {

@@ -1,9 +1,11 @@
-// What is saved between visits. Each map's keys are the codes of places.
+// What is saved between visits. A map's keys are the codes of destinations, or convoys' numbers.
 import json { Json }
 import ./balance { Stars, stars }
+import ./destination { Destination }
+import ./fleet { Fleet }
 import ./landing { Landing, Slot }
 import ./landscape { Spot }
-import ./place { Place, Stop }
+import ./place { Place, Seed, Stop }
 import ./play { Play }
 
 // A landing that was left part of the way through.
@@ -14,14 +16,21 @@ pub fn Draft.of(landing: Landing) -> Draft {
   Draft { spot: landing.spot, places: landing.places, edition: landing.land.edition }
 }
 
+// A convoy is saved whole, so that no mix of two tabs' saves can put a tile in two kingdoms.
+data FleetDraft { landings: List<Draft>, is_down: List<Bool> }
+FleetDraft is Json
+
 pub type Logbook {
   pub readonly best: Map<Text, Stars> = Map(),
   drafts: Map<Text, Draft> = Map(),
   hints: Map<Text, u32> = Map(),
+  convoy_drafts: Map<Seed, FleetDraft> = Map(),
 }
   // Stars come only from a landing, and only keeping a draft changes the drafts.
   claim every pub method except [record_landing] { identical(@best, old @best) }
-  claim every pub method except [keep_draft] { identical(@drafts, old @drafts) }
+  claim every pub method except [keep_draft] {
+    identical(@drafts, old @drafts) and identical(@convoy_drafts, old @convoy_drafts)
+  }
 
 pub Logbook is Json
 
@@ -39,15 +48,17 @@ pub fn Logbook.count_hint(edit self, code: Str) { @hints.get_or_insert(code, 0) 
 
 // A kingdom that is down earns its stars for its own place, and for no other.
 pub fn Logbook.record_landing(edit self, play: Play) {
-  spec earned = if play.is_down { stars(play.landing) } else { 0 }
+  spec earned = if play.is_down() { stars(play.landing()) } else { 0 }
   claim every place: Place {
     @stars_at(place.code())
-      == max(old @stars_at(place.code()), if place == play.place { earned } else { 0 })
+      == max(old @stars_at(place.code()), if play.destination == :lone(place) { earned } else { 0 })
   }
 
   claim identical(self, Logbook { ..old self, best: @best })
 
-  if play.is_down { @award(play.place.code(), stars(play.landing)) }
+  if play.destination is :lone(place) and play.is_down() {
+    @award(place.code(), stars(play.landing()))
+  }
 }
 
 // A worse landing never costs a star, here or anywhere else.
@@ -68,35 +79,69 @@ pub fn Logbook.next_stop(self) -> Stop {
 }
 
 pub fn Logbook.keep_draft(edit self, play: Play) {
-  spec code = play.place.code()
-  claim @resumes_as(code, play.landing)
-  claim Play.open(play.place, self).landing == play.landing
-  claim every other, draft in old @drafts { other == code or @drafts.get(other) == draft }
+  // Whether a lone kingdom is down isn't kept.
+  claim if play.destination is :convoy(_) or not play.is_down() {
+    @resumes_as(play.destination, play.fleet)
+  }
 
-  @drafts[play.place.code()] = Draft.of(play.landing)
+  claim Play.open(play.destination, self).fleet.landings == play.fleet.landings
+  claim every other: Destination {
+    other == play.destination or @draft_at(other) == old @draft_at(other)
+  }
+
+  match play.destination {
+    :lone(place) => @drafts[place.code()] = Draft.of(play.landing())
+    :convoy(number) => @convoy_drafts[number] = FleetDraft {
+      landings: play.fleet.drafts(),
+      is_down: play.fleet.is_down,
+    }
+  }
+}
+
+fn Logbook.draft_at(self, destination: Destination) -> FleetDraft? {
+  match destination {
+    :lone(place) => FleetDraft { landings: [try @drafts.get(place.code())], is_down: [false] }
+    :convoy(number) => try @convoy_drafts.get(number)
+  }
 }
 
 // A draft may have been edited by hand, so it's replayed as moves, which the rules can refuse.
-pub fn Logbook.resume(self, code: Str, take start: Landing) -> Landing {
-  claim result.land == start.land
+pub fn Logbook.resume(self, destination: Destination, take start: Fleet) -> Fleet {
+  claim result.puzzles == start.puzzles
 
-  // A draft for another edition is left, since its tiles are other letters here.
-  claim if @drafts.get(code) is some(draft)
-      and draft.edition == start.land.edition
-      and start.land.fits(draft.spot) {
-    result == Landing.replay(start.land, draft.spot, draft.places)
-  } else {
-    result == start
+  // It's this destination's own draft or nothing, and never one that was made on another edition.
+  claim result == start
+    or (@draft_at(destination) is some(draft) and every kingdom, landing in result.landings {
+      draft.landings.get(kingdom) is some(kept)
+        and kept.edition == landing.land.edition
+        and landing == Landing.replay(landing.land, kept.spot, kept.places)
+        and result.is_down[kingdom] == (draft.is_down.get(kingdom) == some(true))
+    })
+
+  // A lone kingdom's draft is always resumed if it's for this edition and the kingdom fits there.
+  claim if destination is :lone(place) and start.landings is [landing] {
+    if @drafts.get(place.code()) is some(draft)
+        and draft.edition == landing.land.edition
+        and landing.land.fits(draft.spot) {
+      result.landings[0] == Landing.replay(landing.land, draft.spot, draft.places)
+    } else {
+      result == start
+    }
   }
 
-  draft = @drafts.get(code) else return start
-  if draft.edition != start.land.edition { return start }
-  Landing.replay(start.land, draft.spot, draft.places) else start
+  draft = @draft_at(destination) else return start
+  var fleet = Fleet(start.puzzles)
+  if not fleet.replay(draft.landings) { return start }
+  for kingdom in 0..fleet.size() {
+    if draft.is_down.get(kingdom) == some(true) { fleet.land(kingdom) }
+  }
+
+  fleet
 }
 
-// Coming back to this place gives exactly this landing.
-pub spec fn Logbook.resumes_as(self, code: Str, landing: Landing) -> Bool {
-  every start: Landing {
-    if start.land == landing.land { @resume(code, start) == landing }
+// Coming back to this destination gives exactly this fleet.
+pub spec fn Logbook.resumes_as(self, destination: Destination, fleet: Fleet) -> Bool {
+  every start: Fleet {
+    if start.puzzles == fleet.puzzles { @resume(destination, start) == fleet }
   }
 }

@@ -1,4 +1,15 @@
-import ./samples { home, hovering }
+import ./puzzle { Puzzle }
+import ./samples { fill, gap_letters, hamlet, home, hovering, spell, town, village }
+
+// What this draft becomes over the valley.
+fn resumed(draft: Draft) -> Landing {
+  var answer = hovering(), logbook = Logbook {}
+  for (column, text) in [(0, "ON"), (1, "RC"), (3, "AT")] { spell(edit answer, column, text) }
+  var start = Fleet([Puzzle.of(answer) else panic("all three legs are words")])
+  start.set(0, hovering())
+  logbook.drafts["voyage-1"] = draft
+  logbook.resume(:lone(:voyage(:first)), start).landings[0]
+}
 
 test "the voyage goes on from the first stop with no stars" {
   var logbook = Logbook {}
@@ -12,33 +23,32 @@ test "the voyage goes on from the first stop with no stars" {
 
 test "a draft that breaks the rules keeps only the moves that they allow" {
   (inside, outside) = (Slot { column: 0, row: 0 }, Slot { column: 0, row: 5 })
-  var logbook = Logbook {}
-  logbook.drafts["crowded"] = Draft { spot: home, places: [inside, inside, outside] }
-  expect logbook.resume("crowded", hovering()).places == [none, inside, none, none, none, none]
-  logbook.drafts["buried"] = Draft { spot: Spot { offset: 1, height: 0 }, places: [inside] }
-  expect logbook.resume("buried", hovering()) == hovering()
+  crowded = Draft { spot: home, places: [inside, inside, outside] }
+  expect resumed(crowded).places == [none, inside, none, none, none, none]
+  buried = Draft { spot: Spot { offset: 1, height: 0 }, places: [inside] }
+  expect resumed(buried) == hovering()
 }
 
 test "any draft at all can be resumed" (draft: Draft) {
-  var logbook = Logbook {}
-  logbook.drafts["any"] = draft
-  expect logbook.resume("any", hovering()).land == hovering().land
+  expect resumed(draft).land == hovering().land
 }
 
 test "a landing that is kept comes back from storage just as it was left" {
-  var play = Play.open(:voyage(:second), Logbook())
+  var play = Play.open(:lone(:voyage(:second)), Logbook())
   play.fly_to(Spot { offset: 3, height: 6 })
   play.put(4, Slot { column: 4, row: 1 })
   var logbook = Logbook()
   logbook.keep_draft(play)
   stored = json.decode<Logbook>(json.encode(logbook))
-  expect Play.open(:voyage(:second), stored).landing == play.landing and not play.landing.is_bare()
-  expect Play.open(:voyage(:third), stored).landing == Place.voyage(:third).puzzle().start()
+  expect Play.open(:lone(:voyage(:second)), stored).landing() == play.landing()
+    and not play.landing().is_bare()
+  expect Play.open(:lone(:voyage(:third)), stored).landing()
+    == Place.voyage(:third).puzzle().start()
 }
 
 test "a perfect landing earns nothing until the kingdom is down" {
-  var play = Play.open(:voyage(:second), Logbook()), logbook = Logbook()
-  answer = copy play.puzzle.answer
+  var play = Play.open(:lone(:voyage(:second)), Logbook()), logbook = Logbook()
+  answer = copy play.fleet.puzzles[0].answer
   play.fly_to(answer.spot)
   for tile, place in answer.places { play.put(tile, place else continue) }
   logbook.record_landing(play)
@@ -46,4 +56,42 @@ test "a perfect landing earns nothing until the kingdom is down" {
   play.land()
   logbook.record_landing(play)
   expect logbook.best.keys() == ["voyage-2"] and logbook.stars_at("voyage-2") == 3
+}
+
+// Shows each kingdom in turn, fills it with its letters and lands it.
+fn landed_on(letters: [Str]) -> Play {
+  var play = Play.open(:convoy(1), Logbook())
+  for kingdom, text in letters {
+    fill(edit play, kingdom, text)
+    play.land()
+  }
+
+  play
+}
+
+test "a convoy comes back from storage with just its standing kingdoms down" {
+  var logbook = Logbook()
+  logbook.keep_draft(landed_on(["NGA", "RC"]))
+  stored = json.decode<Logbook>(json.encode(logbook))
+  play = Play.open(:convoy(1), stored)
+  expect play.shown == village and play.fleet.is_down == [true, false, false]
+  expect gap_letters(play)[..2] == ["NGA", "RC____"] and stored.drafts.is_empty()
+  expect Play.open(:convoy(2), stored) == Play.open(:convoy(2), Logbook())
+}
+
+test "a tab on a convoy catches up even while its kingdom is down, and goes on showing it" {
+  var play = landed_on(["NGA"]), logbook = Logbook()
+  var other = copy play
+  other.take_off()
+  fill(edit other, town, "AL")
+  logbook.keep_draft(other)
+  play.catch_up(logbook)
+  expect play.fleet == other.fleet and play.shown == hamlet and not play.can_undo()
+}
+
+test "any convoy's draft at all can be opened" (draft: FleetDraft) {
+  var logbook = Logbook {}
+  logbook.convoy_drafts[1] = draft
+  fleet = Play.open(:convoy(1), logbook).fleet
+  expect [hamlet, village, town].all(kingdom => not fleet.has_fallen(kingdom))
 }

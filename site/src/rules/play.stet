@@ -1,191 +1,262 @@
-// A visit to one place: the landing being worked on, and every move that a player can make there.
+// A visit to one destination: its kingdoms, the one that is shown, and every move that a player can
+// make there.
 import extra/undo
 import ./balance { is_perfect }
 import ./cursor { next_empty }
+import ./destination { Destination }
+import ./fleet { Fleet }
 import ./hint { Hint, next_hint }
 import ./landing { Landing, Slot }
 import ./landscape { Spot }
 import ./logbook { Draft, Logbook }
 import ./place { Place }
-import ./puzzle { Puzzle }
 
 pub type Play {
-  pub readonly place: Place,
-  pub readonly puzzle: Puzzle,
-  pub readonly landing: Landing,
-  pub readonly is_down: Bool = false,
+  pub readonly destination: Destination,
+  pub readonly fleet: Fleet,
+  // The kingdom that is in the picture, and that the moves are made in.
+  pub readonly shown: Int,
   // The cell that the player picked or typed up to. A move to another spot forgets it.
   pub readonly chosen: Slot? = none,
   // How things stood when the kingdom was picked up, for as long as it's being dragged.
   pub readonly before_drag: Landing? = none,
   // A draft has no landscape in it, so Undo can't bring back the wrong one.
-  history: undo.History<Draft> = undo.History<Draft>.new(),
+  history: undo.History<List<Draft>> = undo.History<List<Draft>>.new(),
 }
-  // The landing is on this place's landscape.
-  claim @puzzle == @place.puzzle() and @landing.land == @puzzle.answer.land
-  claim if @before_drag is some(before) { before.land == @landing.land and not @is_down }
+  // The landings are on this destination's landscapes.
+  claim @fleet.puzzles == @destination.puzzles() and 0 <= @shown < @fleet.size()
+  claim if @before_drag is some(before) {
+    @fleet.allows(@shown, before) and not @fleet.is_down[@shown]
+  }
   claim @history.max_steps > 0
-  claim every method { @place == old @place }
-  // Only landing brings the kingdom down, and then nothing changes until it takes off.
-  claim every method except [land] { old @is_down or not @is_down }
-  claim every pub method except [take_off] {
-    if old @is_down { identical(self, old self) }
+  claim every method { @destination == old @destination }
+  claim every method except [show] { @shown == old @shown }
+  // Only landing brings a kingdom down, in this tab or in another.
+  claim every method except [land, take_off, show, catch_up] {
+    @fleet.is_down == old @fleet.is_down
+  }
+  // Nothing changes in a kingdom that is down, whichever is shown.
+  claim every method except [catch_up] { @fleet.can_follow(old @fleet) }
+  claim every pub method except [take_off, show, catch_up] {
+    if old @is_down() { identical(self, old self) }
+  }
+  // A move is made in the shown kingdom alone.
+  claim every pub method except [undo, catch_up] {
+    every other, landing in old @fleet.landings {
+      other == old @shown or @fleet.landings[other] == landing
+    }
   }
 
-pub fn Play.open(place: Place, logbook: Logbook) -> Play {
-  claim result.place == place and not result.is_down and not result.can_undo()
-  claim result.landing == logbook.resume(place.code(), place.puzzle().start())
+// Those that stood are still down, and any that had fallen has taken off.
+pub fn Play.open(destination: Destination, logbook: Logbook) -> Play {
+  spec kept = logbook.resume(destination, Fleet(destination.puzzles()))
+  claim result.destination == destination and not result.can_undo()
+  claim result.fleet.landings == kept.landings
+  claim every kingdom, is_down in result.fleet.is_down { is_down == kept.stands(kingdom) }
+  claim result.shown == (result.fleet.is_down.find(false) else 0)
+  claim if destination is :lone(_) { not result.is_down() }
   claim never panics
 
-  puzzle = place.puzzle()
-  Play { place, puzzle, landing: logbook.resume(place.code(), puzzle.start()) }
+  var fleet = logbook.resume(destination, Fleet(destination.puzzles()))
+  for kingdom in 0..fleet.size() {
+    if fleet.has_fallen(kingdom) { fleet.take_off(kingdom) }
+  }
+
+  shown = fleet.is_down.find(false) else 0
+  Play { destination, fleet, shown }
 }
 
-// The landing that belongs in the logbook. A drag doesn't count until it ends.
-fn Play.settled(self) -> Landing { @before_drag else @landing }
+pub fn Play.place(self) -> Place { @destination.places()[@shown] }
+
+pub fn Play.landing(self) -> read Landing { @fleet.landings[@shown] }
+
+pub fn Play.is_down(self) -> Bool { @fleet.is_down[@shown] }
+
+// What belongs in the logbook. A drag doesn't count until it ends.
+fn Play.settled(self) -> Fleet { with_landing(@fleet, @shown, @before_drag else @landing()) }
 
 // Takes up what another tab has done here. Undo starts afresh, or it would erase that work.
 pub fn Play.catch_up(edit self, logbook: Logbook) {
-  claim every kept: Landing {
-    if kept.land == old @landing.land and logbook.resumes_as(@place.code(), kept) {
-      if old @is_down or kept == old @settled() {
+  // Tabs share a convoy's landings and take-offs, but each brings a lone kingdom down for itself.
+  spec is_down_alone = old @destination is :lone(_) and old @is_down()
+  claim if is_down_alone { identical(self, old self) }
+  claim every kept: Fleet {
+    if kept.puzzles == @fleet.puzzles and logbook.resumes_as(@destination, kept) {
+      if is_down_alone or kept == old @settled() {
         identical(self, old self)
       } else {
-        @landing == kept and @before_drag is none and not @can_undo()
+        @fleet == kept and @before_drag is none and not @can_undo()
       }
     }
   }
 
-  kept = logbook.resume(@place.code(), @settled())
-  if @is_down or kept == @settled() { return }
-  self = Play { place: @place, puzzle: @puzzle, landing: kept }
+  claim if @destination is :lone(_) { @is_down() == old @is_down() }
+
+  if @destination is :lone(_) and @is_down() { return }
+  kept = logbook.resume(@destination, @settled())
+  if kept == @settled() { return }
+  self = Play { destination: @destination, fleet: kept, shown: @shown }
+}
+
+// Switches to another kingdom. If the one that is left has fallen, it takes off with its letters.
+pub fn Play.show(edit self, kingdom: Int) {
+  spec is_switch = kingdom != old @shown and 0 <= kingdom < old @fleet.size()
+  claim if is_switch { @shown == kingdom and not @can_undo() } else { identical(self, old self) }
+  claim @fleet.landings == old @fleet.landings
+  claim every other, was_down in old @fleet.is_down {
+    @fleet.is_down[other]
+      == if is_switch and other == old @shown { old @fleet.stands(other) } else { was_down }
+  }
+
+  if kingdom == @shown or not (0 <= kingdom < @fleet.size()) { return }
+  var fleet = @fleet
+  if fleet.has_fallen(@shown) { fleet.take_off(@shown) }
+  self = Play { destination: @destination, fleet, shown: kingdom }
 }
 
 pub fn Play.can_undo(self) -> Bool { @history.can_undo() }
 
 pub fn Play.hint(self) -> Hint? {
-  claim (result is none) == is_perfect(@landing)
+  claim (result is none) == is_perfect(@landing())
 
-  next_hint(@puzzle, @landing)
+  next_hint(@fleet.puzzles[@shown], @landing())
 }
 
 pub fn Play.fly_to(edit self, spot: Spot) {
-  claim old @is_down or @landing == flown(old @landing, spot)
-  claim old @is_down or @landing.spot == (@landing.land.nearest_spot(spot) else old @landing.spot)
+  claim old @is_down() or @landing() == flown(old @landing(), spot)
+  claim old @is_down()
+    or @landing().spot == (@landing().land.nearest_spot(spot) else old @landing().spot)
 
-  @step_to(flown(@landing, spot))
+  @step_to(flown(@landing(), spot))
 }
 
+// A tile that is in another kingdom is refused.
 pub fn Play.put(edit self, tile: Int, slot: Slot) {
-  claim old @is_down or @landing == with_tile(old @landing, tile, slot)
-  claim if not old @is_down and 0 <= tile < @landing.places.size and @landing.has_slot(slot) {
-    @landing.places[tile] == some(slot)
+  spec is_refused = old @is_down() or not (old @fleet).can_use(old @shown, tile)
+  claim if is_refused { identical(self, old self) }
+  claim is_refused or @landing() == with_tile(old @landing(), tile, slot)
+  claim if not is_refused and 0 <= tile < @landing().places.size and @landing().has_slot(slot) {
+    @landing().places[tile] == some(slot)
   }
 
-  claim old @is_down or @chosen == (next_empty(@landing, slot) else slot)
+  claim is_refused or @chosen == (next_empty(@landing(), slot) else slot)
 
-  if @is_down { return }
-  @step_to(with_tile(@landing, tile, slot))
-  @chosen = next_empty(@landing, slot) else slot
+  if @is_down() or not @fleet.can_use(@shown, tile) { return }
+  @step_to(with_tile(@landing(), tile, slot))
+  @chosen = next_empty(@landing(), slot) else slot
 }
 
 // Empties a cell, and leaves the cursor there.
 pub fn Play.take_back(edit self, slot: Slot) {
-  claim old @is_down or @landing == emptied(old @landing, slot)
-  claim old @is_down or every tile, place in old @landing.places {
-    @landing.places[tile] == if place == some(slot) { none } else { place }
+  claim old @is_down() or @landing() == emptied(old @landing(), slot)
+  claim old @is_down() or every tile, place in old @landing().places {
+    @landing().places[tile] == if place == some(slot) { none } else { place }
   }
 
-  @step_to(emptied(@landing, slot))
+  @step_to(emptied(@landing(), slot))
   @point_at(slot)
 }
 
 pub fn Play.take_all_back(edit self) {
-  claim old @is_down or (@landing.is_bare() and @landing.spot == old @landing.spot)
+  claim old @is_down() or (@landing().is_bare() and @landing().spot == old @landing().spot)
 
-  var bare = @landing
+  var bare = copy @landing()
   bare.take_all_back()
   @step_to(bare)
   @point_at(none)
 }
 
 pub fn Play.point_at(edit self, slot: Slot?) {
-  claim old @is_down or identical(self, Play { ..old self, chosen: slot })
+  claim old @is_down() or identical(self, Play { ..old self, chosen: slot })
 
-  if not @is_down { @chosen = slot }
+  if not @is_down() { @chosen = slot }
 }
 
 pub fn Play.begin_drag(edit self) {
-  claim old @is_down or identical(self, Play { ..old self, before_drag: old @landing })
+  claim old @is_down() or identical(self, Play { ..old self, before_drag: old @landing() })
 
-  if not @is_down { @before_drag = @landing }
+  if not @is_down() { @before_drag = @landing() }
 }
 
 // Each move starts again from where the drag began, so coming back there loses no letters.
 pub fn Play.drag_by(edit self, right: Int, up: Int) {
-  claim identical(self, Play { ..old self, landing: @landing })
-  claim @landing
+  claim identical(self, Play { ..old self, fleet: @fleet })
+  claim @landing()
     == if @before_drag is some(before) {
       flown(before, before.spot.beside(right, up))
     } else {
-      old @landing
+      old @landing()
     }
 
   before = @before_drag else return
-  @landing = flown(before, before.spot.beside(right, up))
+  @fleet.set(@shown, flown(before, before.spot.beside(right, up)))
 }
 
 // Lets go of the kingdom, and says whether it was moved.
 pub fn Play.end_drag(edit self) -> ignorable Bool {
-  claim @landing == old @landing and @before_drag is none
-  claim result == (old @before_drag is some(before) and before != @landing)
+  claim @fleet == old @fleet and @before_drag is none
+  claim result == (old @before_drag is some(before) and before != @landing())
 
   before = @before_drag.take() else return false
-  if before == @landing { return false }
-  @history.record(Draft.of(before))
+  if before == @landing() { return false }
+  @history.record(with_landing(@fleet, @shown, before).drafts())
   @chosen = none
   true
 }
 
 pub fn Play.cancel_drag(edit self) {
-  claim @landing == (old @before_drag else old @landing) and @before_drag is none
+  claim @landing() == (old @before_drag else old @landing()) and @before_drag is none
 
-  @landing = @before_drag.take() else return
+  before = @before_drag.take() else return
+  @fleet.set(@shown, before)
 }
 
 pub fn Play.land(edit self) {
-  claim @is_down and @landing == old @landing
+  claim @fleet.landings == old @fleet.landings
+  claim every kingdom, was_down in old @fleet.is_down {
+    @fleet.is_down[kingdom] == (was_down or kingdom == @shown)
+  }
 
   @end_drag()
-  @is_down = true
+  @fleet.land(@shown)
 }
 
 pub fn Play.take_off(edit self) {
-  claim identical(self, Play { ..old self, is_down: false })
+  claim identical(self, Play { ..old self, fleet: @fleet })
+  claim @fleet.landings == old @fleet.landings
+  claim every kingdom, was_down in old @fleet.is_down {
+    @fleet.is_down[kingdom] == (was_down and kingdom != @shown)
+  }
 
-  @is_down = false
+  @fleet.take_off(@shown)
 }
 
 pub fn Play.undo(edit self) {
-  if @is_down { return }
+  if @is_down() { return }
   @end_drag()
-  var draft = Draft.of(@landing)
-  @history.undo(edit draft)
-  @landing = Landing.replay(@landing.land, draft.spot, draft.places)
-    else panic("each step was made on this landscape")
+  var drafts = @fleet.drafts()
+  @history.undo(edit drafts)
+  if not @fleet.replay(drafts) { panic("each step was made by this fleet") }
   @chosen = none
 }
 
 // Makes one step that Undo can take back.
 fn Play.step_to(edit self, take next: Landing) {
-  proved require next.land == @landing.land
+  proved require @fleet.allows(@shown, next)
 
-  if @is_down { return }
+  if @is_down() { return }
   @end_drag()
-  if next == @landing { return }
-  @history.record(Draft.of(@landing))
-  if next.spot != @landing.spot { @chosen = none }
-  @landing = next
+  if next == @landing() { return }
+  @history.record(@fleet.drafts())
+  if next.spot != @landing().spot { @chosen = none }
+  @fleet.set(@shown, next)
+}
+
+fn with_landing(take fleet: Fleet, kingdom: Int, take landing: Landing) -> Fleet {
+  proved require fleet.allows(kingdom, landing)
+
+  fleet.set(kingdom, landing)
+  fleet
 }
 
 fn flown(take landing: Landing, spot: Spot) -> Landing {
@@ -210,7 +281,7 @@ pub fn undo_takes_back_a_step(take play: Play, step: Step) -> Bool {
   claim result
   claim never panics
 
-  before = copy play.landing
+  before = copy play.fleet
   match step {
     :flight(spot) => play.fly_to(spot)
     :placing(tile, slot) => play.put(tile, slot)
@@ -218,11 +289,11 @@ pub fn undo_takes_back_a_step(take play: Play, step: Step) -> Bool {
     :clearing => play.take_all_back()
   }
 
-  if play.landing == before { return true }
-  prove play.before_drag is none and not play.is_down and play.landing.land == before.land
-  prove last_step(play.history) == Draft.of(before) by { cases step }
+  if play.fleet == before { return true }
+  prove play.before_drag is none and not play.is_down() and before.can_follow(play.fleet)
+  prove last_step(play.history) == before.drafts() by { cases step }
   play.undo()
-  play.landing == before
+  play.fleet == before
 }
 
 // A whole drag is one step.
@@ -230,14 +301,15 @@ pub fn undo_takes_back_a_drag(take play: Play) -> Bool {
   claim result
   claim never panics
 
-  before = copy play.before_drag else return true
+  landing = copy play.before_drag else return true
+  before = play.settled()
   if not play.end_drag() { return true }
   play.undo()
-  play.landing == before
+  play.fleet == before and play.landing() == landing
 }
 
 // For the proof above, which can't read the history's own fields.
-fn last_step(take history: undo.History<Draft>) -> Draft? {
-  var draft = Draft { spot: Spot { offset: 0, height: 0 }, places: [] }
-  if history.undo(edit draft) { draft } else { none }
+fn last_step(take history: undo.History<List<Draft>>) -> List<Draft>? {
+  var drafts = List<Draft>()
+  if history.undo(edit drafts) { drafts } else { none }
 }

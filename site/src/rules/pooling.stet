@@ -31,7 +31,11 @@ fn gather(puzzles: [Puzzle]) -> List<Tile> {
   var tiles = List<Tile>()
   for owner, puzzle in puzzles {
     hold = puzzle.answer.land.hold
-    tiles.append(List.filled_by(hold.size, position => Tile { letter: hold[position], owner, position }))
+    tiles.append(List.filled_by(hold.size, position => Tile {
+      letter: hold[position],
+      owner,
+      position,
+    }))
   }
 
   tiles

@@ -8,8 +8,10 @@
 //                     _ H . E
 //                   D E # ~ # K    Plot 3 is water, and # is a hill.
 //              plot 0 1 2 3 4 5
+import ./cursor { slots }
 import ./landing { Landing, Slot }
 import ./landscape { Landscape, Letter, Plot, Spot }
+import ./play { Play }
 
 pub const home = Spot { offset: 1, height: 5 }
 
@@ -76,4 +78,30 @@ fn painted_columns(land: Landscape, offset: Int, height: Int) -> List<Text>? {
   }
 
   columns
+}
+
+// A convoy's kingdoms.
+pub const hamlet = 0
+pub const village = 1
+pub const town = 2
+
+// Shows a kingdom, flies it to its answer's spot and types into its gaps. A "_" skips a cell.
+pub fn fill(edit play: Play, kingdom: Int, text: Str) {
+  play.show(kingdom)
+  play.fly_to(play.fleet.puzzles[kingdom].answer.spot)
+  play.take_all_back()
+  for index, slot in slots(play.landing()) {
+    letter = Letter.of(text.bytes.get(index) else '_') else continue
+    hold = copy play.landing().land.hold
+    tiles = List.filled_by(hold.size, tile => tile)
+    tile = tiles.first_where(it => hold[it] == letter and play.fleet.holder(it) is none)
+    play.put(tile else panic("that letter is not in the hold"), slot)
+  }
+}
+
+// What each kingdom has in its gaps, with "_" for an empty cell.
+pub fn gap_letters(play: Play) -> List<Text> {
+  play.fleet.landings.map(landing => {
+    slots(landing).map(slot => "{Char(landing.letter_at(slot) else '_')}").join("")
+  })
 }
