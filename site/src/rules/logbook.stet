@@ -20,14 +20,21 @@ pub fn Draft.of(landing: Landing) -> Draft {
 data FleetDraft { landings: List<Draft>, is_down: List<Bool> }
 FleetDraft is Json
 
+// The stars of a convoy's three kingdoms together.
+type Total = Int where 0 <= it <= 9
+
 pub type Logbook {
   pub readonly best: Map<Text, Stars> = Map(),
   drafts: Map<Text, Draft> = Map(),
   hints: Map<Text, u32> = Map(),
+  totals: Map<Seed, Total> = Map(),
   convoy_drafts: Map<Seed, FleetDraft> = Map(),
+  pub readonly last_convoy: Seed? = none,
 }
   // Stars come only from a landing, and only keeping a draft changes the drafts.
-  claim every pub method except [record_landing] { identical(@best, old @best) }
+  claim every pub method except [record_landing] {
+    identical(@best, old @best) and identical(@totals, old @totals)
+  }
   claim every pub method except [keep_draft] {
     identical(@drafts, old @drafts) and identical(@convoy_drafts, old @convoy_drafts)
   }
@@ -35,18 +42,23 @@ pub type Logbook {
 pub Logbook is Json
 
 pub fn Logbook.new() -> Logbook {
-  claim result.best.is_empty()
+  claim result.has_no_stars()
 
   Logbook {}
 }
 
 pub fn Logbook.stars_at(self, code: Str) -> Stars { @best.get(code) else 0 }
 
+pub fn Logbook.best_total(self, convoy: Seed) -> Int { @totals.get(convoy) else 0 }
+
+pub fn Logbook.has_no_stars(self) -> Bool { @best.is_empty() and @totals.is_empty() }
+
 pub fn Logbook.hints_at(self, code: Str) -> Int { @hints.get(code) else 0 }
 
 pub fn Logbook.count_hint(edit self, code: Str) { @hints.get_or_insert(code, 0) += 1 }
 
-// A kingdom that is down earns its stars for its own place, and for no other.
+// A lone kingdom that is down earns its stars for its own place, and for no other. A convoy earns
+// its total, and nothing for the places that it borrows.
 pub fn Logbook.record_landing(edit self, play: Play) {
   spec earned = if play.is_down() { stars(play.landing()) } else { 0 }
   claim every place: Place {
@@ -54,10 +66,19 @@ pub fn Logbook.record_landing(edit self, play: Play) {
       == max(old @stars_at(place.code()), if play.destination == :lone(place) { earned } else { 0 })
   }
 
-  claim identical(self, Logbook { ..old self, best: @best })
+  claim every convoy: Seed {
+    @best_total(convoy) == max(
+      old @best_total(convoy),
+      if play.destination == :convoy(convoy) { play.fleet.stars() } else { 0 },
+    )
+  }
 
-  if play.destination is :lone(place) and play.is_down() {
-    @award(place.code(), stars(play.landing()))
+  claim identical(self, Logbook { ..old self, best: @best, totals: @totals })
+
+  total = play.fleet.stars()
+  match play.destination {
+    :lone(place) => @award(place.code(), total)
+    :convoy(number) => if total > @best_total(number) { @totals[number] = total }
   }
 }
 
@@ -89,11 +110,18 @@ pub fn Logbook.keep_draft(edit self, play: Play) {
     other == play.destination or @draft_at(other) == old @draft_at(other)
   }
 
+  claim @last_convoy
+    == if play.destination is :convoy(number) { some(number) } else { old @last_convoy }
+
   match play.destination {
     :lone(place) => @drafts[place.code()] = Draft.of(play.landing())
-    :convoy(number) => @convoy_drafts[number] = FleetDraft {
-      landings: play.fleet.drafts(),
-      is_down: play.fleet.is_down,
+    :convoy(number) => {
+      @convoy_drafts[number] = FleetDraft {
+        landings: play.fleet.drafts(),
+        is_down: play.fleet.is_down,
+      }
+
+      @last_convoy = number
     }
   }
 }

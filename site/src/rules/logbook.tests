@@ -95,3 +95,26 @@ test "any convoy's draft at all can be opened" (draft: FleetDraft) {
   fleet = Play.open(:convoy(1), logbook).fleet
   expect [hamlet, village, town].all(kingdom => not fleet.has_fallen(kingdom))
 }
+
+test "a convoy's best total is kept, and its places earn nothing" {
+  var logbook = Logbook()
+  logbook.record_landing(landed_on(["NGA", "RCRUAR"]))
+  expect logbook.has_no_stars()
+  for (village_letters, best) in [("RC__AR", 6), ("RCRUAR", 7), ("RC__AR", 7), ("RC", 7)] {
+    logbook.record_landing(landed_on(["NGA", village_letters, "AL____OL"]))
+    expect logbook.best_total(1) == best
+  }
+
+  stored = json.decode<Logbook>(json.encode(logbook))
+  expect stored.best_total(1) == 7 and stored.best_total(2) == 0 and stored.best.is_empty()
+}
+
+test "the logbook remembers the convoy last played, through play elsewhere" {
+  var logbook = Logbook()
+  expect logbook.last_convoy is none
+  for destination in [Destination.convoy(7), :convoy(0), :lone(:uncharted(:hamlet, 7))] {
+    logbook.keep_draft(Play.open(destination, logbook))
+  }
+
+  expect logbook.last_convoy == 0
+}
