@@ -65,6 +65,8 @@ fn catch_up() {
   if @landing != landing_before { @notice = none }
 }
 
+pub fn name_of(kingdom: Int) -> Str { @play.destination.places()[kingdom].scale().name }
+
 pub fn can_nudge(right: Int, up: Int) -> Bool {
   reached = @landing.land.nearest_spot(@landing.spot.beside(right, up)) else return false
   reached != @landing.spot
@@ -91,7 +93,7 @@ pub fn cancel_drag() { @play.cancel_drag() }
 
 pub fn type_letter(letter: Letter) {
   if @is_down { return }
-  if @landing.spare_tile(letter) is some(tile) {
+  if @play.fleet.spare_tile(letter) is some(tile) {
     play_tile(tile)
   } else if @landing.land.hold.has(letter) {
     @notice = "Every {Char(letter)} in the hold is already in a gap."
@@ -114,6 +116,10 @@ pub fn play_tile(tile: Int) {
 pub fn put(tile: Int, slot: Slot) {
   if @is_down { return }
   change(it => it.put(tile, slot))
+  sound_placing(slot)
+}
+
+fn sound_placing(slot: Slot) {
   if is_sound(@landing, slot.column) { sound.finish_word() } else { sound.place_tile() }
 }
 
@@ -137,19 +143,23 @@ pub fn choose_next_leg() {
 pub fn clear_gaps() { change(it => it.take_all_back()) }
 
 pub fn take_hint() {
-  if @is_down { return }
-  match @play.hint() else return {
+  match @play.take_hint() else return {
     :fly_to(spot) => {
-      change(it => it.fly_to(spot))
+      sound.shift(spot.height)
       @notice = "The navigator takes the helm. Every leg can be a word here."
     }
     :put(tile, slot) => {
-      put(tile, slot)
+      sound_placing(slot)
       @notice = "The navigator puts the {Char(@landing.land.hold[tile])} in its place."
+    }
+    :held_by(kingdom, letter) => {
+      @notice = "The {name_of(kingdom)} has the {Char(letter)} that is needed here, and must take off first."
+      return
     }
   }
 
-  code = @place.code()
+  save_draft()
+  code = @play.destination.code()
   @saved.change(it => it.count_hint(code))
 }
 

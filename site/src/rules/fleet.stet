@@ -1,6 +1,7 @@
 // The kingdoms that draw on one hold: the three of a convoy, or one by itself.
 import ./balance { outcome, stars }
 import ./landing { Landing, Slot }
+import ./landscape { Letter }
 import ./logbook { Draft }
 import ./pooling { can_all_be_solved }
 import ./puzzle { Puzzle }
@@ -45,6 +46,8 @@ pub fn Fleet.new(take puzzles: List<Puzzle>) -> Fleet {
 
 pub fn Fleet.size(self) -> Int { @puzzles.size }
 
+pub fn Fleet.hold(self) -> [Letter] { @landings[0].land.hold }
+
 // The kingdom that has this tile in its gaps. It's none for a tile that is in the hold.
 pub fn Fleet.holder(self, tile: Int) -> Int? {
   claim every kingdom, landing in @landings { landing.uses(tile) == (result == some(kingdom)) }
@@ -58,6 +61,19 @@ pub fn Fleet.can_use(self, kingdom: Int, tile: Int) -> Bool {
   claim result == every other, landing in @landings { other == kingdom or not landing.uses(tile) }
 
   (@holder(tile) else kingdom) == kingdom
+}
+
+// The first tile with this letter that is still in the hold.
+pub fn Fleet.spare_tile(self, letter: Letter) -> Int? {
+  claim if result is some(tile) { @hold().get(tile) == letter and @holder(tile) is none }
+  claim (result is none)
+    == every tile, held in @hold() { held != letter or @holder(tile) is not none }
+
+  for tile, held in @hold() {
+    if held == letter and @holder(tile) is none { return tile }
+  }
+
+  none
 }
 
 // This landing is on the kingdom's own landscape, and uses none of the others' tiles.
@@ -75,6 +91,23 @@ pub fn Fleet.set(edit self, kingdom: Int, take landing: Landing) {
   claim every other, was in old @landings { other == kingdom or @landings[other] == was }
 
   if not @is_down[kingdom] { @landings[kingdom] = landing }
+}
+
+// Returns a tile to the hold, unless its kingdom is down.
+pub fn Fleet.recall(edit self, tile: Int) {
+  claim every kingdom, was in old @landings {
+    if was.uses(tile) and not @is_down[kingdom] {
+      @landings[kingdom].spot == was.spot
+        and @landings[kingdom].places == was.places.with_item_at(tile, none)
+    } else {
+      @landings[kingdom] == was
+    }
+  }
+
+  kingdom = @holder(tile) else return
+  var landing = copy @landings[kingdom]
+  landing.take_back(landing.places[tile] else return)
+  @set(kingdom, landing)
 }
 
 pub fn Fleet.land(edit self, kingdom: Int) {

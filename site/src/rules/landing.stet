@@ -91,22 +91,6 @@ pub fn Landing.letter_at(self, slot: Slot) -> Letter? {
   @land.hold[try @tile_at(slot)]
 }
 
-// The first tile with this letter that is still in the hold.
-pub fn Landing.spare_tile(self, letter: Letter) -> Int? {
-  claim if result is some(tile) {
-    @places.get(tile) == some(none) and @land.hold[tile] == letter
-  }
-
-  claim (result is none)
-    == every tile, place in @places { place is not none or @land.hold[tile] != letter }
-
-  for tile, place in @places {
-    if place is none and @land.hold[tile] == letter { return tile }
-  }
-
-  none
-}
-
 pub fn Landing.uses(self, tile: Int) -> Bool { @places.get(tile) is some(some(_)) }
 
 // Both draw on the same hold, and no tile is in the gaps of both.

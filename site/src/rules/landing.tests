@@ -12,14 +12,14 @@ test "a tile that is put somewhere else leaves its first cell" {
   landing.put(0, top_left)
   landing.put(0, top_right)
   expect landing.letter_at(top_left) is none and landing.letter_at(top_right) == 'O'
-  expect landing.spare_tile('O') is none
+  expect landing.uses(0)
 }
 
 test "a tile that is put on another changes places with it" {
   var landing = hovering()
   landing.put(0, top_left)
   landing.put(1, top_left)
-  expect landing.letter_at(top_left) == 'N' and landing.spare_tile('O') == 0
+  expect landing.letter_at(top_left) == 'N' and not landing.uses(0)
   landing.put(0, top_right)
   landing.put(0, top_left)
   expect landing.letter_at(top_left) == 'O' and landing.letter_at(top_right) == 'N'
@@ -50,7 +50,7 @@ test "a letter that is taken back is spare again, and the others stay" {
   var landing = hovering()
   spell(edit landing, 0, "ON")
   landing.take_back(top_left)
-  expect landing.spare_tile('O') == 0 and landing.spare_tile('N') is none
+  expect not landing.uses(0) and landing.uses(1)
   landing.take_all_back()
-  expect landing.spare_tile('N') == 1
+  expect not landing.uses(1)
 }

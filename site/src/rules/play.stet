@@ -1,11 +1,10 @@
 // A visit to one destination: its kingdoms, the one that is shown, and every move that a player can
 // make there.
 import extra/undo
-import ./balance { is_perfect }
 import ./cursor { next_empty }
 import ./destination { Destination }
 import ./fleet { Fleet }
-import ./hint { Hint, next_hint }
+import ./hint { Hint, followed, is_home, next_hint }
 import ./landing { Landing, Slot }
 import ./landscape { Spot }
 import ./logbook { Draft, Logbook }
@@ -40,8 +39,8 @@ pub type Play {
   claim every pub method except [take_off, show, catch_up] {
     if old @is_down() { identical(self, old self) }
   }
-  // A move is made in the shown kingdom alone.
-  claim every pub method except [undo, catch_up] {
+  // A move is made in the shown kingdom alone, though a hint may take a letter from another.
+  claim every pub method except [take_hint, undo, catch_up] {
     every other, landing in old @fleet.landings {
       other == old @shown or @fleet.landings[other] == landing
     }
@@ -117,9 +116,23 @@ pub fn Play.show(edit self, kingdom: Int) {
 pub fn Play.can_undo(self) -> Bool { @history.can_undo() }
 
 pub fn Play.hint(self) -> Hint? {
-  claim (result is none) == is_perfect(@landing())
+  claim (result is none) == is_home(@fleet, @shown)
 
-  next_hint(@fleet.puzzles[@shown], @landing())
+  next_hint(@fleet, @shown)
+}
+
+// Does what the next hint says, as one step, and returns it.
+pub fn Play.take_hint(edit self) -> Hint? {
+  claim result == if old @is_down() { none } else { old @hint() }
+  claim if result is some(hint) { @fleet == followed(old @fleet, @shown, hint) }
+  claim if result is none | some(:held_by(_, _)) { identical(self, old self) }
+
+  if @is_down() { return none }
+  hint = try @hint()
+  if hint is :held_by(_, _) { return hint }
+  @step_to(followed(@fleet, @shown, hint))
+  if hint is :put(_, slot) { @chosen = next_empty(@landing(), slot) else slot }
+  hint
 }
 
 pub fn Play.fly_to(edit self, spot: Spot) {
@@ -127,7 +140,7 @@ pub fn Play.fly_to(edit self, spot: Spot) {
   claim old @is_down()
     or @landing().spot == (@landing().land.nearest_spot(spot) else old @landing().spot)
 
-  @step_to(flown(@landing(), spot))
+  @move_to(flown(@landing(), spot))
 }
 
 // A tile that is in another kingdom is refused.
@@ -142,7 +155,7 @@ pub fn Play.put(edit self, tile: Int, slot: Slot) {
   claim is_refused or @chosen == (next_empty(@landing(), slot) else slot)
 
   if @is_down() or not @fleet.can_use(@shown, tile) { return }
-  @step_to(with_tile(@landing(), tile, slot))
+  @move_to(with_tile(@landing(), tile, slot))
   @chosen = next_empty(@landing(), slot) else slot
 }
 
@@ -153,7 +166,7 @@ pub fn Play.take_back(edit self, slot: Slot) {
     @landing().places[tile] == if place == some(slot) { none } else { place }
   }
 
-  @step_to(emptied(@landing(), slot))
+  @move_to(emptied(@landing(), slot))
   @point_at(slot)
 }
 
@@ -162,7 +175,7 @@ pub fn Play.take_all_back(edit self) {
 
   var bare = copy @landing()
   bare.take_all_back()
-  @step_to(bare)
+  @move_to(bare)
   @point_at(none)
 }
 
@@ -240,16 +253,22 @@ pub fn Play.undo(edit self) {
   @chosen = none
 }
 
-// Makes one step that Undo can take back.
-fn Play.step_to(edit self, take next: Landing) {
+fn Play.move_to(edit self, take next: Landing) {
   proved require @fleet.allows(@shown, next)
+
+  @step_to(with_landing(@fleet, @shown, next))
+}
+
+// Makes one step that Undo can take back.
+fn Play.step_to(edit self, take next: Fleet) {
+  proved require next.can_follow(@fleet) and next.is_down == @fleet.is_down
 
   if @is_down() { return }
   @end_drag()
-  if next == @landing() { return }
+  if next == @fleet { return }
   @history.record(@fleet.drafts())
-  if next.spot != @landing().spot { @chosen = none }
-  @fleet.set(@shown, next)
+  if next.landings[@shown].spot != @landing().spot { @chosen = none }
+  @fleet = next
 }
 
 fn with_landing(take fleet: Fleet, kingdom: Int, take landing: Landing) -> Fleet {

@@ -40,8 +40,9 @@ pub fn hovering() -> Landing {
 // Fills a gap from the top with these letters from the hold.
 pub fn spell(edit landing: Landing, column: Int, text: Str) {
   for row, letter in letters(text) {
-    tile = landing.spare_tile(letter) else panic("that letter is not in the hold")
-    expect landing.put(tile, Slot { column, row })
+    tiles = List.filled_by(landing.places.size, tile => tile)
+    tile = tiles.first_where(it => landing.land.hold[it] == letter and not landing.uses(it))
+    expect landing.put(tile else panic("that letter is not in the hold"), Slot { column, row })
   }
 }
 
@@ -92,9 +93,7 @@ pub fn fill(edit play: Play, kingdom: Int, text: Str) {
   play.take_all_back()
   for index, slot in slots(play.landing()) {
     letter = Letter.of(text.bytes.get(index) else '_') else continue
-    hold = copy play.landing().land.hold
-    tiles = List.filled_by(hold.size, tile => tile)
-    tile = tiles.first_where(it => hold[it] == letter and play.fleet.holder(it) is none)
+    tile = play.fleet.spare_tile(letter)
     play.put(tile else panic("that letter is not in the hold"), slot)
   }
 }

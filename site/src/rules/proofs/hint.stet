@@ -23,6 +23,15 @@ proof fn a_perfect_landing_is_full(answer: Landing, slot: Slot) {
   prove answer.places.has(some(Slot { column: slot.column, row: slot.row }))
 }
 
+proof fn the_answers_letters_are_perfect(landing: Landing, answer: Landing) {
+  require landing.land == answer.land and is_perfect(answer)
+  claim if is_answer(landing, answer) { is_perfect(landing) }
+
+  if landing.spot == answer.spot and not is_perfect(landing) {
+    an_unsound_leg_has_a_wrong_cell(landing, answer)
+  }
+}
+
 proof fn an_unsound_leg_has_a_wrong_cell(landing: Landing, answer: Landing) {
   require landing.land == answer.land and landing.spot == answer.spot
   require is_perfect(answer) and not is_perfect(landing)
@@ -47,37 +56,24 @@ proof fn an_unsound_leg_has_a_wrong_cell(landing: Landing, answer: Landing) {
   }
 }
 
-// Both have the same tiles. If each with this letter were in a cell that wants it, they would fill
-// all of those cells, and this one too.
-proof fn a_missing_letter_is_misplaced(
-  landing: Landing,
-  answer: Landing,
-  slot: Slot,
-  letter: Letter,
-) {
-  require landing.land == answer.land and landing.spare_tile(letter) is none
-  require answer.letter_at(slot) == letter and is_wrong(landing, answer, slot)
-  claim any cell: Slot {
-    landing.letter_at(cell) == letter and is_wrong(landing, answer, cell)
-  }
+// The kingdoms and their answers have the same tiles. If each with this letter were in a cell that
+// wants it, they would fill all of those cells, and this one too.
+proof fn a_missing_letter_is_misplaced(fleet: Fleet, kingdom: Int, slot: Slot, letter: Letter) {
+  require 0 <= kingdom < fleet.size() and fleet.spare_tile(letter) is none
+  require fleet.puzzles[kingdom].answer.letter_at(slot) == letter
+  require fleet.landings[kingdom].letter_at(slot) != letter
+  claim any other in 0..fleet.size() { has_misplaced(fleet, other, letter) }
 
-  if every cell: Slot {
-    landing.letter_at(cell) != letter or not is_wrong(landing, answer, cell)
-  } {
-    tiles = range_list(0, landing.places.size).filter(tile => landing.land.hold.get(tile) == letter)
-    prove every tile in tiles {
-      landing.places[tile] is some(cell)
-        and landing.letter_at(cell) == letter
-        and answer.letter_at(cell) == letter
-    }
-
-    prove every tile in tiles { tiles.has(twin(landing, answer, tile)) }
-    pigeonhole(tiles, tile => twin(landing, answer, tile), tiles)
-    prove tiles.has(answer.tile_at(slot) else -1)
+  if every other in 0..fleet.size() { not has_misplaced(fleet, other, letter) } {
+    tiles = range_list(0, fleet.hold().size).filter(tile => fleet.hold().get(tile) == letter)
+    prove every tile in tiles { tiles.has(twin(fleet, tile)) }
+    pigeonhole(tiles, tile => twin(fleet, tile), tiles)
+    prove tiles.has(fleet.puzzles[kingdom].answer.tile_at(slot) else -1)
   }
 }
 
 // The tile that the answer has where the player has put this one.
-spec fn twin(landing: Landing, answer: Landing, tile: Int) -> Int {
-  answer.places.find(landing.places.get(tile) else none) else -1
+spec fn twin(fleet: Fleet, tile: Int) -> Int {
+  holder = fleet.holder(tile) else return -1
+  fleet.puzzles[holder].answer.places.find(fleet.landings[holder].places[tile]) else -1
 }
