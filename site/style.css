@@ -53,8 +53,18 @@
   background: linear-gradient(var(--sky) 80%);
 }
 
+/* A convoy's buttons go above the brief, so that they stay put when the clue changes. */
+.game.convoy {
+  grid-template-areas:
+    "switcher stage   menu"
+    "switcher stage   ledger"
+    "brief    stage   ledger"
+    "console  console console";
+  grid-template-rows: min-content min-content 1fr auto;
+}
+
 /* The scenery spills out of the stage, and everything else sits on top of it. */
-.stage, .brief, .menu, .ledger, .console, .verdict { position: relative }
+.stage, .brief, .switcher, .menu, .ledger, .console, .verdict { position: relative }
 .stage { grid-area: stage }
 
 h1, h2, h3 { font-family: var(--font-heading) }
@@ -132,6 +142,11 @@ h1, h2, h3 { font-family: var(--font-heading) }
       "ledger  ledger" auto
       "console console" auto
       / minmax(0, 1fr) auto;
+  }
+
+  .game.convoy {
+    grid-template-areas: "switcher menu" "brief menu" "stage stage" "ledger ledger" "console console";
+    grid-template-rows: auto auto minmax(17rem, 1fr) auto auto;
   }
 
   .console {

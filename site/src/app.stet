@@ -10,6 +10,7 @@ import ./panels/hold { CarriedTile }
 import ./panels/ledger { Ledger }
 import ./panels/menu { Menu }
 import ./panels/presses { EchoCover }
+import ./panels/switcher { Switcher }
 import ./panels/verdict { Verdict }
 import ./rules/logbook { Logbook }
 import ./rules/play { Play }
@@ -23,6 +24,7 @@ view Page() {
   <main
     id="game"
     class="game light {game.place.theme().climate.name}"
+    class.convoy={game.is_convoy}
     tabindex="-1"
     autofocus
     on.keydown={keys.press(event)}
@@ -31,6 +33,7 @@ view Page() {
     on.pointercancel={carry.cancel(event)}
   >
     <div class="stage"><Scene/></div>
+    if game.is_convoy { <Switcher/> }
     <Brief/>
     <Menu/>
     <Ledger/>

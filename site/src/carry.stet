@@ -16,9 +16,10 @@ pub var carried: Carried? = none
 // The browser follows a drag with a click, which mustn't count as a tap.
 var was_dragged = false
 
-// A tile is a position in one landscape's hold, and would be another letter in the next.
+// A tile is a position in one landscape's hold, and would be another letter in the next. Nor can
+// it be carried from one of a convoy's kingdoms to another.
 task leave_behind {
-  restart on game.place
+  restart on game.destination, game.shown
 
   // Letting go isn't a tap either.
   if @press is not none { @was_dragged = true }

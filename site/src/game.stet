@@ -3,30 +3,41 @@ import router
 import storage
 import ./rules/balance { outcome, stars }
 import ./rules/cursor as cursors
+import ./rules/destination { Destination }
 import ./rules/landing { Slot }
 import ./rules/landscape { Letter }
 import ./rules/legs { is_sound }
 import ./rules/logbook { Logbook }
-import ./rules/place { Place }
 import ./rules/play { Play }
 import ./sound
 
 live saved = storage.slot("logbook", Logbook(), on.outside_change: catch_up())
 pub live logbook = @saved.value
 
-live addressed = Place.from_code(router.query("land") else "")
+live addressed = Destination.from_code(router.query("land") else "")
 
-var play = Play.open(:lone(@addressed else :voyage(@logbook.next_stop())), @logbook)
+var play = Play.open(@addressed else :lone(:voyage(@logbook.next_stop())), @logbook)
 
 // What just happened that the player didn't do, or why the last thing that they tried did nothing.
 pub var notice: Text? = none
 
+pub live destination = @play.destination
+pub live is_convoy = @destination is :convoy(_)
+pub live fleet = @play.fleet
+pub live shown = @play.shown
+
+// These are the shown kingdom's. In a convoy, its place lends only the landscape and the clue.
 pub live place = @play.place()
 pub live landing = @play.landing()
 pub live is_down = @play.is_down()
 pub live is_dragged = @play.before_drag is not none
+pub live can_hint = @play.hint() is not none
 pub live can_undo = @play.can_undo()
 pub live verdict = if @is_down { some(outcome(@landing)) } else { none }
+
+// The tiles that are in the hold or in the shown kingdom.
+pub live usable_tiles =
+  List.filled_by(@fleet.hold().size, tile => tile).filter(tile => @fleet.can_use(@shown, tile))
 
 pub live cursor: Slot? = if @is_down {
   none
@@ -41,9 +52,12 @@ task follow_address {
   restart on @addressed
 
   match @addressed {
-    some(wanted) => if wanted != @place { open(wanted) }
-    none => router.replace("?land={@place.code()}")
+    some(wanted) => if wanted != @destination { open(wanted) }
+    none => router.replace("?land={@destination.code()}")
   }
+
+  // Opening a convoy takes off any kingdom that had fallen, which the other tabs have to hear of.
+  if @logbook.resume(@destination, @fleet).is_down != @fleet.is_down and @is_convoy { save_draft() }
 }
 
 // The old text is kept under "logbook.unread" at the next save.
@@ -53,19 +67,28 @@ task report_unreadable_logbook {
   @notice = "Your saved progress couldn't be read, so this is a fresh start."
 }
 
-fn open(wanted: Place) {
-  @play = Play.open(:lone(wanted), @logbook)
+fn open(wanted: Destination) {
+  @play = Play.open(wanted, @logbook)
   @notice = none
 }
 
 // Each move saves the whole landing, so a tab that fell behind would wipe another's work.
 fn catch_up() {
-  landing_before = copy @landing
+  before = copy @fleet
   @play.catch_up(@logbook)
-  if @landing != landing_before { @notice = none }
+  if @fleet != before { @notice = none }
 }
 
-pub fn name_of(kingdom: Int) -> Str { @play.destination.places()[kingdom].scale().name }
+pub fn name_of(kingdom: Int) -> Str { @destination.places()[kingdom].scale().name }
+
+pub fn show(kingdom: Int) {
+  if kingdom == @shown { return }
+  end_drag()
+  has_fallen = @fleet.has_fallen(@shown)
+  @play.show(kingdom)
+  if has_fallen { save_draft() }
+  @notice = none
+}
 
 pub fn can_nudge(right: Int, up: Int) -> Bool {
   reached = @landing.land.nearest_spot(@landing.spot.beside(right, up)) else return false
@@ -93,13 +116,25 @@ pub fn cancel_drag() { @play.cancel_drag() }
 
 pub fn type_letter(letter: Letter) {
   if @is_down { return }
-  if @play.fleet.spare_tile(letter) is some(tile) {
+  if @fleet.spare_tile(letter) is some(tile) {
     play_tile(tile)
+  } else if @is_convoy and kingdom_with(letter) is some(kingdom) {
+    @notice = "No {Char(letter)} is left in the hold. The {name_of(kingdom)} has it."
   } else if @landing.land.hold.has(letter) {
     @notice = "Every {Char(letter)} in the hold is already in a gap."
   } else {
     @notice = "There is no {Char(letter)} in the hold."
   }
+}
+
+// The player can see the shown kingdom's letters, so another that has this one is named first.
+fn kingdom_with(letter: Letter) -> Int? {
+  var found: Int? = none
+  for tile, held in @fleet.hold() {
+    if held == letter and (found else @shown) == @shown { found = @fleet.holder(tile) }
+  }
+
+  found
 }
 
 // Puts a tile under the cursor.
@@ -114,7 +149,8 @@ pub fn play_tile(tile: Int) {
 }
 
 pub fn put(tile: Int, slot: Slot) {
-  if @is_down { return }
+  // Another tab may have taken the tile while it was being carried.
+  if @is_down or not @fleet.can_use(@shown, tile) { return }
   change(it => it.put(tile, slot))
   sound_placing(slot)
 }
@@ -159,7 +195,7 @@ pub fn take_hint() {
   }
 
   save_draft()
-  code = @play.destination.code()
+  code = @destination.code()
   @saved.change(it => it.count_hint(code))
 }
 
@@ -169,13 +205,14 @@ pub fn land() {
   @play.land()
   (landed, earned) = (@play, stars(@landing))
   @saved.change(it => it.record_landing(landed))
+  if @is_convoy { save_draft() }
   if earned > 0 { sound.fanfare(earned) } else { sound.crash() }
   @notice = none
 }
 
 pub fn take_off() {
   @play.take_off()
-  catch_up()
+  if @is_convoy { save_draft() } else { catch_up() }
 }
 
 pub fn undo_step() {

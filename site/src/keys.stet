@@ -3,7 +3,18 @@ import widgets/shortcuts { Command }
 import ./game
 import ./rules/landscape { Letter }
 
-pub type Order = left | right | up | down | next_leg | backspace | clear | undo | hint | land
+pub type Order =
+  | left
+  | right
+  | up
+  | down
+  | next_leg
+  | backspace
+  | clear
+  | undo
+  | hint
+  | land
+  | show(kingdom: Int)
 
 pub const commands: List<Command<Order>> = [
   Command { id: :left, label: "Slide left", keys: "left" },
@@ -18,6 +29,12 @@ pub const commands: List<Command<Order>> = [
   Command { id: :land, label: "Land", keys: "enter" },
 ]
 
+pub const convoy_commands: List<Command<Order>> = commands + [
+  Command { id: :show(0), label: "Show a convoy's hamlet", keys: "1" },
+  Command { id: :show(1), label: "Show its village", keys: "2" },
+  Command { id: :show(2), label: "Show its town", keys: "3" },
+]
+
 var listener = shortcuts.Listener()
 
 pub fn press(event: KeyEvent) {
@@ -30,7 +47,9 @@ pub fn press(event: KeyEvent) {
     event.prevent_default()
     game.type_letter(letter)
   } else {
-    obey(@listener.press(event, commands) else return)
+    obey(
+      @listener.press(event, if game.is_convoy { convoy_commands } else { commands }) else return
+    )
   }
 
   if not game.is_down { take_focus() }
@@ -56,5 +75,6 @@ fn obey(order: Order) {
     :undo => game.undo_step()
     :hint => game.take_hint()
     :land => game.land()
+    :show(kingdom) => game.show(kingdom)
   }
 }

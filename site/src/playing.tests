@@ -67,3 +67,21 @@ pub fn advice(tab: BrowserTab) -> Text { tab.texts(css(".advice")).join("") }
 pub fn cell(column: Int, row: Int) -> Text {
   css(".gap[data-column='{column}'] .slot:nth-child({row + 1})")
 }
+
+// In convoy-1, these keys show a kingdom and fly it from its start to where its answer fits.
+pub const to_hamlet = "1 right down"
+pub const to_village = "2 left left"
+pub const to_town = "3 right down"
+
+// What the three buttons of a convoy say, as "stands 3" or "flying".
+pub fn kingdom_states(tab: BrowserTab) -> List<Text> {
+  [1, 2, 3].map(number => {
+    button = ".switcher > :nth-child({number})"
+    state = tab.texts(css("{button} small")).join("").trim()
+    if state == "stands" { "stands {tab.count(css("{button} .earned"))}" } else { Text(state) }
+  })
+}
+
+pub fn shown_kingdom(tab: BrowserTab) -> Text {
+  tab.texts(css(".switcher [aria-current=true] strong")).join("")
+}

@@ -2,17 +2,18 @@
 import router
 import ./game
 import ./keys
-import ./rules/place { Place, seeds }
+import ./rules/destination { Destination }
+import ./rules/place { seeds }
 import ./rules/survey { Scale }
 
-pub action go_to(place: Place) {
+pub action go_to(destination: Destination) {
   restart if running
 
-  if place != game.place { router.push("?land={place.code()}") }
+  if destination != game.destination { router.push("?land={destination.code()}") }
 
   // A dialog that is closing hands the focus back to its button first.
   await next_draw()
   keys.take_focus()
 }
 
-pub fn somewhere_new(scale: Scale) -> Place { :uncharted(scale, Random.below(seeds)) }
+pub fn somewhere_new(scale: Scale) -> Destination { :lone(:uncharted(scale, Random.below(seeds))) }

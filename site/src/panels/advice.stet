@@ -7,13 +7,16 @@ import ../rules/legs { leg_at, reading }
 
 pub view Advice() {
   <p class="advice" class.notice={game.notice is not none} role="status">
-    {game.notice else advice(game.landing)}
+    {game.notice else advice(game.landing, game.usable_tiles.size)}
   </p>
 }
 
-fn advice(landing: Landing) -> Text {
+fn advice(landing: Landing, letters: Int) -> Text {
   if unsound_reading(landing) is some(text) { return "{text} is not a word that bears weight." }
-  if outcome(landing) != :stands { return "{tally(landing)} {next_step(landing)}" }
+  if outcome(landing) != :stands {
+    return "{tally(landing, letters)} {next_step(landing, letters)}"
+  }
+
   if idle_legs(landing) == 0 { return "Every leg is a word. Bring the kingdom down!" }
   "The kingdom would stand. Land now, or make every leg a word for three stars."
 }
@@ -29,17 +32,15 @@ fn unsound_reading(landing: Landing) -> Text? {
   none
 }
 
-fn tally(landing: Landing) -> Text {
+fn tally(landing: Landing, letters: Int) -> Text {
   needed = slots(landing).size.with_noun("letter", "letters")
-  "The gaps here take {needed}, and the hold has {landing.land.hold.size}."
+  "The gaps here take {needed}, and the hold has {letters}."
 }
 
-fn next_step(landing: Landing) -> Text {
+fn next_step(landing: Landing, letters: Int) -> Text {
   cells = slots(landing).size
   if not landing.is_bare() { return "Each side needs a word." }
-  if cells == 0 or cells > landing.land.hold.size {
-    return "Drag the kingdom sideways, up or down."
-  }
+  if cells == 0 or cells > letters { return "Drag the kingdom sideways, up or down." }
 
   for column, hanger in landing.land.hangers {
     if leg_at(landing, column) == :over_water { return "{hanger} hangs over water." }

@@ -1,6 +1,7 @@
 // The dialog in which to choose a landscape.
 import time
 import ../game
+import ../rules/destination { Destination }
 import ../rules/place { Place, Stop }
 import ../rules/survey { Scale }
 import ../travel
@@ -10,9 +11,9 @@ import ./star_row { StarRow }
 pub view Atlas(on.close) {
   var today = time.date(Clock.now() + 1m * Window.utc_offset_minutes())
 
-  fn choose(place: Place) {
+  fn choose(destination: Destination) {
     on.close()
-    travel.go_to(place)
+    travel.go_to(destination)
   }
 
   <Sheet title="Atlas" on.close={on.close()}>
@@ -45,12 +46,12 @@ pub view Atlas(on.close) {
   </Sheet>
 }
 
-view Card(place: Place, label: Str, on.choose: Place) {
+view Card(place: Place, label: Str, on.choose: Destination) {
   <button
     class="postcard plain {place.theme().climate.name}"
-    aria-current={place == game.place}
-    autofocus={place == game.place}
-    on.click={on.choose(place)}
+    aria-current={game.destination == :lone(place)}
+    autofocus={game.destination == :lone(place)}
+    on.click={on.choose(:lone(place))}
   >
     <svg viewBox="0 0 160 46" preserveAspectRatio="none" aria-hidden="true">
       <path class="far" d="M0 46 V30 L26 14 L50 29 L82 8 L112 28 L134 17 L160 31 V46 z"/>

@@ -33,5 +33,9 @@ p { margin: 0 }
   .clue::after { content: " " }
 
   /* The largest landscapes need this line too, so it's left to screen readers. */
-  .brief:has(.ballast) h1 { position: absolute; clip-path: inset(50%) }
+  .brief:has(.ballast) h1, :global(.convoy) h1 { position: absolute; clip-path: inset(50%) }
+
+  /* A convoy's buttons need another, so its clue runs on from the title. */
+  :global(.convoy) .brief { margin-top: 0.2rem }
+  :global(.convoy) h2 { display: inline; margin-right: 0.4em; font-size: 0.95rem; line-height: 1 }
 }

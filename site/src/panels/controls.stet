@@ -30,7 +30,7 @@ pub view Controls() {
       </Control>
       <Control
         label="Hint"
-        disabled={is_perfect(game.landing)}
+        disabled={not game.can_hint}
         on.click={
           game.take_hint()
           absorb_echo(event)

@@ -41,7 +41,8 @@
   .hold { justify-self: center; gap: 0.25rem; padding: 0.35rem }
 }
 
-/* With ten to a row, the fullest hold takes two. */
+/* With ten to a row, or eleven in a convoy, the fullest hold takes two. */
 @media (max-width: 38rem) and (max-height: 50rem) {
   .hold:has(> :nth-child(9)) { --tile-size: clamp(1.8rem, 8.2vw, 2.7rem) }
+  :global(.game.convoy) .hold { --tile-size: clamp(1.6rem, 7.5vw, 2.7rem) }
 }

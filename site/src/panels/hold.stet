@@ -1,10 +1,12 @@
-// The spare letters. One that is in a gap leaves its outline here, which calls it back.
+// The spare letters. One that is in a gap leaves its outline here, which calls it back. One that
+// is in another kingdom isn't drawn.
 import ../carry
 import ../game
 
 pub view Hold() {
   <div class="hold" role="group" aria-label="The hold">
-    for tile, letter in game.landing.land.hold key tile {
+    for tile in game.usable_tiles key tile {
+      letter = game.landing.land.hold[tile]
       is_used = game.landing.places[tile] is not none
       <button
         class="spare plain"

@@ -24,6 +24,6 @@ fn report() -> Text {
 }
 
 pub fn help_taken() -> Text {
-  hints = game.logbook.hints_at(game.place.code())
+  hints = game.logbook.hints_at(game.destination.code())
   if hints == 0 { "with no hints" } else { "with {hints.with_noun("hint", "hints")}" }
 }

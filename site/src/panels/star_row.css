@@ -1,4 +1,5 @@
 .stars { display: inline-flex; gap: 0.1em }
+.total { white-space: nowrap }
 .star { display: inline-flex; opacity: 0.35 }
 .earned { color: #d9961a; opacity: 1 }
 .earned :global(svg) { fill: #f7c548 }

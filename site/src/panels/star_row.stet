@@ -1,5 +1,7 @@
 // Three stars, of which some are earned.
 import icons { Icon }
+import ../game
+import ../rules/place { Seed }
 
 pub view StarRow(earned: Int) {
   <span class="stars" role="img" aria-label="{earned} of 3 stars">
@@ -13,4 +15,9 @@ pub view StarRow(earned: Int) {
       </span>
     }
   </span>
+}
+
+// Nine stars are too many to draw beside a name.
+pub view BestTotal(convoy: Seed) {
+  <span class="total">"Best: {game.logbook.best_total(convoy)} of 9"</span>
 }

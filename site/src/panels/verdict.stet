@@ -42,7 +42,7 @@ fn take_off() {
 // The voyage goes on to its next stop, and anywhere else leads to a new landscape of the same size.
 fn fly_on() {
   if game.place is :voyage(stop) and stop.next() is some(next) {
-    travel.go_to(:voyage(next))
+    travel.go_to(:lone(:voyage(next)))
   } else {
     travel.go_to(travel.somewhere_new(game.place.scale()))
   }

@@ -161,7 +161,7 @@ pub fn hints_lead_home(take fleet: Fleet, kingdom: Int) -> Fleet {
 
     spec before = now.landings[kingdom]
     now = followed(now, kingdom, hint)
-    prove if hint is :put(_, slot) {
+    prove if hint is :put(_, _) {
       wrong_cells(now.landings[kingdom], answer) < wrong_cells(before, answer)
     } by {
       if hint is :put(_, slot) {
