@@ -11,7 +11,7 @@ import ./panels/ledger { Ledger }
 import ./panels/menu { Menu }
 import ./panels/presses { EchoCover }
 import ./panels/switcher { Switcher }
-import ./panels/verdict { Verdict }
+import ./panels/verdict { ConvoyVerdict, Verdict }
 import ./rules/logbook { Logbook }
 import ./rules/play { Play }
 import ./scene/scene { Scene }
@@ -38,7 +38,11 @@ view Page() {
     <Menu/>
     <Ledger/>
     <Controls/>
-    if game.verdict is some(outcome) { <Verdict outcome={outcome}/> }
+    if game.is_convoy and game.fleet.all_stand() {
+      <ConvoyVerdict/>
+    } else if game.verdict is some(outcome) {
+      <Verdict key={game.shown} outcome={outcome}/>
+    }
     <CarriedTile/>
     <EchoCover/>
     <toasts.ToastList/>

@@ -121,3 +121,97 @@ test "switching in the middle of a drag ends the drag where it is" {
   tab.reload()
   expect position(tab) == "plot 1 at height 7"
 }
+
+fn heading(tab: BrowserTab) -> Text { tab.texts(css(".verdict h2")).join("") }
+
+test "three perfect landings empty the hold and earn nine stars, and the places get none" {
+  tab = open_after("{to_hamlet} n g a enter")
+  expect heading(tab) == "A perfect landing" and not tab.is_visible("Share")
+  tab.click("On to the village")
+  expect spare_letters(tab) == "AAACDLLLORRRUZ"
+  press_all(tab, "left left r c r u a r enter enter right down a l l d a z o l")
+  expect position(tab) == "plot 4 at height 6" and tab.is_visible("Best: 0 of 9")
+  tab.press("enter")
+  expect heading(tab) == "The convoy earns 9 of 9 stars" and spare_letters(tab) == ""
+  expect tab.count(css(".verdict .earned")) == 9 and tab.is_visible("Best: 9 of 9")
+  expect tab.texts(css(".words"))
+    == ["MANGO, GRAPE · URCHIN, WALRUS, SHARK · PALM, ALDER, HAZEL, HOLLY"]
+  for code in ["hamlet-1", "village-2", "town-3"] {
+    tab.visit("/?land={code}")
+    expect tab.count(css(".brief .star")) == 3 and tab.count(css(".earned, .spare.used")) == 0
+    expect position(tab) == position(open_muted(code, browser: "newcomer"))
+  }
+}
+
+fn open_with_six_stars() -> BrowserTab {
+  open_after(
+    "{to_hamlet} n g a enter {to_village} r c space a r enter {to_town} a l space space o l enter"
+  )
+}
+
+test "the total follows each landing, and the best is never lowered" {
+  tab = open_with_six_stars()
+  expect kingdom_states(tab) == ["stands 3", "stands 2", "stands 1"]
+  expect heading(tab) == "The convoy earns 6 of 9 stars"
+  expect tab.texts(css(".words")) == ["MANGO, GRAPE · URCHIN, SHARK · PALM, HOLLY"]
+  tab.press("2")
+  tab.click("Take off again")
+  expect kingdom_states(tab) == ["stands 3", "flying", "stands 1"]
+  press_all(tab, "r u enter")
+  expect heading(tab) == "The convoy earns 7 of 9 stars"
+  press_all(tab, "ctrl+z backspace backspace enter")
+  expect tab.count(css(".verdict .earned")) == 6 and tab.is_visible("Best: 7 of 9")
+  tab.reload()
+  expect heading(tab) == "The convoy earns 6 of 9 stars" and tab.is_visible("Best: 7 of 9")
+}
+
+test "the main button goes round to the next kingdom that is flying" {
+  tab = open_after("{to_village} r c space a r enter")
+  expect tab.is_focused("On to the town")
+  press_all(tab, "enter right down a l space space o l enter")
+  expect tab.is_focused("On to the hamlet")
+  press_all(tab, "2 enter")
+  expect shown_kingdom(tab) == "1 hamlet"
+  tab.press("enter")
+  expect heading(tab) == "Down with a crunch" and tab.is_visible("Best: 0 of 9")
+}
+
+test "a convoy's verdict can be shared without its words, and leads to a new convoy" {
+  tab = open_with_six_stars()
+  tab.click("Share")
+  [report, link] = (tab.copied() else "").lines() else panic("the report has two lines")
+  expect report == "I landed convoy no. 1 for 6 of 9 stars: ★★★ ★★☆ ★☆☆ with no hints."
+  expect link.ends_with("/?land=convoy-1")
+  tab.click("New convoy")
+  expect tab.address().starts_with("/?land=convoy-") and tab.address() != "/?land=convoy-1"
+  expect kingdom_states(tab) == ["flying", "flying", "flying"] and tab.is_visible("Best: 0 of 9")
+}
+
+fn follow_hints(tab: BrowserTab) {
+  while tab.is_enabled("Hint") { tab.press("?") }
+}
+
+test "a hint names the kingdom that is down on a needed letter, and that hint isn't counted" {
+  tab = open_after("{to_hamlet} c r a enter {to_village} c ?")
+  expect drawn_letters(tab) == "R_____"
+  saved = tab.stored(:local, "logbook")
+  press_all(tab, "? ?")
+  expect advice(tab) == "The hamlet has the C that is needed here, and must take off first."
+  expect drawn_letters(tab) == "R_____" and tab.stored(:local, "logbook") == saved
+  tab.press("1")
+  expect kingdom_states(tab)[0] == "stands 3" and tab.texts(css(".reading")) == ["MACRO", "GRAPE"]
+  expect tab.texts(css(".score small")) == ["with 1 hint"]
+  tab.click("Take off again")
+  follow_hints(tab)
+  expect tab.texts(css(".reading")) == ["MANGO", "GRAPE"]
+  for key in ["2", "3"] {
+    tab.press(key)
+    follow_hints(tab)
+  }
+
+  press_all(tab, "enter enter enter enter enter")
+  expect heading(tab) == "The convoy earns 9 of 9 stars"
+
+  // Two in the hamlet, six in the village, and the spot and eight letters in the town.
+  expect tab.texts(css(".score small")) == ["with 17 hints"]
+}

@@ -17,3 +17,5 @@ pub action go_to(destination: Destination) {
 }
 
 pub fn somewhere_new(scale: Scale) -> Destination { :lone(:uncharted(scale, Random.below(seeds))) }
+
+pub fn new_convoy() -> Destination { :convoy(Random.below(seeds)) }

@@ -15,10 +15,14 @@ pub action share() {
 }
 
 fn report() -> Text {
-  earned = stars(game.landing)
-  score = "★".repeat(earned) + "☆".repeat(3 - earned)
+  scores = game.fleet.landings.map(landing => "★".repeat(stars(landing)) + "☆".repeat(3 - stars(landing)))
+  landed = match game.destination {
+    :lone(place) => "the kingdom in {place.theme().title}"
+    :convoy(number) => "convoy no. {number} for {game.fleet.stars()} of 9 stars"
+  }
+
   """
-    I landed the kingdom in {game.place.theme().title}: {score} {help_taken()}.
+    I landed {landed}: {scores.join(" ")} {help_taken()}.
     {window.location.href}
     """
 }

@@ -1,15 +1,15 @@
-// Three stars, of which some are earned.
+// A row of stars, of which some are earned.
 import icons { Icon }
 import ../game
 import ../rules/place { Seed }
 
-pub view StarRow(earned: Int) {
-  <span class="stars" role="img" aria-label="{earned} of 3 stars">
-    for index in 0..3 {
+pub view StarRow(earned: Int, most: Int = 3) {
+  <span class="stars" role="img" aria-label="{earned} of {most} stars">
+    for index in 0..most {
       <span
         class="star"
         class.earned={index < earned}
-        style.animation-delay="{500 + index * 250}ms"
+        style.animation-delay="{500 + index * 750 / most}ms"
       >
         <Icon name={icons.star}/>
       </span>

@@ -15,6 +15,8 @@ h2 { margin: 0 0 0.15rem; font-size: 1.5rem; color: #ffe3a0 }
 p { margin: 0 }
 .score { display: grid; justify-items: center; font-size: 2.2rem }
 .score small { font-size: 0.8rem; color: inherit }
+.of-convoy .score { font-size: 1.4rem }
+.words { font-size: 0.85rem }
 .choices { display: flex; flex-wrap: wrap; justify-content: center; gap: 0.5rem }
 
 @keyframes arrive { from { opacity: 0; translate: 0 12px } }
@@ -23,4 +25,10 @@ p { margin: 0 }
   .verdict { flex-flow: column nowrap; text-align: center; gap: 0.5rem }
   h2 { font-size: 1.3rem }
   .score { font-size: 1.7rem }
+}
+
+@media (max-width: 38rem) and (max-height: 50rem) {
+  .of-convoy { gap: 0.3rem; padding: 0.2rem 0.5rem 0.4rem }
+  .of-convoy h2 { font-size: 1.1rem }
+  .words { font-size: 0.78rem; line-height: 1.3 }
 }

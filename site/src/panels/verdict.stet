@@ -3,6 +3,8 @@ import icons { Icon }
 import ../game
 import ../keys
 import ../rules/balance { Outcome, idle_legs, stars }
+import ../rules/landing { Landing }
+import ../rules/legs { is_sound, reading }
 import ../travel
 import ./presses { absorb_echo }
 import ./sharing { help_taken }
@@ -25,13 +27,53 @@ pub view Verdict(outcome: Outcome) {
         "Take off again"
       </button>
       if outcome == :stands {
-        <button class="control" aria-label="Share" data-tip="Share" on.click={sharing.share()}>
-          <Icon name={icons.share_2}/>
-        </button>
-        <button class="gold" autofocus on.click={fly_on()}>"Fly on"</button>
+        if game.fleet.next_to_land(game.shown) is some(next) {
+          <button class="gold" autofocus on.click={go_on_to(next)}>"On to the {game.name_of(next)}"</button>
+        } else {
+          <Share/>
+          <button class="gold" autofocus on.click={fly_on()}>"Fly on"</button>
+        }
       }
     </div>
   </section>
+}
+
+// This takes the place of the shown kingdom's verdict while all three stand.
+pub view ConvoyVerdict() {
+  total = game.fleet.stars()
+
+  <section class="verdict of-convoy" aria-label="Verdict">
+    <div class="score"><StarRow earned={total} most={9}/><small>{help_taken()}</small></div>
+    <div role="alert">
+      <h2>"The convoy earns {total} of 9 stars"</h2>
+      <p class="words">{game.fleet.landings.map(landing => sound_words(landing).join(", ")).join(" · ")}</p>
+    </div>
+    <div class="choices" on.click={absorb_echo(event)}>
+      <button class="control worded" on.click={take_off()}>"Take off again"</button>
+      <Share/>
+      <button class="gold" autofocus on.click={travel.go_to(travel.new_convoy())}>"New convoy"</button>
+    </div>
+  </section>
+}
+
+view Share() {
+  <button class="control" aria-label="Share" data-tip="Share" on.click={sharing.share()}>
+    <Icon name={icons.share_2}/>
+  </button>
+}
+
+fn sound_words(landing: Landing) -> List<Text> {
+  var words = List<Text>()
+  for column in 0..landing.land.hangers.size {
+    if is_sound(landing, column) { words.push(reading(landing, column)) }
+  }
+
+  words
+}
+
+fn go_on_to(kingdom: Int) {
+  game.show(kingdom)
+  if not game.is_down { keys.take_focus() }
 }
 
 fn take_off() {

@@ -136,6 +136,17 @@ pub fn Fleet.all_stand(self) -> Bool {
   every kingdom in 0..@size() { @stands(kingdom) }
 }
 
+// The next kingdom that is flying, going round. Failing that, one that has fallen in another tab.
+pub fn Fleet.next_to_land(self, after: Int) -> Int? {
+  require 0 <= after < @size()
+  claim (result is none) == @all_stand()
+  claim if result is some(next) { not @stands(next) and not (@is_down[next] and @is_down.has(false)) }
+
+  kingdoms = List.filled_by(@size(), kingdom => kingdom)
+  in_turn = kingdoms[after + 1..] + kingdoms[..after + 1]
+  in_turn.first_where(next => not @is_down[next]) else try in_turn.first_where(next => @has_fallen(next))
+}
+
 pub fn Fleet.stars(self) -> Int {
   claim result == if @all_stand() { @landings.sum(landing => Int(stars(landing))) } else { 0 }
 
