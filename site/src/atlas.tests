@@ -1,6 +1,9 @@
 import test_tabs { BrowserTab, css, open_blank_tab, open_tab, role }
 import time
-import ./playing { drawn_letters, open_at_the_answer, position, press_all }
+import ./playing {
+  drawn_letters, open_at_the_answer, open_muted, position, press_all, to_hamlet, to_town,
+  to_village,
+}
 
 with test_tabs
 
@@ -51,4 +54,23 @@ test "an uncharted land has the legs that were asked for, and its link shows a f
   expect tab.count(css(".reading")) == 4
   friend = open_tab(tab.address(), browser: "friend")
   expect friend.texts(css(".tile, .spare")) == tab.texts(css(".tile, .spare"))
+}
+
+test "the atlas offers a new convoy, and the one last played with its best total" {
+  tab = open_muted("voyage-1")
+  tab.click("Atlas")
+  expect tab.texts(css(".convoys button")) == ["New convoy"]
+  tab.click("New convoy")
+  expect tab.address().starts_with("/?land=convoy-") and tab.count(css(".switcher button")) == 3
+  tab.press("down")
+  tab.visit("/?land=convoy-1")
+  press_all(tab, "{to_hamlet} n g a enter {to_village} r c space a r enter")
+  press_all(tab, "{to_town} a l space space o l enter")
+
+  // A look at another doesn't lose the way back.
+  tab.visit("/?land=convoy-2")
+  tab.click("Atlas")
+  expect tab.texts(css(".convoys strong, .convoys .total"))
+    == ["New convoy", "Convoy no. 1", "Best: 6 of 9"]
+  expect tab.is_visible("0 of 36 stars") and tab.count(css("dialog [aria-current=true]")) == 0
 }

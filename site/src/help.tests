@@ -17,6 +17,13 @@ test "the help says where the word list comes from" {
   expect tab.has_text(role(:dialog), "The word list comes from Vim's English spelling dictionary")
 }
 
+test "the help explains convoys, and lists their keys" {
+  tab = open_tab("/")
+  tab.click("How to play")
+  expect tab.has_text(role(:dialog), "A convoy is three kingdoms with one hold")
+  expect tab.has_text(role(:dialog), "Show its village")
+}
+
 test "a newcomer sees the rules in short on any landscape, until a first landing" {
   tab = open_tab("/?land=voyage-2")
   expect tab.count(css(".primer li")) == 3

@@ -40,8 +40,12 @@ small { font: 0.78rem var(--font-sans); color: #625870 }
 .earnings { padding: 0.2rem 0.55rem 0.45rem }
 
 .scales { display: grid; grid-template-columns: repeat(5, 1fr); gap: 0.4rem }
-.scales button { flex-direction: column; gap: 0.1rem; height: auto; padding: 0.6rem 0 }
+.scales button, .convoys button { flex-direction: column; gap: 0.1rem; height: auto; padding: 0.6rem 0 }
 .scales strong { text-transform: capitalize }
+
+.convoys { display: grid; grid-template-columns: 1fr 1fr; gap: 0 0.6rem; margin-top: 1.1rem }
+.convoys h3 { grid-column: span 2 }
+.convoys [aria-current="true"] { box-shadow: 0 0 0 2px #d6403d }
 
 @media (max-width: 44rem) {
   .cards { grid-template-columns: 1fr 1fr }

@@ -6,7 +6,7 @@ import ../rules/place { Place, Stop }
 import ../rules/survey { Scale }
 import ../travel
 import ./sheet { Sheet }
-import ./star_row { StarRow }
+import ./star_row { BestTotal, StarRow }
 
 pub view Atlas(on.close) {
   var today = time.date(Clock.now() + 1m * Window.utc_offset_minutes())
@@ -42,6 +42,17 @@ pub view Atlas(on.close) {
           }
         </div>
       </div>
+    </div>
+    <div class="convoys">
+      <h3>"Convoys" <small>"Three kingdoms, one hold"</small></h3>
+      <button on.click={choose(travel.new_convoy())}><strong>"New convoy"</strong></button>
+      if game.logbook.last_convoy is some(number) {
+        last = Destination.convoy(number)
+        <button aria-current={last == game.destination} on.click={choose(last)}>
+          <strong>{last.caption()}</strong>
+          <small>"Last played · " <BestTotal convoy={number}/></small>
+        </button>
+      }
     </div>
   </Sheet>
 }

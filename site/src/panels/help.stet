@@ -32,9 +32,16 @@ pub view Help(on.close) {
           "word, and three if they all are. Every landscape has a three-star landing that fits its "
           "clue, but any built-in word will do."
         </p>
+        <p>
+          <strong>"Convoys. "</strong>
+          "A convoy is three kingdoms with one hold, so a letter spent in one is missed in the "
+          "others. Switch among them with their buttons, or with 1, 2 and 3. Each lands by itself, "
+          "and one that stands keeps its letters until you take it off. When all three stand at "
+          "once, the convoy earns their stars added together, out of nine."
+        </p>
         <p>"The word list comes from Vim's English spelling dictionary, with a few changes."</p>
       </div>
-      <shortcuts.Sheet commands={keys.commands}/>
+      <shortcuts.Sheet commands={keys.convoy_commands}/>
     </div>
   </Sheet>
 }
