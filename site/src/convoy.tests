@@ -131,8 +131,9 @@ test "three perfect landings empty the hold and earn nine stars, and the places 
   expect spare_letters(tab) == "AAACDLLLORRRUZ"
   press_all(tab, "left left r c r u a r enter enter right down a l l d a z o l")
   expect position(tab) == "plot 4 at height 6" and tab.is_visible("Best: 0 of 9")
+  expect spare_letters(tab) == "" and tab.count(css(".spare.used")) == 8
   tab.press("enter")
-  expect heading(tab) == "The convoy earns 9 of 9 stars" and spare_letters(tab) == ""
+  expect heading(tab) == "The convoy earns 9 of 9 stars"
   expect tab.count(css(".verdict .earned")) == 9 and tab.is_visible("Best: 9 of 9")
   expect tab.texts(css(".words"))
     == ["MANGO, GRAPE · URCHIN, WALRUS, SHARK · PALM, ALDER, HAZEL, HOLLY"]

@@ -1,6 +1,9 @@
 import json
 import test_tabs { BrowserTab, css, open_blank_tab, open_tab }
-import ./playing { advice, drawn_letters, open_at_the_answer, open_orchard, position, press_all }
+import ./playing {
+  advice, drawn_letters, kingdom_states, open_at_the_answer, open_muted, open_orchard, position,
+  press_all, shown_kingdom, to_hamlet, to_town, to_village,
+}
 import ./rules/logbook { Logbook }
 
 with test_tabs
@@ -105,6 +108,48 @@ test "a logbook that an earlier visit saved is read in full" {
   tab.visit("/?land=voyage-2")
   expect best(tab) == 1 and drawn_letters(tab) == "LI___"
   press_all(tab, "a i w enter")
+  expect tab.texts(css(".score small")) == ["with 4 hints"]
+}
+
+test "a convoy resumes with its standing kingdom down, and the atlas leads back to it" {
+  tab = open_muted("convoy-1")
+  press_all(tab, "{to_hamlet} n g a enter {to_town} a l")
+  tab.reload()
+  expect shown_kingdom(tab) == "2 village"
+    and kingdom_states(tab) == ["stands 3", "flying", "flying"]
+  tab.visit("/?land=voyage-1")
+  tab.press("right")
+  tab.click("Atlas")
+  tab.click(css(".convoys button", showing: "Convoy no. 1"))
+  expect tab.address() == "/?land=convoy-1" and kingdom_states(tab)[0] == "stands 3"
+  tab.press("3")
+  expect tab.is_visible("PALM, sound")
+}
+
+test "a convoy's kingdom that had fallen, or had been taken off, resumes flying with its letters" {
+  tab = open_muted("convoy-1")
+  press_all(
+    tab,
+    "{to_hamlet} n g a enter {to_village} r c {each("enter", "space a r enter ctrl+z")}",
+  )
+  letters = drawn_letters(tab)
+  tab.reload()
+  expect shown_kingdom(tab) == "2 village"
+    and kingdom_states(tab) == ["stands 3", "flying", "flying"]
+  expect drawn_letters(tab) == letters
+}
+
+test "a convoy neither uses nor changes what an old logbook has for the places that it borrows" {
+  old_text = `{"best":{"hamlet-1":2},"hints":{"hamlet-1":4},"drafts":{"hamlet-1":{`
+    + `"spot":{"offset":2,"height":6},"places":[{"column":4,"row":0},null,null]}}}`
+  tab = open_with_logbook(old_text)
+  tab.visit("/?land=convoy-1")
+  expect position(tab) == "plot 2 at height 7" and tab.count(css(".spare.used, .earned")) == 0
+  press_all(tab, "? n g a enter")
+  expect tab.texts(css(".score small")) == ["with 1 hint"]
+  tab.visit("/?land=hamlet-1")
+  expect drawn_letters(tab) == "__A" and best(tab) == 2
+  press_all(tab, "n g enter")
   expect tab.texts(css(".score small")) == ["with 4 hints"]
 }
 

@@ -1,7 +1,10 @@
 // Several tabs share one logbook.
 import random
 import test_tabs { BrowserTab, css, open_tab }
-import ./playing { drawn_letters, open_muted, position, press_all }
+import ./playing {
+  advice, drawn_letters, kingdom_states, open_muted, position, press_all, shown_kingdom,
+  spare_letters, to_hamlet, to_town, to_village,
+}
 
 with test_tabs
 
@@ -62,4 +65,85 @@ test "letters that couldn't be saved aren't given up for the older ones that wer
   tab.set_storage_full(false)
   open_tab("/?land=voyage-1", browser: "shared").press("right")
   expect drawn_letters(tab) == "LIA__"
+}
+
+fn open_convoy(keys: Str) -> BrowserTab {
+  tab = open_muted("convoy-1", browser: "shared")
+  press_all(tab, keys)
+  tab
+}
+
+test "a letter that one tab places leaves the hold of another, which shows another kingdom" {
+  (first, second) = (open_convoy(to_hamlet), open_convoy(to_village))
+  first.press("c")
+  expect shown_kingdom(second) == "2 village" and spare_letters(second) == "AAAADGLLLNORRRUZ"
+  second.press("c")
+  expect drawn_letters(second) == "______" and drawn_letters(first) == "C__"
+  expect advice(second) == "No C is left in the hold. The hamlet has it."
+}
+
+test "tabs on a convoy share each landing and take-off, and land it between them" {
+  (first, second) = (open_convoy("{to_hamlet} n g a"), open_convoy(""))
+  first.press("enter")
+  expect second.is_visible("A perfect landing")
+  second.click("Take off again")
+  expect not is_down(first)
+  first.press("enter")
+  press_all(second, "{to_village} r c r u a r")
+  press_all(first, "{to_town} a l space space o l enter")
+  second.press("enter")
+  expect [first, second].all(
+    tab => tab.is_visible("The convoy earns 7 of 9 stars") and tab.is_visible("Best: 7 of 9")
+  )
+}
+
+test "a kingdom that has fallen in one tab stays down, whatever another does in the other two" {
+  (other, fallen) = (open_convoy(to_village), open_convoy("{to_hamlet} z enter"))
+  press_all(other, "r c r u a r enter {to_town} a l l d ? ?")
+  expect advice(other) == "The hamlet has the Z that is needed here, and must take off first."
+  press_all(other, "space o l enter")
+  expect kingdom_states(other) == ["fallen", "stands 3", "stands 2"]
+  expect is_down(fallen) and drawn_letters(fallen) == "Z__"
+
+  // It's the only one left to land, so the main button leads to it.
+  other.click("On to the hamlet")
+  expect other.is_visible("Down with a crunch")
+}
+
+test "opening a convoy takes off its fallen kingdom in every tab" {
+  fallen = open_convoy("{to_village} r c enter")
+  expect kingdom_states(open_convoy("")) == ["flying", "flying", "flying"]
+  expect not is_down(fallen) and drawn_letters(fallen) == "RC____"
+}
+
+test "Undo can't bring back a letter that another tab has since placed in another kingdom" {
+  (first, second) = (open_convoy(to_hamlet), open_convoy(to_village))
+  press_all(first, "c backspace")
+  second.press("c")
+  first.press("ctrl+z")
+  expect drawn_letters(first) == "___" and drawn_letters(second) == "C_____"
+}
+
+test "whatever three tabs do, each letter is in one place, and a kingdom that is down is left alone" {
+  set_time_limit(120s)
+  var rng = random.new(each(0..3))
+  tabs = [open_convoy(to_hamlet), open_convoy(to_village), open_convoy(to_town)]
+  keys = "? ? ? ? a c l r r backspace delete ctrl+z enter left right".words().list()
+  for _ in 0..50 {
+    (actor, key) = (rng.below(3), keys[rng.below(keys.size)])
+    before = tabs.map(tab => (is_down(tab), shown(tab)))
+
+    // Enter would go on to another kingdom, and each tab has to keep its own.
+    tabs[actor].press(if key == "enter" and before[actor].0 { "ctrl+z" } else { key })
+    placed = tabs.map(tab => drawn_letters(tab).replace("_", "")).join("")
+    for index, tab in tabs {
+      // A verdict hides the hold.
+      if not is_down(tab) {
+        expect (spare_letters(tab) + placed).bytes.sorted() == "AAAACDGLLLNORRRUZ".bytes
+      }
+
+      expect kingdom_states(tab) == kingdom_states(tabs[0])
+      if index != actor and before[index].0 { expect (is_down(tab), shown(tab)) == before[index] }
+    }
+  }
 }
