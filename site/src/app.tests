@@ -26,7 +26,7 @@ fn open_on_short_phone(code: Str) -> BrowserTab {
 // Every tile and button is wholly on a short phone's screen, and none covers another.
 fn expect_all_in_view(tab: BrowserTab) {
   wait(1s)
-  boxes = tab.bounding_boxes(css(".tile, .menu button, .leg, .console button"))
+  boxes = tab.bounding_boxes(css(".tile, .menu button, .switcher button, .leg, .console button"))
   for index, box in boxes {
     expect box.x >= 0.0 and box.x + box.width <= 390.0
     expect box.y >= 0.0 and box.y + box.height <= 664.0
@@ -87,7 +87,72 @@ test "on a short phone, the room isn't taken from the picture's letters" {
   }
 }
 
+test "each kingdom of a large convoy and all of its controls fit on the screen" {
+  set_time_limit(120s)
+  (width, height) = each((360, 740), (390, 844), (768, 1024), (844, 390), (1024, 700))
+  tab = open_tab("/?land=convoy-2176")
+  tab.resize(width, height)
+  for key in ["1", "2", "3"] {
+    tab.press(key)
+    wait(1s)
+    expect not tab.overflows_horizontally(css("html"))
+    panels = tab.bounding_boxes(css(".brief, .menu, .ledger, .advice"))
+    for box in tab.bounding_boxes(css(".tile, .console button, .switcher button")) {
+      expect box.x >= 0.0 and box.x + box.width <= F64(width) and box.y + box.height <= F64(height)
+      expect not panels.any(panel => panel.overlaps(box))
+    }
+  }
+}
+
+test "each kingdom of the most crowded convoys fits on a short phone, with voyage-12's letters" {
+  set_time_limit(120s)
+  tab = open_on_short_phone("voyage-12")
+  least = letter_height(tab)
+  var numbers: List<Int> = [2176]
+  for theme in Theme.all {
+    // The town is the largest, and high numbers have the longest captions.
+    alike = List.filled_by(30, n => 900_000 + n * Theme.all.size + Int(theme))
+    numbers.push(
+      alike.max_by(it => crowding(:uncharted(:town, it + 2))) else panic("there are thirty")
+    )
+  }
+
+  for number in numbers.chunks(7).list()[each(0..3)] {
+    tab.visit("/?land=convoy-{number}")
+    if number == 2176 { expect tab.count(css(".spare")) == 21 }
+    for key in ["1", "2", "3"] {
+      tab.press(key)
+      expect_all_in_view(tab)
+      expect letter_height(tab) >= least
+    }
+  }
+}
+
+// Of 150,000 convoys, the second has the most tiles, which is 22, and the third has long words.
+test "a short phone has room for each step of a convoy, and for its verdicts" {
+  set_time_limit(120s)
+  tab = open_on_short_phone("voyage-12")
+  least = letter_height(tab)
+  tab.visit("/?land=convoy-{each(2176, 937_780, 895_893)}")
+
+  // The town goes first, while the hold is at its fullest, and is then shown with the total.
+  for key in ["3", "2", "1", "3"] {
+    tab.press(key)
+    loop {
+      if tab.count(css(".verdict")) == 0 { tab.press("enter") }
+      wait(3s)
+      expect tab.bounding_box(css("#game")).height <= 664.0 and letter_height(tab) >= least
+      if tab.count(css(".rainbow")) > 0 { break }
+      tab.press("ctrl+z")
+      tab.press("?")
+      expect tab.bounding_box(css("#game")).height <= 664.0 and letter_height(tab) >= least
+    }
+  }
+
+  expect tab.is_visible("The convoy earns 9 of 9 stars")
+}
+
 test "a random run of clicks, keys and reloads doesn't break the page" {
   set_time_limit(120s)
-  open_tab(each("/", "/?land=voyage-12")).run_random_steps(50)
+  open_tab(each("/", "/?land=voyage-12", "/?land=convoy-1")).run_random_steps(50)
 }

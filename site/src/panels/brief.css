@@ -19,6 +19,11 @@ p { margin: 0 }
 
 .primer li::marker { font-weight: 700; color: #a82f2f }
 
+/* A convoy's buttons and its larger hold take the primer's room. */
+@media (max-height: 48rem) {
+  :global(.convoy) .primer { display: none }
+}
+
 @media (max-width: 60rem) and (orientation: portrait), (max-width: 38rem), (max-height: 32rem) {
   .brief { max-width: none; margin: 0.5rem 0 0 0.5rem; padding: 0.5rem 0.7rem; font-size: 0.82rem }
   h1 { margin: 0; padding: 0; border: 0; font-size: 0.8rem }
