@@ -12,12 +12,15 @@ import ./panels/menu { Menu }
 import ./panels/presses { EchoCover }
 import ./panels/switcher { Switcher }
 import ./panels/verdict { ConvoyVerdict, Verdict }
+import ./rules/fleet { Fleet }
 import ./rules/logbook { Logbook }
 import ./rules/play { Play }
 import ./scene/scene { Scene }
 
-// Whatever handler is added, only landing brings the kingdom down or records stars.
+// Whatever handler is added, only landing brings a kingdom down or records stars. A convoy's
+// kingdoms are also put back down as the logbook has them.
 claim never uses Play.land except [game.land]
+claim never uses Fleet.land except [game.land, Logbook.resume]
 claim never uses Logbook.record_landing except [game.land]
 
 view Page() {

@@ -15,7 +15,8 @@ pub action share() {
 }
 
 fn report() -> Text {
-  scores = game.fleet.landings.map(landing => "★".repeat(stars(landing)) + "☆".repeat(3 - stars(landing)))
+  scores =
+    game.fleet.landings.map(landing => "★".repeat(stars(landing)) + "☆".repeat(3 - stars(landing)))
   landed = match game.destination {
     :lone(place) => "the kingdom in {place.theme().title}"
     :convoy(number) => "convoy no. {number} for {game.fleet.stars()} of 9 stars"

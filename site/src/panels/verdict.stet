@@ -28,7 +28,9 @@ pub view Verdict(outcome: Outcome) {
       </button>
       if outcome == :stands {
         if game.fleet.next_to_land(game.shown) is some(next) {
-          <button class="gold" autofocus on.click={go_on_to(next)}>"On to the {game.name_of(next)}"</button>
+          <button class="gold" autofocus on.click={go_on_to(next)}>
+            "On to the {game.name_of(next)}"
+          </button>
         } else {
           <Share/>
           <button class="gold" autofocus on.click={fly_on()}>"Fly on"</button>
@@ -46,12 +48,16 @@ pub view ConvoyVerdict() {
     <div class="score"><StarRow earned={total} most={9}/><small>{help_taken()}</small></div>
     <div role="alert">
       <h2>"The convoy earns {total} of 9 stars"</h2>
-      <p class="words">{game.fleet.landings.map(landing => sound_words(landing).join(", ")).join(" · ")}</p>
+      <p class="words">
+        {game.fleet.landings.map(landing => sound_words(landing).join(", ")).join(" · ")}
+      </p>
     </div>
     <div class="choices" on.click={absorb_echo(event)}>
       <button class="control worded" on.click={take_off()}>"Take off again"</button>
       <Share/>
-      <button class="gold" autofocus on.click={travel.go_to(travel.new_convoy())}>"New convoy"</button>
+      <button class="gold" autofocus on.click={travel.go_to(travel.new_convoy())}>
+        "New convoy"
+      </button>
     </div>
   </section>
 }

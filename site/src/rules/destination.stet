@@ -1,6 +1,6 @@
 // What an address can lead to: one place, or a convoy of three that share their holds.
 import ./place { Place, Seed, seeds }
-import ./pooling { can_all_be_solved, differs_only_in_hold, pool }
+import ./pooling { can_all_be_solved, differs_only_in_hold, is_sorted_from, pool }
 import ./puzzle { Puzzle }
 
 pub type Destination = lone(Place) | convoy(Seed)
@@ -24,10 +24,22 @@ pub fn Destination.puzzles(self) -> List<Puzzle> {
     differs_only_in_hold(result[kingdom].answer, place.puzzle().answer)
   }
 
+  claim if @places() is [hamlet, village, town] {
+    holds = hamlet.puzzle().answer.land.hold
+      + village.puzzle().answer.land.hold
+      + town.puzzle().answer.land.hold
+    every pooled in result { is_sorted_from(pooled.answer.land.hold, holds) }
+  }
+
   claim never panics
   claim terminates
 
   own = @places().map(place => place.puzzle())
+  prove if own is [a, b, c] {
+    own.flat_map(puzzle => puzzle.answer.land.hold)
+      == a.answer.land.hold + b.answer.land.hold + c.answer.land.hold
+  }
+
   if self is :convoy(_) { pool(own) } else { own }
 }
 

@@ -46,7 +46,11 @@ pub fn Fleet.new(take puzzles: List<Puzzle>) -> Fleet {
 
 pub fn Fleet.size(self) -> Int { @puzzles.size }
 
-pub fn Fleet.hold(self) -> [Letter] { @landings[0].land.hold }
+pub fn Fleet.hold(self) -> [Letter] {
+  claim every landing in @landings { landing.land.hold == result }
+
+  @landings[0].land.hold
+}
 
 // The kingdom that has this tile in its gaps. It's none for a tile that is in the hold.
 pub fn Fleet.holder(self, tile: Int) -> Int? {
@@ -140,15 +144,20 @@ pub fn Fleet.all_stand(self) -> Bool {
 pub fn Fleet.next_to_land(self, after: Int) -> Int? {
   require 0 <= after < @size()
   claim (result is none) == @all_stand()
-  claim if result is some(next) { not @stands(next) and not (@is_down[next] and @is_down.has(false)) }
+  claim if result is some(next) {
+    not @stands(next) and not (@is_down[next] and @is_down.has(false))
+  }
 
   kingdoms = List.filled_by(@size(), kingdom => kingdom)
   in_turn = kingdoms[after + 1..] + kingdoms[..after + 1]
-  in_turn.first_where(next => not @is_down[next]) else try in_turn.first_where(next => @has_fallen(next))
+  in_turn.first_where(next => not @is_down[next])
+    else try in_turn.first_where(next => @has_fallen(next))
 }
 
 pub fn Fleet.stars(self) -> Int {
-  claim result == if @all_stand() { @landings.sum(landing => Int(stars(landing))) } else { 0 }
+  claim if not @is_down.has(false) and @landings.all(landing => outcome(landing) == :stands) {
+    result == @landings.sum(landing => Int(stars(landing)))
+  }
 
   // A kingdom that is flying or has fallen leaves the others with nothing.
   claim every kingdom, landing in @landings {

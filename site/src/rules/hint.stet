@@ -63,6 +63,9 @@ pub fn next_hint(fleet: Fleet, kingdom: Int) -> Hint? {
   if misplaced_tile(fleet, kingdom, letter) is some(tile) { return :put(tile, slot) }
   var holder: Int? = none
   for other, is_down in fleet.is_down {
+    invariant holder is not none
+      or every earlier in 0..other { not has_misplaced(fleet, earlier, letter) }
+
     tile = misplaced_tile(fleet, other, letter) else continue
     if not is_down { return :put(tile, slot) }
     holder = holder else other
@@ -161,11 +164,18 @@ pub fn hints_lead_home(take fleet: Fleet, kingdom: Int) -> Fleet {
 
     spec before = now.landings[kingdom]
     now = followed(now, kingdom, hint)
+    spec after = now.landings[kingdom]
+    prove hint is not :held_by(_, _)
     prove if hint is :put(_, _) {
-      wrong_cells(now.landings[kingdom], answer) < wrong_cells(before, answer)
+      after.spot == before.spot and wrong_cells(after, answer) < wrong_cells(before, answer)
     } by {
-      if hint is :put(_, slot) {
-        fewer_cells_are_wrong(before, now.landings[kingdom], answer, slot)
+      if hint is :put(tile, slot) {
+        prove after.places[tile] == some(slot) and not is_wrong(after, answer, slot)
+        prove every cell: Slot {
+          is_wrong(before, answer, cell) or not is_wrong(after, answer, cell)
+        }
+
+        fewer_cells_are_wrong(before, after, answer, slot)
       }
     }
   }

@@ -20,6 +20,10 @@ pub fn Draft.of(landing: Landing) -> Draft {
 data FleetDraft { landings: List<Draft>, is_down: List<Bool> }
 FleetDraft is Json
 
+fn FleetDraft.of(fleet: Fleet) -> FleetDraft {
+  FleetDraft { landings: fleet.drafts(), is_down: fleet.is_down }
+}
+
 // The stars of a convoy's three kingdoms together.
 type Total = Int where 0 <= it <= 9
 
@@ -116,11 +120,7 @@ pub fn Logbook.keep_draft(edit self, play: Play) {
   match play.destination {
     :lone(place) => @drafts[place.code()] = Draft.of(play.landing())
     :convoy(number) => {
-      @convoy_drafts[number] = FleetDraft {
-        landings: play.fleet.drafts(),
-        is_down: play.fleet.is_down,
-      }
-
+      @convoy_drafts[number] = FleetDraft.of(play.fleet)
       @last_convoy = number
     }
   }
@@ -145,6 +145,13 @@ pub fn Logbook.resume(self, destination: Destination, take start: Fleet) -> Flee
         and landing == Landing.replay(landing.land, kept.spot, kept.places)
         and result.is_down[kingdom] == (draft.is_down.get(kingdom) == some(true))
     })
+
+  // What was kept comes back exactly.
+  claim every kept: Fleet {
+    if kept.puzzles == start.puzzles and @draft_at(destination) == FleetDraft.of(kept) {
+      result == kept
+    }
+  }
 
   // A lone kingdom's draft is always resumed if it's for this edition and the kingdom fits there.
   claim if destination is :lone(place) and start.landings is [landing] {

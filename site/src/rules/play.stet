@@ -58,6 +58,11 @@ pub fn Play.open(destination: Destination, logbook: Logbook) -> Play {
 
   var fleet = logbook.resume(destination, Fleet(destination.puzzles()))
   for kingdom in 0..fleet.size() {
+    invariant fleet.puzzles == kept.puzzles and fleet.landings == kept.landings
+    invariant every other, is_down in fleet.is_down {
+      is_down == if other < kingdom { kept.stands(other) } else { kept.is_down[other] }
+    }
+
     if fleet.has_fallen(kingdom) { fleet.take_off(kingdom) }
   }
 
@@ -293,7 +298,7 @@ fn emptied(take landing: Landing, slot: Slot) -> Landing {
   landing
 }
 
-pub type Step = flight(Spot) | placing(tile: Int, slot: Slot) | emptying(Slot) | clearing
+pub type Step = flight(Spot) | placing(tile: Int, slot: Slot) | emptying(Slot) | clearing | hinting
 
 // Undo brings back the spot and every letter, whatever the step was.
 pub fn undo_takes_back_a_step(take play: Play, step: Step) -> Bool {
@@ -306,11 +311,21 @@ pub fn undo_takes_back_a_step(take play: Play, step: Step) -> Bool {
     :placing(tile, slot) => play.put(tile, slot)
     :emptying(slot) => play.take_back(slot)
     :clearing => play.take_all_back()
+    :hinting => _ = play.take_hint()
   }
 
   if play.fleet == before { return true }
-  prove play.before_drag is none and not play.is_down() and before.can_follow(play.fleet)
   prove last_step(play.history) == before.drafts() by { cases step }
+  undoes_to(play, before)
+}
+
+fn undoes_to(take play: Play, before: Fleet) -> Bool {
+  proved require play.before_drag is none and not play.is_down()
+  proved require before.can_follow(play.fleet) and before.is_down == play.fleet.is_down
+  proved require last_step(play.history) == before.drafts()
+  claim result
+  claim never panics
+
   play.undo()
   play.fleet == before
 }

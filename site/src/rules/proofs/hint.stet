@@ -66,10 +66,41 @@ proof fn a_missing_letter_is_misplaced(fleet: Fleet, kingdom: Int, slot: Slot, l
 
   if every other in 0..fleet.size() { not has_misplaced(fleet, other, letter) } {
     tiles = range_list(0, fleet.hold().size).filter(tile => fleet.hold().get(tile) == letter)
-    prove every tile in tiles { tiles.has(twin(fleet, tile)) }
+    prove every tile in tiles { tiles.has(twin(fleet, tile)) } by {
+      a_twin_has_the_same_place(fleet, tile)
+    }
+
+    prove every tile in tiles {
+      every other in tiles { tile == other or twin(fleet, tile) != twin(fleet, other) }
+    } by {
+      twins_differ(fleet, tile, other)
+    }
+
     pigeonhole(tiles, tile => twin(fleet, tile), tiles)
-    prove tiles.has(fleet.puzzles[kingdom].answer.tile_at(slot) else -1)
+    wanted = fleet.puzzles[kingdom].answer.tile_at(slot) else -1
+    prove tiles.has(wanted)
+    prove every tile in tiles { twin(fleet, tile) != wanted } by {
+      a_twin_has_the_same_place(fleet, tile)
+    }
   }
+}
+
+proof fn a_twin_has_the_same_place(fleet: Fleet, tile: Int) {
+  require fleet.holder(tile) is some(holder) and not is_misplaced(fleet, holder, tile)
+  claim fleet.holder(tile) is some(holder)
+    and 0 <= twin(fleet, tile) < fleet.hold().size
+    and fleet.hold()[twin(fleet, tile)] == fleet.hold()[tile]
+    and fleet.puzzles[holder].answer.places[twin(fleet, tile)]
+      == fleet.landings[holder].places[tile]
+}
+
+proof fn twins_differ(fleet: Fleet, tile: Int, other: Int) {
+  require fleet.holder(tile) is some(holder) and not is_misplaced(fleet, holder, tile)
+  require fleet.holder(other) is some(holder) and not is_misplaced(fleet, holder, other)
+  claim tile == other or twin(fleet, tile) != twin(fleet, other)
+
+  a_twin_has_the_same_place(fleet, tile)
+  a_twin_has_the_same_place(fleet, other)
 }
 
 // The tile that the answer has where the player has put this one.
