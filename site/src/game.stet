@@ -57,7 +57,7 @@ task follow_address {
   }
 
   // Opening a convoy takes off any kingdom that had fallen, which the other tabs have to hear of.
-  if @logbook.resume(@destination, @fleet).is_down != @fleet.is_down and @is_convoy { save_draft() }
+  if @is_convoy and @logbook.resume(@destination, @fleet).is_down != @fleet.is_down { save_draft() }
 }
 
 // The old text is kept under "logbook.unread" at the next save.
@@ -204,8 +204,8 @@ pub fn land() {
   end_drag()
   @play.land()
   (landed, earned) = (@play, stars(@landing))
-  @saved.change(it => it.record_landing(landed))
   if @is_convoy { save_draft() }
+  @saved.change(it => it.record_landing(landed))
   if earned > 0 { sound.fanfare(earned) } else { sound.crash() }
   @notice = none
 }

@@ -52,6 +52,18 @@ test "a double click on Land or a verdict's button does what one click does" {
   }
 }
 
+test "a double click on the buttons of a convoy's verdicts does what one click does" {
+  set_time_limit(120s)
+  (width, height) = each((390, 664), (1280, 800))
+  tab = open_tab("/?land=convoy-1")
+  tab.resize(width, height)
+  for label in ["On to the village", "On to the town", "New convoy"] {
+    while tab.is_enabled("Hint") { tab.press("?") }
+    expect_one_press(tab, "Land", 0.5)
+    expect_one_press(tab, label, 0.5)
+  }
+}
+
 test "a double click that closes the atlas doesn't reach the game behind it" {
   set_time_limit(120s)
   (width, height) = each((390, 844), (1280, 800))

@@ -112,7 +112,14 @@ test "a kingdom that has fallen in one tab stays down, whatever another does in 
 
 test "opening a convoy takes off its fallen kingdom in every tab" {
   fallen = open_convoy("{to_village} r c enter")
-  expect kingdom_states(open_convoy("")) == ["flying", "flying", "flying"]
+  is_by_atlas = each(false, true)
+  tab = open_muted(if is_by_atlas { "voyage-1" } else { "convoy-1" }, browser: "shared")
+  if is_by_atlas {
+    tab.click("Atlas")
+    tab.click(css(".convoys button", showing: "Convoy no. 1"))
+  }
+
+  expect kingdom_states(tab) == ["flying", "flying", "flying"]
   expect not is_down(fallen) and drawn_letters(fallen) == "RC____"
 }
 

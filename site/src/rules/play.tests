@@ -1,5 +1,5 @@
 import ./cursor { slots }
-import ./place { Stop }
+import ./place { Seed, Stop }
 import ./samples { fill, gap_letters, hamlet, town, village }
 
 type Cells = Int where -2 <= it <= 2
@@ -101,4 +101,43 @@ test "switching starts Undo afresh, and takes off a kingdom that has fallen but 
   play.show(town)
   expect play.fleet.is_down == [true, false, false] and not play.can_undo()
   expect gap_letters(play)[..2] == ["NGA", "RC____"]
+}
+
+type ConvoyMove = move(Move) | hint | switch(u8)
+
+test "in a convoy, Undo goes back through every step since the last switch, in all three kingdoms" (
+  number: Seed,
+  moves: List<ConvoyMove>,
+) {
+  var play = Play.open(:convoy(number), Logbook())
+
+  // With the first tiles in the other kingdoms' gaps, the town's hints have to fetch some.
+  var tile = 0
+  for kingdom in [village, hamlet] {
+    play.show(kingdom)
+    for slot in slots(play.landing()) {
+      play.put(tile, slot)
+      tile += 1
+    }
+  }
+
+  play.show(town)
+  var trail: List<List<Landing>> = [play.fleet.landings]
+  for step in moves {
+    before = copy play
+    match step {
+      :move(:begin_drag) => continue
+      :move(move) => make(edit play, move)
+      :hint => _ = play.take_hint()
+      :switch(kingdom) => play.show(Int(kingdom) % 3)
+    }
+
+    if play.shown != before.shown { trail = [play.fleet.landings] }
+    if step == :move(:undo) and not before.is_down() and trail.size > 1 { _ = trail.pop() }
+    if step != :move(:undo) and trail.last() != play.fleet.landings {
+      trail.push(play.fleet.landings)
+    }
+
+    expect trail.last() == play.fleet.landings and play.can_undo() == (trail.size > 1)
+  }
 }
