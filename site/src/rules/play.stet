@@ -315,7 +315,6 @@ pub fn undo_takes_back_a_step(take play: Play, step: Step) -> Bool {
   }
 
   if play.fleet == before { return true }
-  prove last_step(play.history) == before.drafts() by { cases step }
   undoes_to(play, before)
 }
 

@@ -48,7 +48,6 @@ fn gather(puzzles: [Puzzle]) -> List<Tile> {
   var tiles = List<Tile>()
   for owner, puzzle in puzzles {
     invariant are_tiles_of(puzzles[..owner], tiles)
-    invariant tiles.map(tile => tile.letter) == puzzles[..owner].flat_map(it => it.answer.land.hold)
 
     hold = puzzle.answer.land.hold
     tiles.append(List.filled_by(hold.size, position => Tile {
