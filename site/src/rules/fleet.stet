@@ -131,6 +131,9 @@ pub fn Fleet.take_off(edit self, kingdom: Int) {
 }
 
 pub fn Fleet.stands(self, kingdom: Int) -> Bool {
+  require 0 <= kingdom < @size()
+  claim result == (@is_down[kingdom] and outcome(@landings[kingdom]) == :stands)
+
   @is_down[kingdom] and stars(@landings[kingdom]) > 0
 }
 
@@ -177,6 +180,11 @@ pub fn Fleet.replay(edit self, drafts: [Draft]) -> Bool {
     if kept.can_follow(old self) and drafts == kept.drafts() {
       result and @landings == kept.landings
     }
+  }
+
+  // A kingdom that has the hold to itself takes any draft of its own edition that fits.
+  claim if old @landings is [landing] and drafts is [draft] {
+    result or draft.edition != landing.land.edition or not landing.land.fits(draft.spot)
   }
 
   // A draft for another edition is left, since its tiles are other letters here.

@@ -1,5 +1,5 @@
 // The royal navigator, who gives away a kingdom's answer one step at a time.
-import ./balance { is_perfect }
+import ./balance { is_perfect, stars }
 import ./cursor { slots }
 import ./fleet { Fleet }
 import ./landing { Landing, Slot }
@@ -192,6 +192,12 @@ pub fn hints_earn_every_star(take fleet: Fleet) -> Bool {
 
   for kingdom in 0..fleet.size() { fleet.take_off(kingdom) }
   for kingdom in 0..fleet.size() {
+    // Those before it are down on their answers, and the rest are flying.
+    invariant every other, is_down in fleet.is_down {
+      is_down == (other < kingdom)
+        and if is_down { is_home(fleet, other) and stars(fleet.landings[other]) == 3 }
+    }
+
     fleet = hints_lead_home(fleet, kingdom)
     fleet.land(kingdom)
   }
