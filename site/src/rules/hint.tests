@@ -52,7 +52,7 @@ test "in a convoy, hints turn a perfect landing into the answer" {
   fill(edit play, hamlet, "CRA")
   expect is_perfect(play.landing())
   while play.take_hint() is not none {}
-  expect gap_letters(play)[hamlet] == "NGA"
+  expect gap_letters(play.fleet)[hamlet] == "NGA"
 }
 
 test "a hint takes a letter from another flying kingdom, and Undo sends it back" {
@@ -60,9 +60,9 @@ test "a hint takes a letter from another flying kingdom, and Undo sends it back"
   fill(edit play, hamlet, "CRA")
   fill(edit play, village, "RZ")
   expect play.take_hint() == :put(4, Slot { column: 0, row: 1 })
-  expect gap_letters(play)[..2] == ["_RA", "RC____"]
+  expect gap_letters(play.fleet)[..2] == ["_RA", "RC____"]
   play.undo()
-  expect gap_letters(play)[..2] == ["CRA", "RZ____"]
+  expect gap_letters(play.fleet)[..2] == ["CRA", "RZ____"]
 }
 
 test "a hint takes from a flying kingdom before it names one that is down" {
@@ -74,7 +74,7 @@ test "a hint takes from a flying kingdom before it names one that is down" {
   fill(edit play, town, "RR")
   fill(edit play, village, "")
   _ = play.take_hint()
-  expect gap_letters(play) == ["CRA", "R_____", "_R______"]
+  expect gap_letters(play.fleet) == ["CRA", "R_____", "_R______"]
   before = copy play
   expect play.take_hint() == :held_by(hamlet, 'C') and play == before
 }

@@ -75,7 +75,7 @@ test "a convoy comes back from storage with just its standing kingdoms down" {
   stored = json.decode<Logbook>(json.encode(logbook))
   play = Play.open(:convoy(1), stored)
   expect play.shown == village and play.fleet.is_down == [true, false, false]
-  expect gap_letters(play)[..2] == ["NGA", "RC____"] and stored.drafts.is_empty()
+  expect gap_letters(play.fleet)[..2] == ["NGA", "RC____"] and stored.drafts.is_empty()
   expect Play.open(:convoy(2), stored) == Play.open(:convoy(2), Logbook())
 }
 

@@ -85,9 +85,9 @@ test "each kingdom of a convoy keeps its own letters, and can't take another's" 
 
   // The hamlet has the only C.
   play.put(4, Slot { column: 0, row: 1 })
-  expect gap_letters(play)[..2] == ["CRA", "R_RU__"]
+  expect gap_letters(play.fleet)[..2] == ["CRA", "R_RU__"]
   play.fly_to(play.landing().spot.beside(1, 0))
-  expect gap_letters(play)[hamlet] == "CRA" and play.landing().is_bare()
+  expect gap_letters(play.fleet)[hamlet] == "CRA" and play.landing().is_bare()
 }
 
 test "switching starts Undo afresh, and takes off a kingdom that has fallen but not one that stands" {
@@ -100,7 +100,7 @@ test "switching starts Undo afresh, and takes off a kingdom that has fallen but 
   expect play.fleet.is_down == [true, true, false] and play.can_undo()
   play.show(town)
   expect play.fleet.is_down == [true, false, false] and not play.can_undo()
-  expect gap_letters(play)[..2] == ["NGA", "RC____"]
+  expect gap_letters(play.fleet)[..2] == ["NGA", "RC____"]
 }
 
 type ConvoyMove = move(Move) | hint | switch(u8)

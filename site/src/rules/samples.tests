@@ -9,6 +9,7 @@
 //                   D E # ~ # K    Plot 3 is water, and # is a hill.
 //              plot 0 1 2 3 4 5
 import ./cursor { slots }
+import ./fleet { Fleet }
 import ./landing { Landing, Slot }
 import ./landscape { Landscape, Letter, Plot, Spot }
 import ./play { Play }
@@ -99,8 +100,8 @@ pub fn fill(edit play: Play, kingdom: Int, text: Str) {
 }
 
 // What each kingdom has in its gaps, with "_" for an empty cell.
-pub fn gap_letters(play: Play) -> List<Text> {
-  play.fleet.landings.map(landing => {
+pub fn gap_letters(fleet: Fleet) -> List<Text> {
+  fleet.landings.map(landing => {
     slots(landing).map(slot => "{Char(landing.letter_at(slot) else '_')}").join("")
   })
 }
