@@ -74,7 +74,7 @@ test "a fallen kingdom takes off when it's left, and a move returns only the sho
   expect tab.is_visible("It tips to the right") and kingdom_states(tab)[1] == "fallen"
   press_all(tab, "3 2")
   expect position(tab) == "plot 1 at height 7" and tab.is_visible("URCHIN, sound")
-  expect kingdom_states(tab)[1] == "flying" and tab.is_disabled("Undo")
+  expect kingdom_states(tab)[1] == "flying" and tab.is_enabled("Undo")
   press_all(tab, "1 n")
   expect spare_letters(tab) == "AAAADGLLLORRUZ"
   tab.press(each("right", "delete"))

@@ -9,6 +9,10 @@ import ./landing { Landing, Slot }
 import ./landscape { Spot }
 import ./logbook { Draft, Logbook }
 import ./place { Place }
+import ./undoing { Loan, repaid, restored }
+
+// What Undo needs to take a step back. A draft has no landscape, so it can't bring the wrong one.
+data PastStep { before: Draft, loan: Loan? = none }
 
 pub type Play {
   pub readonly destination: Destination,
@@ -19,15 +23,15 @@ pub type Play {
   pub readonly chosen: Slot? = none,
   // How things stood when the kingdom was picked up, for as long as it's being dragged.
   pub readonly before_drag: Landing? = none,
-  // A draft has no landscape in it, so Undo can't bring back the wrong one.
-  history: undo.History<List<Draft>> = undo.History<List<Draft>>.new(),
+  // The steps that were made in each kingdom.
+  histories: List<undo.History<PastStep>>,
 }
   // The landings are on this destination's landscapes.
   claim @fleet.puzzles == @destination.puzzles() and 0 <= @shown < @fleet.size()
   claim if @before_drag is some(before) {
     @fleet.allows(@shown, before) and not @fleet.is_down[@shown]
   }
-  claim @history.max_steps > 0
+  claim @histories.size == @fleet.size() and every history in @histories { history.max_steps > 0 }
   claim every method { @destination == old @destination }
   claim every method except [show] { @shown == old @shown }
   // Only landing brings a kingdom down, in this tab or in another.
@@ -49,7 +53,7 @@ pub type Play {
 // Those that stood are still down, and any that had fallen has taken off.
 pub fn Play.open(destination: Destination, logbook: Logbook) -> Play {
   spec kept = logbook.resume(destination, Fleet(destination.puzzles()))
-  claim result.destination == destination and not result.can_undo()
+  claim result.destination == destination and result.has_no_steps()
   claim result.fleet.landings == kept.landings
   claim every kingdom, is_down in result.fleet.is_down { is_down == kept.stands(kingdom) }
   claim result.shown == (result.fleet.is_down.find(false) else 0)
@@ -67,7 +71,15 @@ pub fn Play.open(destination: Destination, logbook: Logbook) -> Play {
   }
 
   shown = fleet.is_down.find(false) else 0
-  Play { destination, fleet, shown }
+  Play { destination, histories: no_steps(fleet), fleet, shown }
+}
+
+fn no_steps(fleet: Fleet) -> List<undo.History<PastStep>> {
+  List.filled(fleet.size(), undo.History<PastStep>.new())
+}
+
+spec fn Play.has_no_steps(self) -> Bool {
+  every history in @histories { not history.can_undo() }
 }
 
 pub fn Play.place(self) -> Place { @destination.places()[@shown] }
@@ -89,7 +101,7 @@ pub fn Play.catch_up(edit self, logbook: Logbook) {
       if is_down_alone or kept == old @settled() {
         identical(self, old self)
       } else {
-        @fleet == kept and @before_drag is none and not @can_undo()
+        @fleet == kept and @before_drag is none and @has_no_steps()
       }
     }
   }
@@ -99,13 +111,13 @@ pub fn Play.catch_up(edit self, logbook: Logbook) {
   if @destination is :lone(_) and @is_down() { return }
   kept = logbook.resume(@destination, @settled())
   if kept == @settled() { return }
-  self = Play { destination: @destination, fleet: kept, shown: @shown }
+  self = Play { destination: @destination, histories: no_steps(kept), fleet: kept, shown: @shown }
 }
 
 // Switches to another kingdom. If the one that is left has fallen, it takes off with its letters.
 pub fn Play.show(edit self, kingdom: Int) {
   spec is_switch = kingdom != old @shown and 0 <= kingdom < old @fleet.size()
-  claim if is_switch { @shown == kingdom and not @can_undo() } else { identical(self, old self) }
+  claim if is_switch { @shown == kingdom } else { identical(self, old self) }
   claim @fleet.landings == old @fleet.landings
   claim every other, was_down in old @fleet.is_down {
     @fleet.is_down[other]
@@ -113,12 +125,13 @@ pub fn Play.show(edit self, kingdom: Int) {
   }
 
   if kingdom == @shown or not (0 <= kingdom < @fleet.size()) { return }
-  var fleet = @fleet
-  if fleet.has_fallen(@shown) { fleet.take_off(@shown) }
-  self = Play { destination: @destination, fleet, shown: kingdom }
+  @end_drag()
+  if @fleet.has_fallen(@shown) { @fleet.take_off(@shown) }
+  @shown = kingdom
+  @chosen = none
 }
 
-pub fn Play.can_undo(self) -> Bool { @history.can_undo() }
+pub fn Play.can_undo(self) -> Bool { @histories[@shown].can_undo() }
 
 pub fn Play.hint(self) -> Hint? {
   claim (result is none) == is_home(@fleet, @shown)
@@ -135,7 +148,7 @@ pub fn Play.take_hint(edit self) -> Hint? {
   if @is_down() { return none }
   hint = try @hint()
   if hint is :held_by(_, _) { return hint }
-  @step_to(followed(@fleet, @shown, hint))
+  @step_to(followed(@fleet, @shown, hint), loan: Loan.of(@fleet, @shown, hint))
   if hint is :put(_, slot) { @chosen = next_empty(@landing(), slot) else slot }
   hint
 }
@@ -217,7 +230,7 @@ pub fn Play.end_drag(edit self) -> ignorable Bool {
 
   before = @before_drag.take() else return false
   if before == @landing() { return false }
-  @history.record(with_landing(@fleet, @shown, before).drafts())
+  @histories[@shown].record(PastStep { before: Draft.of(before) })
   @chosen = none
   true
 }
@@ -249,13 +262,17 @@ pub fn Play.take_off(edit self) {
   @fleet.take_off(@shown)
 }
 
+// Takes back the last step that was made in the shown kingdom.
 pub fn Play.undo(edit self) {
   if @is_down() { return }
   @end_drag()
-  var drafts = @fleet.drafts()
-  @history.undo(edit drafts)
-  if not @fleet.replay(drafts) { panic("each step was made by this fleet") }
   @chosen = none
+  var step = PastStep { before: Draft.of(@landing()) }
+  if not @histories[@shown].undo(edit step) { return }
+  before = Landing.replay(@landing().land, step.before.spot, step.before.places)
+    else panic("each step was made on this landscape")
+  @fleet = restored(@fleet, @shown, before)
+  if step.loan is some(loan) { @fleet = repaid(@fleet, loan) }
 }
 
 fn Play.move_to(edit self, take next: Landing) {
@@ -265,13 +282,13 @@ fn Play.move_to(edit self, take next: Landing) {
 }
 
 // Makes one step that Undo can take back.
-fn Play.step_to(edit self, take next: Fleet) {
+fn Play.step_to(edit self, take next: Fleet, loan: Loan? = none) {
   proved require next.can_follow(@fleet) and next.is_down == @fleet.is_down
 
   if @is_down() { return }
   @end_drag()
   if next == @fleet { return }
-  @history.record(@fleet.drafts())
+  @histories[@shown].record(PastStep { before: Draft.of(@landing()), loan })
   if next.landings[@shown].spot != @landing().spot { @chosen = none }
   @fleet = next
 }
@@ -321,7 +338,8 @@ pub fn undo_takes_back_a_step(take play: Play, step: Step) -> Bool {
 fn undoes_to(take play: Play, before: Fleet) -> Bool {
   proved require play.before_drag is none and not play.is_down()
   proved require before.can_follow(play.fleet) and before.is_down == play.fleet.is_down
-  proved require last_step(play.history) == before.drafts()
+  proved require last_step(play.histories[play.shown])?.before
+    == Draft.of(before.landings[play.shown])
   claim result
   claim never panics
 
@@ -342,7 +360,7 @@ pub fn undo_takes_back_a_drag(take play: Play) -> Bool {
 }
 
 // For the proof above, which can't read the history's own fields.
-fn last_step(take history: undo.History<List<Draft>>) -> List<Draft>? {
-  var drafts = List<Draft>()
-  if history.undo(edit drafts) { drafts } else { none }
+fn last_step(take history: undo.History<PastStep>) -> PastStep? {
+  var step = PastStep { before: Draft { spot: Spot { offset: 0, height: 0 }, places: [] } }
+  if history.undo(edit step) { step } else { none }
 }

@@ -1,3 +1,4 @@
+import random
 import ./cursor { slots }
 import ./place { Seed, Stop }
 import ./samples { fill, gap_letters, hamlet, town, village }
@@ -90,7 +91,7 @@ test "each kingdom of a convoy keeps its own letters, and can't take another's" 
   expect gap_letters(play.fleet)[hamlet] == "CRA" and play.landing().is_bare()
 }
 
-test "switching starts Undo afresh, and takes off a kingdom that has fallen but not one that stands" {
+test "switching keeps Undo, and takes off a kingdom that has fallen but not one that stands" {
   var play = Play.open(:convoy(1), Logbook())
   fill(edit play, hamlet, "NGA")
   play.land()
@@ -101,9 +102,32 @@ test "switching starts Undo afresh, and takes off a kingdom that has fallen but 
   play.show(town)
   expect play.fleet.is_down == [true, false, false] and not play.can_undo()
   expect gap_letters(play.fleet)[..2] == ["NGA", "RC____"]
+  play.show(village)
+  play.undo()
+  expect gap_letters(play.fleet)[..2] == ["NGA", "R_____"]
+}
+
+test "switching in the middle of a drag leaves it as a step of the kingdom that was dragged" {
+  var play = Play.open(:convoy(1), Logbook())
+  play.begin_drag()
+  play.drag_by(1, 0)
+  play.show(town)
+  expect not play.can_undo()
+  play.show(hamlet)
+  play.undo()
+  expect play.landing() == play.fleet.puzzles[hamlet].start()
 }
 
 type ConvoyMove = move(Move) | hint | switch(u8)
+
+fn make_in_convoy(edit play: Play, step: ConvoyMove) {
+  match step {
+    :move(:begin_drag) => {}
+    :move(move) => make(edit play, move)
+    :hint => _ = play.take_hint()
+    :switch(kingdom) => play.show(Int(kingdom) % 3)
+  }
+}
 
 test "in a convoy, Undo goes back through every step since the last switch, in all three kingdoms" (
   number: Seed,
@@ -125,19 +149,106 @@ test "in a convoy, Undo goes back through every step since the last switch, in a
   var trail: List<List<Landing>> = [play.fleet.landings]
   for step in moves {
     before = copy play
-    match step {
-      :move(:begin_drag) => continue
-      :move(move) => make(edit play, move)
-      :hint => _ = play.take_hint()
-      :switch(kingdom) => play.show(Int(kingdom) % 3)
+    make_in_convoy(edit play, step)
+    is_undone = step == :move(:undo) and not before.is_down()
+
+    // The next test follows Undo back past a switch.
+    if play.shown != before.shown or (is_undone and trail.size == 1) {
+      trail = [play.fleet.landings]
     }
 
-    if play.shown != before.shown { trail = [play.fleet.landings] }
-    if step == :move(:undo) and not before.is_down() and trail.size > 1 { _ = trail.pop() }
+    if is_undone and trail.size > 1 { _ = trail.pop() }
     if step != :move(:undo) and trail.last() != play.fleet.landings {
       trail.push(play.fleet.landings)
     }
 
-    expect trail.last() == play.fleet.landings and play.can_undo() == (trail.size > 1)
+    expect trail.last() == play.fleet.landings and (trail.size == 1 or play.can_undo())
   }
+}
+
+test "in a convoy, each kingdom's Undo goes back through its own steps, whatever the others do" (
+  number: Seed,
+  seed: u32,
+) {
+  var play = Play.open(:convoy(number), Logbook()), rng = random.new(seed)
+
+  // The fleet before and after each step, for each kingdom.
+  var trails = List.filled(3, List<(Fleet, Fleet)>())
+  for _ in 0..200 {
+    (step, was, kingdom) = (crowding_move(edit rng), copy play.fleet, play.shown)
+    make_in_convoy(edit play, step)
+    if step != :move(:undo) {
+      if play.fleet.landings != was.landings { trails[kingdom].push((was, play.fleet)) }
+    } else if not was.is_down[kingdom] and trails[kingdom].pop() is some((before, after)) {
+      expect play.shown == kingdom and play.fleet.is_down == was.is_down
+      expect_own_cells(play.fleet, before, kingdom)
+      for other in [hamlet, village, town] {
+        if other != kingdom { expect_other_cells(play.fleet, was, before, after, other) }
+      }
+    } else {
+      expect play.fleet == was
+    }
+
+    expect play.can_undo() == not trails[play.shown].is_empty()
+    if not play.is_down() {
+      expect after_undo(glanced(play, rng.below(3))) == after_undo(play)
+    }
+  }
+}
+
+// Most moves place letters, so that the kingdoms run short and take each other's.
+fn crowding_move(edit rng: random.Rng) -> ConvoyMove {
+  (first, second) = (u8(rng.below(256)), u8(rng.below(256)))
+  match rng.below(40) {
+    0..=11 => :move(:put(first, second))
+    12..=18 => :hint
+    19..=25 => :move(:undo)
+    26..=32 => :switch(first)
+    33 => :move(:take_back(first))
+    34 => :move(:clear)
+    35 => :move(:nudge(rng.below(3) - 1, rng.below(3) - 1))
+    36 => :move(:land)
+    else => :move(:take_off)
+  }
+}
+
+// It has the spot and the letters from before the step, but for any that the hold has run out of.
+fn expect_own_cells(now: Fleet, before: Fleet, kingdom: Int) {
+  (landing, wanted) = (now.landings[kingdom], before.landings[kingdom])
+  expect landing.spot == wanted.spot
+  for slot in slots(landing) {
+    if landing.letter_at(slot) == wanted.letter_at(slot) { continue }
+    expect landing.letter_at(slot) is none
+    expect wanted.letter_at(slot) is some(letter) and now.spare_tile(letter) is none
+  }
+}
+
+// Another kingdom gets back a letter that the step took, if it can, and is otherwise as it `was`.
+fn expect_other_cells(now: Fleet, was: Fleet, before: Fleet, after: Fleet, other: Int) {
+  (landing, left, lent) = (now.landings[other], was.landings[other], before.landings[other])
+  expect landing.spot == left.spot
+  for slot in slots(landing) {
+    is_owed = not was.is_down[other]
+      and left.spot == lent.spot
+      and left.letter_at(slot) is none
+      and after.landings[other].letter_at(slot) is none
+    if is_owed and lent.letter_at(slot) is some(letter) {
+      expect landing.letter_at(slot) == letter
+        or (landing.letter_at(slot) is none and now.spare_tile(letter) is none)
+    } else {
+      expect landing.tile_at(slot) == left.tile_at(slot)
+    }
+  }
+}
+
+fn glanced(take play: Play, other: Int) -> Play {
+  kingdom = play.shown
+  play.show(other)
+  play.show(kingdom)
+  play
+}
+
+fn after_undo(take play: Play) -> Play {
+  play.undo()
+  play
 }
