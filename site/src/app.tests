@@ -1,4 +1,5 @@
 import test_tabs { BrowserTab, css, open_tab, wait }
+import ./playing { advice, drawn_letters, press_all }
 import ./rules/place { Place }
 import ./rules/survey { Scale }
 import ./rules/themes { Theme }
@@ -150,6 +151,20 @@ test "a short phone has room for each step of a convoy, and for its verdicts" {
   }
 
   expect tab.is_visible("The convoy earns 9 of 9 stars")
+}
+
+test "a short phone has room to say that Undo couldn't bring back a letter" {
+  tab = open_on_short_phone("voyage-12")
+  least = letter_height(tab)
+  tab.visit("/?land=convoy-937780")
+
+  // The town gives up a letter, and the village takes every one of its kind.
+  press_all(tab, "3 ? ?")
+  letter = drawn_letters(tab).first_bytes(1).lower_ascii()
+  press_all(tab, "delete 2 ? {"{letter} ".repeat(6)} 3 ctrl+z")
+  expect advice(tab).starts_with("Undo couldn't bring back every letter. The village has")
+  expect_all_in_view(tab)
+  expect letter_height(tab) >= least
 }
 
 test "a random run of clicks, keys and reloads doesn't break the page" {

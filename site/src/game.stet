@@ -217,9 +217,13 @@ pub fn take_off() {
 
 pub fn undo_step() {
   if @is_down { return take_off() }
-  @play.undo()
+  missing = @play.undo()
   save_draft()
   @notice = none
+  if missing is some(letter) and kingdom_with(letter) is some(kingdom) {
+    @notice =
+      "Undo couldn't bring back every letter. The {name_of(kingdom)} has the {Char(letter)}."
+  }
 }
 
 fn change(make_move: fn(edit Play)) {

@@ -116,3 +116,17 @@ test "Undo sends a hint's letter back to its kingdom after a switch, unless that
   tab.press("1")
   expect readings(tab) == [if is_down { "MANGO" } else { "MACRO" }, "GRAPE"]
 }
+
+test "Undo leaves a letter that another kingdom has taken since, and says where it is" {
+  tab = open_after("{to_village} r c r u a r right {to_hamlet} c r a {each("", "enter")} 2 ctrl+z")
+  expect position(tab) == "plot 1 at height 7" and drawn_letters(tab) == "R_RUA_"
+  expect advice(tab) == "Undo couldn't bring back every letter. The hamlet has the C."
+  tab.press("1")
+  expect readings(tab) == ["MACRO", "GRAPE"]
+}
+
+test "Undo says nothing if the hold has another of the letter that was taken" {
+  tab = open_after("{to_village} r c r u a r right {to_town} a 2 ctrl+z")
+  expect readings(tab) == ["URCHIN", "WALRUS", "SHARK"] and spare_letters(tab) == "AADGLLLNOZ"
+  expect advice(tab) == "Every leg is a word. Bring the kingdom down!"
+}

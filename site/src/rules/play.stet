@@ -6,10 +6,10 @@ import ./destination { Destination }
 import ./fleet { Fleet }
 import ./hint { Hint, followed, is_home, next_hint }
 import ./landing { Landing, Slot }
-import ./landscape { Spot }
+import ./landscape { Letter, Spot }
 import ./logbook { Draft, Logbook }
 import ./place { Place }
-import ./undoing { Loan, repaid, restored }
+import ./undoing { Loan, missing_letter, repaid, restored }
 
 // What Undo needs to take a step back. A draft has no landscape, so it can't bring the wrong one.
 data PastStep { before: Draft, loan: Loan? = none }
@@ -262,17 +262,19 @@ pub fn Play.take_off(edit self) {
   @fleet.take_off(@shown)
 }
 
-// Takes back the last step that was made in the shown kingdom.
-pub fn Play.undo(edit self) {
-  if @is_down() { return }
+// Takes back the last step that was made in the shown kingdom. Returns a letter that couldn't come
+// back because the other kingdoms have it, if there is one.
+pub fn Play.undo(edit self) -> ignorable Letter? {
+  if @is_down() { return none }
   @end_drag()
   @chosen = none
   var step = PastStep { before: Draft.of(@landing()) }
-  if not @histories[@shown].undo(edit step) { return }
+  if not @histories[@shown].undo(edit step) { return none }
   before = Landing.replay(@landing().land, step.before.spot, step.before.places)
     else panic("each step was made on this landscape")
   @fleet = restored(@fleet, @shown, before)
   if step.loan is some(loan) { @fleet = repaid(@fleet, loan) }
+  missing_letter(@landing(), before)
 }
 
 fn Play.move_to(edit self, take next: Landing) {
