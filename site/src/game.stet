@@ -217,6 +217,9 @@ pub fn take_off() {
 
 pub fn undo_step() {
   if @is_down { return take_off() }
+
+  // Saving would make this the convoy last played, though nothing was done in it.
+  if @is_convoy and not @can_undo and not @is_dragged { return }
   missing = @play.undo()
   save_draft()
   @notice = none

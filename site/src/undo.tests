@@ -130,3 +130,15 @@ test "Undo says nothing if the hold has another of the letter that was taken" {
   expect readings(tab) == ["URCHIN", "WALRUS", "SHARK"] and spare_letters(tab) == "AADGLLLNOZ"
   expect advice(tab) == "Every leg is a word. Bring the kingdom down!"
 }
+
+test "with nothing to undo, the key doesn't move the cursor or count as playing the convoy" {
+  tab = open_after("{to_town} 1")
+  tab.visit("/?land=convoy-2")
+  tab.press("right")
+  tab.visit("/?land=convoy-1")
+  saved = tab.stored(:local, "logbook")
+  press_all(tab, "3 space ctrl+z")
+  expect tab.stored(:local, "logbook") == saved
+  tab.press("l")
+  expect drawn_letters(tab) == "__L_____"
+}
