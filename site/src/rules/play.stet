@@ -9,7 +9,9 @@ import ./landing { Landing, Slot }
 import ./landscape { Letter, Spot }
 import ./logbook { Draft, Logbook }
 import ./place { Place }
-import ./undoing { Loan, missing_letter, repaid, restored }
+import ./undoing {
+  Loan, a_hint_is_one_step, is_back, is_one_step_on, loses_nothing, missing_letter, undone,
+}
 
 // What Undo needs to take a step back. A draft has no landscape, so it can't bring the wrong one.
 data PastStep { before: Draft, loan: Loan? = none }
@@ -47,6 +49,12 @@ pub type Play {
   claim every pub method except [take_hint, undo, catch_up] {
     every other, landing in old @fleet.landings {
       other == old @shown or @fleet.landings[other] == landing
+    }
+  }
+  // Whatever is done in one kingdom, the steps of the others wait for Undo there.
+  claim every method except [catch_up] {
+    every other, history in old @histories {
+      other == old @shown or identical(@histories[other], history)
     }
   }
 
@@ -119,6 +127,7 @@ pub fn Play.show(edit self, kingdom: Int) {
   spec is_switch = kingdom != old @shown and 0 <= kingdom < old @fleet.size()
   claim if is_switch { @shown == kingdom } else { identical(self, old self) }
   claim @fleet.landings == old @fleet.landings
+  claim if old @before_drag is none { identical(@histories, old @histories) }
   claim every other, was_down in old @fleet.is_down {
     @fleet.is_down[other]
       == if is_switch and other == old @shown { old @fleet.stands(other) } else { was_down }
@@ -142,12 +151,14 @@ pub fn Play.hint(self) -> Hint? {
 // Does what the next hint says, as one step, and returns it.
 pub fn Play.take_hint(edit self) -> Hint? {
   claim result == if old @is_down() { none } else { old @hint() }
+  claim @has_stepped_from(old @fleet)
   claim if result is some(hint) { @fleet == followed(old @fleet, @shown, hint) }
   claim if result is none | some(:held_by(_, _)) { identical(self, old self) }
 
   if @is_down() { return none }
   hint = try @hint()
   if hint is :held_by(_, _) { return hint }
+  proof a_hint_is_one_step(@fleet, @shown, hint)
   @step_to(followed(@fleet, @shown, hint), loan: Loan.of(@fleet, @shown, hint))
   if hint is :put(_, slot) { @chosen = next_empty(@landing(), slot) else slot }
   hint
@@ -243,6 +254,7 @@ pub fn Play.cancel_drag(edit self) {
 }
 
 pub fn Play.land(edit self) {
+  claim if old @before_drag is none { identical(@histories, old @histories) }
   claim @fleet.landings == old @fleet.landings
   claim every kingdom, was_down in old @fleet.is_down {
     @fleet.is_down[kingdom] == (was_down or kingdom == @shown)
@@ -265,6 +277,13 @@ pub fn Play.take_off(edit self) {
 // Takes back the last step that was made in the shown kingdom. Returns a letter that couldn't come
 // back because the other kingdoms have it, if there is one.
 pub fn Play.undo(edit self) -> ignorable Letter? {
+  // No kingdom loses a letter or its spot to another's Undo.
+  claim every other, was in old @fleet.landings {
+    other == @shown or loses_nothing(@fleet.landings[other], was)
+  }
+
+  claim if old @before_drag is none and not old @can_undo() { @fleet == old @fleet }
+
   if @is_down() { return none }
   @end_drag()
   @chosen = none
@@ -272,8 +291,7 @@ pub fn Play.undo(edit self) -> ignorable Letter? {
   if not @histories[@shown].undo(edit step) { return none }
   before = Landing.replay(@landing().land, step.before.spot, step.before.places)
     else panic("each step was made on this landscape")
-  @fleet = restored(@fleet, @shown, before)
-  if step.loan is some(loan) { @fleet = repaid(@fleet, loan) }
+  @fleet = undone(@fleet, @shown, before, step.loan)
   missing_letter(@landing(), before)
 }
 
@@ -286,11 +304,14 @@ fn Play.move_to(edit self, take next: Landing) {
 // Makes one step that Undo can take back.
 fn Play.step_to(edit self, take next: Fleet, loan: Loan? = none) {
   proved require next.can_follow(@fleet) and next.is_down == @fleet.is_down
+  proved require @is_down() or is_one_step_on(next, @fleet, @shown, loan)
+  claim @has_stepped_from(old @fleet)
 
   if @is_down() { return }
   @end_drag()
   if next == @fleet { return }
   @histories[@shown].record(PastStep { before: Draft.of(@landing()), loan })
+  prove last_step(@histories[@shown]) == PastStep { before: Draft.of(@landing()), loan }
   if next.landings[@shown].spot != @landing().spot { @chosen = none }
   @fleet = next
 }
@@ -319,12 +340,20 @@ fn emptied(take landing: Landing, slot: Slot) -> Landing {
 
 pub type Step = flight(Spot) | placing(tile: Int, slot: Slot) | emptying(Slot) | clearing | hinting
 
-// Undo brings back the spot and every letter, whatever the step was.
-pub fn undo_takes_back_a_step(take play: Play, step: Step) -> Bool {
-  claim result
+// Either nothing has changed since `was`, or the change is the shown kingdom's last step.
+spec fn Play.has_stepped_from(self, was: Fleet) -> Bool {
+  @fleet == was
+    or (@before_drag is none
+      and last_step(@histories[@shown]) is some(past)
+      and past.before == Draft.of(was.landings[@shown])
+      and is_one_step_on(@fleet, was, @shown, past.loan))
+}
+
+fn after_step(take play: Play, step: Step) -> Play {
+  claim result.destination == play.destination and result.shown == play.shown
+  claim result.has_stepped_from(play.fleet)
   claim never panics
 
-  before = copy play.fleet
   match step {
     :flight(spot) => play.fly_to(spot)
     :placing(tile, slot) => play.put(tile, slot)
@@ -333,20 +362,56 @@ pub fn undo_takes_back_a_step(take play: Play, step: Step) -> Bool {
     :hinting => _ = play.take_hint()
   }
 
-  if play.fleet == before { return true }
-  undoes_to(play, before)
+  play
 }
 
-fn undoes_to(take play: Play, before: Fleet) -> Bool {
+// The shown kingdom's last step was made from `was`, and anything may have happened in the others.
+fn undo_takes_back_an_earlier_step(take play: Play, was: Fleet, past: PastStep) -> Play {
   proved require play.before_drag is none and not play.is_down()
-  proved require before.can_follow(play.fleet) and before.is_down == play.fleet.is_down
-  proved require last_step(play.histories[play.shown])?.before
-    == Draft.of(before.landings[play.shown])
+  proved require was.puzzles == play.fleet.puzzles
+  proved require last_step(play.histories[play.shown]) == past
+  proved require past.before == Draft.of(was.landings[play.shown])
+  proved require past.loan?.lender != play.shown
+  claim is_back(result.fleet, play.shown, was.landings[play.shown])
+  claim if is_one_step_on(play.fleet, was, play.shown, past.loan) { result.fleet == was }
+  claim never panics
+
+  spec before = was.landings[play.shown]
+  prove before.land == play.landing().land
+  prove Landing.replay(play.landing().land, past.before.spot, past.before.places) == before
+  play.undo()
+  play
+}
+
+// Straight after a step, Undo brings back the spot and every letter, in every kingdom.
+pub fn undo_takes_back_a_step(play: Play, step: Step) -> Bool {
   claim result
   claim never panics
 
-  play.undo()
-  play.fleet == before
+  after = after_step(play, step)
+  if after.fleet == play.fleet { return true }
+  past = last_step(copy after.histories[after.shown]) else return false
+  undo_takes_back_an_earlier_step(after, play.fleet, past).fleet == play.fleet
+}
+
+// Switching away and straight back doesn't change what Undo does in a kingdom that is flying. One
+// that has fallen in another tab would take off as it's left, so that case is tested instead.
+pub fn a_look_elsewhere_changes_no_undo(take play: Play, other: Int) -> Bool {
+  proved require not play.is_down() and 0 <= other < play.fleet.size()
+  proved require not play.fleet.has_fallen(other)
+  claim result
+
+  var back = copy play
+  back.show(other)
+  back.show(play.shown)
+  prove other == play.shown or identical(back, let_go(play))
+  play.undo() == back.undo() and play == back
+}
+
+fn let_go(take play: Play) -> Play {
+  play.end_drag()
+  play.chosen = none
+  play
 }
 
 // A whole drag is one step.
@@ -361,7 +426,7 @@ pub fn undo_takes_back_a_drag(take play: Play) -> Bool {
   play.fleet == before and play.landing() == landing
 }
 
-// For the proof above, which can't read the history's own fields.
+// For the proofs above, which can't read the history's own fields.
 fn last_step(take history: undo.History<PastStep>) -> PastStep? {
   var step = PastStep { before: Draft { spot: Spot { offset: 0, height: 0 }, places: [] } }
   if history.undo(edit step) { step } else { none }

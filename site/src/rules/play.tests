@@ -175,6 +175,7 @@ test "in a convoy, each kingdom's Undo goes back through its own steps, whatever
   // The fleet before and after each step, for each kingdom.
   var trails = List.filled(3, List<(Fleet, Fleet)>())
   for _ in 0..200 {
+    if rng.below(100) == 0 and hears_of_a_landing(edit play, rng.below(3)) { trails.fill([]) }
     (step, was, kingdom) = (crowding_move(edit rng), copy play.fleet, play.shown)
     make_in_convoy(edit play, step)
     if step != :move(:undo) {
@@ -190,10 +191,20 @@ test "in a convoy, each kingdom's Undo goes back through its own steps, whatever
     }
 
     expect play.can_undo() == not trails[play.shown].is_empty()
-    if not play.is_down() {
-      expect after_undo(glanced(play, rng.below(3))) == after_undo(play)
-    }
+    if not play.is_down() { expect_same_undo_after_a_look(play, rng.below(3)) }
   }
+}
+
+// Another tab lands a kingdom, which can leave it fallen while it isn't shown. False if it was
+// down.
+fn hears_of_a_landing(edit play: Play, kingdom: Int) -> Bool {
+  if play.fleet.is_down[kingdom] { return false }
+  var other = copy play, logbook = Logbook()
+  other.show(kingdom)
+  other.land()
+  logbook.keep_draft(other)
+  play.catch_up(logbook)
+  true
 }
 
 // Most moves place letters, so that the kingdoms run short and take each other's.
@@ -241,14 +252,13 @@ fn expect_other_cells(now: Fleet, was: Fleet, before: Fleet, after: Fleet, other
   }
 }
 
-fn glanced(take play: Play, other: Int) -> Play {
-  kingdom = play.shown
-  play.show(other)
-  play.show(kingdom)
-  play
-}
+fn expect_same_undo_after_a_look(take play: Play, other: Int) {
+  var back = copy play
+  back.show(other)
+  back.show(play.shown)
+  expect back.undo() == play.undo()
 
-fn after_undo(take play: Play) -> Play {
-  play.undo()
-  play
+  // One that has fallen in another tab takes off as it's left, with or without Undo.
+  if play.fleet.has_fallen(other) { play.fleet.take_off(other) }
+  expect back == play
 }
