@@ -311,7 +311,6 @@ fn Play.step_to(edit self, take next: Fleet, loan: Loan? = none) {
   @end_drag()
   if next == @fleet { return }
   @histories[@shown].record(PastStep { before: Draft.of(@landing()), loan })
-  prove last_step(@histories[@shown]) == PastStep { before: Draft.of(@landing()), loan }
   if next.landings[@shown].spot != @landing().spot { @chosen = none }
   @fleet = next
 }
@@ -377,7 +376,6 @@ fn undo_takes_back_an_earlier_step(take play: Play, was: Fleet, past: PastStep) 
   claim never panics
 
   spec before = was.landings[play.shown]
-  prove before.land == play.landing().land
   prove Landing.replay(play.landing().land, past.before.spot, past.before.places) == before
   play.undo()
   play

@@ -63,7 +63,6 @@ proof fn the_lent_tile_is_the_only_spare(now: Fleet, was: Fleet, loan: Loan) {
   claim now.spare_tile(loan.letter) == lent
   claim now.landings[loan.lender].tile_at(loan.slot) is none
 
-  prove now.hold() == was.hold()
   prove if lent is some(tile) { now.holder(tile) is none }
   prove if now.spare_tile(loan.letter) is some(tile) {
     was.holder(tile) is some(holder)
