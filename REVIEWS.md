@@ -65,3 +65,57 @@ README.md allows each of these, or doesn't rule it out.
    by 664. At 683 by 650, about half of a small laptop's screen, 7 of the 16 are.
 5. **May the notice of a failed save cover the buttons?** At 390 by 664, it covers both of the
    verdict's until it's dismissed.
+
+## 2027-01-09, second review, of commit 1c57ab7
+
+This looked where the first didn't: at touch, dragged tiles, the focus, the browser's settings and
+the landscapes as they're drawn. It found one small bug, in how the page looks, and none in the
+rules or in saving. The code hasn't changed, so the two bugs above still stand.
+
+### What was tried
+
+The released build was played in Chromium. Touch and the color settings were emulated.
+
+- 5,002 landscapes, read from the picture: the voyage, the next 730 dailies and 4,260 uncharted
+  lands. A separate search found a three-star landing from the clue's words in each, and no listed
+  word, down or across, at any of their 72,914 spots.
+- About 4,200 random taps, drags, hints and landings in 56 places and convoys, with two fingers and
+  interrupted touches, against a separate reading of the legs, the hold and the stars. Those always
+  agreed, but 16 taps were lost. Fifteen came just after a very quick two-finger drag. That wasn't
+  reproduced, though Chromium itself was seen to send no click just after a flick. The other came
+  just after Take off again, where the page ignores a second tap.
+- The focus after each verdict, dialog and switch, Caps Lock, double taps, a script that loads
+  slowly, dark mode, and dragging tiles on five screens that are small enough to scroll.
+- Storage that is blocked, a logbook that is damaged twice, and a browser that is killed. A landing
+  made 10 seconds before the kill was kept. One made a second before wasn't, as Stet's guide to
+  storage warns.
+
+### Bug
+
+**1. In high-contrast mode, the current leg, kingdom and atlas card can't be read.** The game can
+still be played from the picture.
+
+- Input: turn on forced colors, as Windows' contrast themes do, or emulate `forced-colors: active`
+  in Chromium. Open `/?land=convoy-1` and press 2. Then open `/?land=voyage-2`, and its atlas.
+- Right answer: the list of legs shows `U____N`, the shown kingdom's button says "2 Village", and
+  the atlas names Windfall Vale. They do without that setting, which is there to make text legible.
+- What it did: the leg that has the cursor is black on black in a dark theme, and white on pale gray
+  in a light one. In a light theme, "2 Village" is also white on cream, and the current card's name,
+  number and unearned stars vanish. The other legs, buttons and cards can be read.
+
+### For the owner to decide
+
+README.md allows each of these, or doesn't rule it out.
+
+1. **Should the atlas lead back to an unfinished uncharted land?** Choose Capital in the atlas,
+   place a few letters, and later open the site's plain address. The landing is saved, but its
+   number was random, and only the browser's history leads to it. A convoy has "Last played".
+2. **Should a hint say that it took its letter from another kingdom?** In convoy-1, press ?, C, R
+   and A, which make MACRO and GRAPE, and then 2 and three times ?. The hamlet's finished word is
+   now `MA_RO`. The page says only "The navigator puts the C in its place", and the hamlet's button
+   doesn't change.
+3. **Should the list of unwelcome words grow?** In town-203180, Left and Down make a whole leg read
+   PIKEY, an ethnic slur in Britain, with no letter placed.
+4. **Should a double click on a tile place it?** In voyage-2, press Right and Down, and double-click
+   the L. The first click places it and the second takes it back. A double click on Land or Hint
+   counts as one.
