@@ -1,5 +1,5 @@
 // The places whose first landscape spelled an unwelcome word.
-import test_tabs { css, open_blank_tab }
+import test_tabs { BrowserTab, css, open_blank_tab, wait }
 import ./playing { drawn_letters, open_muted, position, press_all }
 
 with test_tabs
@@ -36,4 +36,25 @@ test "such a place keeps its stars, and starts afresh in place of its old unfini
   tab.reload()
   expect position(tab) == spot and drawn_letters(tab) == letters
   expect tab.count(css(".spare.used")) == 2 and tab.count(css(".brief .earned")) == 2
+}
+
+// The letters in each row of the picture, from left to right.
+fn drawn_rows(tab: BrowserTab) -> List<Text> {
+  wait(1s)
+  (letters, boxes) = (tab.texts(css("#scene .tile")), tab.bounding_boxes(css("#scene .tile .edge")))
+  tiles = List
+    .filled_by(letters.size, tile => tile)
+    .sorted_by(tile => boxes[tile].x.to_int_clamped(0, 9999))
+  boxes.map(row => {
+    beside = tiles.filter(tile => (boxes[tile].y - row.y).abs() < row.height / 2.0)
+    beside.map(tile => Text(letters[tile])).join("")
+  })
+}
+
+test "the hints don't spell a slur across the picture" {
+  (code, word) = each(("village-90", "NEGRO"), ("daily-2027-10-18", "WOP"))
+  tab = open_muted(code)
+  while tab.is_enabled("Hint") { tab.press("?") }
+  rows = drawn_rows(tab)
+  expect rows.any(row => row.size > 4) and not rows.any(row => row.contains(word))
 }
