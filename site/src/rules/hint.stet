@@ -5,6 +5,8 @@ import ./fleet { Fleet }
 import ./landing { Landing, Slot }
 import ./landscape { Letter, Spot }
 import ./legs { is_sound, is_whole, reading }
+import ./pooling { differs_only_in_hold }
+import ./screening { has_clean_rows, part_of_a_clean_answer_is_clean }
 
 part proofs/hint
 
@@ -37,6 +39,7 @@ pub fn next_hint(fleet: Fleet, kingdom: Int) -> Hint? {
   claim if result is some(:held_by(holder, letter)) {
     0 <= holder < fleet.size()
       and holder != kingdom
+      and mine.spot == wanted.spot
       and has_misplaced(fleet, holder, letter)
       and (any slot: Slot {
         wanted.letter_at(slot) == letter and is_wrong(mine, wanted, slot)
@@ -133,6 +136,22 @@ pub fn followed(take fleet: Fleet, kingdom: Int, hint: Hint) -> Fleet {
 
   fleet.set(kingdom, landing)
   fleet
+}
+
+// Unless the player has placed a letter of their own, no hint spells an unwelcome word across the
+// picture, and so neither does the next. A convoy's answer has another hold than its place's `own`.
+pub proof fn hints_spell_nothing_unwelcome(fleet: Fleet, kingdom: Int, own: Landing) {
+  require 0 <= kingdom < fleet.size() and not fleet.is_down[kingdom]
+  require differs_only_in_hold(fleet.puzzles[kingdom].answer, own) and has_clean_rows(own)
+  require fleet.landings[kingdom].is_bare() or fleet.landings[kingdom].is_part_of(own)
+  claim if next_hint(fleet, kingdom) is some(hint) {
+    after = followed(fleet, kingdom, hint).landings[kingdom]
+    after.is_part_of(own) and has_clean_rows(after)
+  }
+
+  if next_hint(fleet, kingdom) is some(hint) {
+    part_of_a_clean_answer_is_clean(followed(fleet, kingdom, hint).landings[kingdom], own)
+  }
 }
 
 // From any muddle, taking one hint after another comes to an end, in a perfect landing. It undoes

@@ -93,6 +93,15 @@ pub fn Landing.letter_at(self, slot: Slot) -> Letter? {
 
 pub fn Landing.uses(self, tile: Int) -> Bool { @places.get(tile) is some(some(_)) }
 
+// It's at the other's spot, and each of its cells is empty or has the same letter as there.
+pub spec fn Landing.is_part_of(self, other: Landing) -> Bool {
+  @land == Landscape { ..other.land, hold: @land.hold }
+    and @spot == other.spot
+    and every slot: Slot {
+      @letter_at(slot) is none or @letter_at(slot) == other.letter_at(slot)
+    }
+}
+
 // Both draw on the same hold, and no tile is in the gaps of both.
 pub fn Landing.shares_hold_with(self, other: Landing) -> Bool {
   @land.hold == other.land.hold

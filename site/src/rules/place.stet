@@ -4,7 +4,7 @@ import time { Date }
 import ./editions { clean_puzzle }
 import ./legs { reading }
 import ./puzzle { Puzzle }
-import ./screening { is_clean }
+import ./screening { has_clean_rows, is_clean }
 import ./survey { Scale, survey }
 import ./themes { Theme }
 
@@ -43,8 +43,9 @@ pub fn Place.puzzle(self) -> Puzzle {
     hanger.is_empty() or @theme().words().has(reading(result.answer, column))
   }
 
-  // Nothing rude is on show before the player places a letter.
+  // Nothing rude is on show before the player places a letter, or across the finished answer.
   claim is_clean(result.answer.land)
+  claim has_clean_rows(result.answer)
 
   // A landscape that never was rude stays as it was.
   spec original = survey(@theme(), @scale(), @seed())

@@ -3,7 +3,7 @@ import json
 import ./editions { size_of }
 import ./legs { is_sound, reading }
 import ./samples { painted_lines }
-import ./screening { shows_unwelcome_word }
+import ./screening { shows_unwelcome_word, spells_unwelcome_row }
 
 fn answer_words(place: Place) -> Text {
   answer = place.puzzle().answer
@@ -96,6 +96,12 @@ test "the places that once spelled a rude word don't" {
 
 test "no place shows an unwelcome word in its painted picture" (place: Place) {
   expect not shows_unwelcome_word(place.puzzle().answer.land)
+}
+
+test "no place's answer spells an unwelcome word in a row of its painted picture" (from: Seed) {
+  for seed in from..min(from + 20, seeds) {
+    expect not spells_unwelcome_row(Place.uncharted(Scale.all[seed % 5], seed).puzzle().answer)
+  }
 }
 
 test "a place gets another landscape only if its first was rude, and then one of the same size" {

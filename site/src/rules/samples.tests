@@ -54,14 +54,29 @@ pub fn painted_lines(land: Landscape) -> List<Text> {
   for offset in 0..=land.ground.size - land.hangers.size {
     for height in 0..=7 {
       columns = painted_columns(land, offset, height) else continue
-      lines.extend(columns)
-      for row in 0..7 {
-        lines.push(columns.map(column => Text(column[row..row + 1])).join(""))
-      }
+      lines.extend(columns + rows_of(columns))
     }
   }
 
   lines
+}
+
+// Paints a landing's picture with its tiles, and gives its rows from the top.
+pub fn painted_rows(landing: Landing) -> List<Text> {
+  Spot { offset, height } = landing.spot
+  var columns = painted_columns(landing.land, offset, height) else panic("a landing fits")
+  for tile, place in landing.places {
+    slot = place else continue
+    row = 7 - height + landing.land.hangers[slot.column].size + slot.row
+    edit column = columns[offset + slot.column]
+    column = "{column[..row]}{Char(landing.land.hold[tile])}{column[row + 1..]}"
+  }
+
+  rows_of(columns)
+}
+
+fn rows_of(columns: [Text]) -> List<Text> {
+  List.filled_by(7, row => columns.map(column => Text(column[row..row + 1])).join(""))
 }
 
 // Each plot's seven rows from the top, with a space for air and a # for earth.

@@ -1,6 +1,7 @@
-// Reads what a landscape spells by itself, before the player has placed a letter.
+// Reads what a landscape spells by itself, and what its answer spells across the picture.
+import ./landing { Landing, Slot }
 import ./landscape { Landscape, Spot, ceiling }
-import ./unwelcome { is_unwelcome }
+import ./unwelcome { is_unwelcome, unwelcome_words }
 
 // One cell of the picture. Rows count up from the lowest ground.
 data Cell { plot: Int, row: Int }
@@ -110,4 +111,68 @@ fn letter_at(land: Landscape, spot: Spot, cell: Cell) -> u8? {
   if cell.row < tip { return plot.spire[tip - 1 - cell.row] }
   hanger = try land.hangers.get(cell.plot - spot.offset)
   hanger.bytes.get(spot.height - 1 - cell.row)
+}
+
+// Whether no row of the picture contains an unwelcome word, with this landing's tiles in the gaps.
+// Its columns aren't read, since a leg such as GRAPE is a word in its own right.
+pub fn has_clean_rows(landing: Landing) -> Bool {
+  claim result == every cell: Cell { not starts_unwelcome_row(landing, cell) }
+  claim never panics
+  claim terminates
+
+  for plot, ground in landing.land.ground {
+    invariant every seen: Cell {
+      if seen.plot < plot { not starts_unwelcome_row(landing, seen) }
+    }
+
+    for row in 0..max(landing.spot.height, ground.level + ground.spire.size) {
+      invariant every seen: Cell {
+        if seen.plot == plot and seen.row < row { not starts_unwelcome_row(landing, seen) }
+      }
+
+      if starts_unwelcome_row(landing, Cell { plot, row }) { return false }
+    }
+  }
+
+  true
+}
+
+fn starts_unwelcome_row(landing: Landing, cell: Cell) -> Bool {
+  claim result == any word in unwelcome_words { is_written_across(landing, cell, word) }
+  claim if result { shown_at(landing, cell) is not none }
+  claim never panics
+
+  first = shown_at(landing, cell) else return false
+  unwelcome_words.any(word => word[0] == first and is_written_across(landing, cell, word))
+}
+
+fn is_written_across(landing: Landing, from: Cell, word: [u8]) -> Bool {
+  every step, letter in word { shown_at(landing, from.after(step, :across)) == letter }
+}
+
+// The letter of a spire, a hanger or a tile that is in this cell.
+fn shown_at(landing: Landing, cell: Cell) -> u8? {
+  claim if result is not none {
+    landing.land.ground.get(cell.plot) is some(ground)
+      and 0 <= cell.row < max(landing.spot.height, ground.level + ground.spire.size)
+  }
+
+  claim never panics
+
+  (land, spot) = (landing.land, landing.spot)
+  if letter_at(land, spot, cell) is some(letter) { return letter }
+  if cell.plot < spot.offset or not (0 <= cell.row < spot.height) { return none }
+  column = cell.plot - spot.offset
+  hanger = try land.hangers.get(column)
+  try landing.letter_at(Slot { column, row: spot.height - 1 - cell.row - hanger.size })
+}
+
+// Leaving out some of an answer's letters spells nothing new, whichever hold the rest came from.
+pub proof fn part_of_a_clean_answer_is_clean(part: Landing, answer: Landing) {
+  require part.is_part_of(answer)
+  claim if has_clean_rows(answer) { has_clean_rows(part) }
+
+  prove every cell: Cell {
+    shown_at(part, cell) is none or shown_at(part, cell) == shown_at(answer, cell)
+  }
 }

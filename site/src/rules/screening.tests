@@ -1,10 +1,15 @@
 import random
 import ./landscape { Plot }
-import ./samples { painted_lines }
+import ./cursor { slots }
+import ./samples { letters, painted_lines, painted_rows }
 import ./unwelcome { unwelcome_words }
 
 pub fn shows_unwelcome_word(land: Landscape) -> Bool {
   painted_lines(land).any(line => unwelcome_words.any(word => line.contains(word)))
+}
+
+pub fn spells_unwelcome_row(landing: Landing) -> Bool {
+  painted_rows(landing).any(row => unwelcome_words.any(word => row.contains(word)))
 }
 
 // Each plot is its level and then its spire, as in "2ON".
@@ -47,4 +52,32 @@ test "the search agrees with reading the painted picture" (seed: Int) {
   plots = List.filled_by(5, _ => "{rng.below(3)}{scrap(edit rng)}")
   land = sketch(hangers.map(hanger => hanger[..]), plots.join(" "))
   expect is_clean(land) == not shows_unwelcome_word(land)
+}
+
+// Puts these letters in the gaps, from left to right and from top to bottom.
+fn filled(land: Landscape, spot: Spot, text: Str) -> Landing? {
+  var landing = try Landing.at(Landscape { ..land, hold: letters(text) }, spot)
+  for tile, slot in slots(landing) { landing.put(tile, slot) }
+  landing
+}
+
+test "a row is read through hanging letters, tiles and spires, but a leg isn't read" {
+  land = sketch(["OW", "E"], "0E 0E 1P")
+  spot = Spot { offset: 0, height: 3 }
+  expect filled(land, spot, "O").map(has_clean_rows) == false
+  expect filled(land, spot, each("", "E")).map(has_clean_rows) == true
+  expect filled(sketch(["GR"], "0PE"), Spot { offset: 0, height: 5 }, "A").map(has_clean_rows)
+    == true
+}
+
+test "the search of a landing's rows agrees with reading the painted picture" (seed: Int) {
+  var rng = random.new(seed)
+  for _ in 0..20 {
+    hangers = List.filled_by(4, _ => scrap(edit rng))
+    plots = List.filled_by(6, _ => "{rng.below(2)}{scrap(edit rng)}")
+    land = sketch(hangers.map(hanger => hanger[..]), plots.join(" "))
+    spot = Spot { offset: rng.below(3), height: rng.between(5, 7) }
+    landing = filled(land, spot, List.filled_by(8, _ => scrap(edit rng)).join("")) else continue
+    expect has_clean_rows(landing) == not spells_unwelcome_row(landing)
+  }
 }
