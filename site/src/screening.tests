@@ -1,6 +1,7 @@
 // The places whose first landscape spelled an unwelcome word.
 import test_tabs { BrowserTab, css, open_blank_tab, wait }
 import ./playing { drawn_letters, open_muted, position, press_all }
+import ./rules/unwelcome { unwelcome_words }
 
 with test_tabs
 
@@ -57,4 +58,27 @@ test "the hints don't spell a slur across the picture" {
   while tab.is_enabled("Hint") { tab.press("?") }
   rows = drawn_rows(tab)
   expect rows.any(row => row.size > 4) and not rows.any(row => row.contains(word))
+}
+
+test "a place that was replaced for its answer keeps its stars and its clue, in a convoy too" {
+  cells = [(1, 0), (1, 1), (0, 1), (4, 0), (0, 0)]
+  places = cells.map(((column, row)) => "\{\"column\": {column}, \"row\": {row}}").join(", ")
+  draft = `{"spot": {"offset": 3, "height": 5}, "edition": 0, "places": [` + places + "]}"
+  tab = open_blank_tab()
+  tab.store(
+    :local,
+    "logbook",
+    `{"best": {"village-90": 3}, "drafts": {"village-90": ` + draft + "}}",
+  )
+  tab.visit("/?land=village-90")
+  expect tab.count(css(".brief .earned")) == 3 and tab.count(css(".spare.used")) == 0
+  expect tab.count(css(".reading")) == 3 and tab.texts(css(".clue strong")) == ["wild animals"]
+  landscape = tab.texts(css(".hanger, .plot"))
+  while tab.is_enabled("Hint") { tab.press("?") }
+  expect not drawn_rows(tab).any(row => unwelcome_words.any(word => row.contains(word)))
+  tab.press("enter")
+  expect tab.count(css(".verdict .earned")) == 3
+  tab.visit("/?land=convoy-89")
+  tab.press("2")
+  expect tab.texts(css(".hanger, .plot")) == landscape
 }

@@ -1,12 +1,13 @@
-// Picks which edition of its seed a place gets: the first that shows no unwelcome word.
+// Picks which edition of its seed a place gets: the first that shows no unwelcome word, either by
+// itself or across its answer.
 import ./landscape { Spot, ceiling }
 import ./legs { reading }
 import ./puzzle { Puzzle }
-import ./screening { is_clean }
+import ./screening { has_clean_rows, is_clean }
 import ./survey { Scale, survey }
 import ./themes { Theme }
 
-// About one landscape in 35 is turned down, so no place is likely to need this many.
+// About one landscape in 30 is turned down, so no place is likely to need this many.
 const most_editions = 20
 
 pub fn clean_puzzle(
@@ -19,22 +20,29 @@ pub fn clean_puzzle(
 
   // A place is given another landscape only if it needs one.
   spec first = survey(theme, scale, seed)
-  claim if editions > 0 and is_clean(first.answer.land) { result == first }
+  claim if editions > 0 and is_clean(first.answer.land) and has_clean_rows(first.answer) {
+    result == first
+  }
+
   claim never panics
   claim terminates
 
   for edition in 0..editions {
     puzzle = survey(theme, scale, seed, edition: edition)
-    if is_clean(puzzle.answer.land) { return puzzle }
+    if passes_screening(puzzle) { return puzzle }
   }
 
   reserves.puzzle(theme, scale)
 }
 
+fn passes_screening(puzzle: Puzzle) -> Bool {
+  is_clean(puzzle.answer.land) and has_clean_rows(puzzle.answer)
+}
+
 // It shows no unwelcome word, its answer fits the clue, and the kingdom can cross it.
 spec fn suits(puzzle: Puzzle, theme: Theme) -> Bool {
   land = puzzle.answer.land
-  is_clean(land)
+  passes_screening(puzzle)
     and (every column, hanger in land.hangers {
       hanger.is_empty() or theme.words().has(reading(puzzle.answer, column))
     })
@@ -63,7 +71,7 @@ fn find_reserve(theme: Theme, scale: Scale) -> Puzzle {
 
   for seed in 0..100 {
     puzzle = survey(theme, scale, seed, edition: most_editions)
-    if is_clean(puzzle.answer.land) { return puzzle }
+    if passes_screening(puzzle) { return puzzle }
   }
 
   panic("a theme needs landscapes that show no unwelcome word")

@@ -49,7 +49,7 @@ pub fn Place.puzzle(self) -> Puzzle {
 
   // A landscape that never was rude stays as it was.
   spec original = survey(@theme(), @scale(), @seed())
-  claim if is_clean(original.answer.land) { result == original }
+  claim if is_clean(original.answer.land) and has_clean_rows(original.answer) { result == original }
 
   clean_puzzle(@theme(), @scale(), @seed())
 }

@@ -60,8 +60,8 @@ test "every kind of place still leads to the very same landscape, hold and answe
   expect fingerprint(lands.map(first_edition)) == 1932910041
 
   // A few of these have a later edition.
-  expect fingerprint(days.map(place => place.puzzle())) == 2318861036
-  expect fingerprint(lands.map(place => place.puzzle())) == 3095563473
+  expect fingerprint(days.map(place => place.puzzle())) == 3439170842
+  expect fingerprint(lands.map(place => place.puzzle())) == 3564147037
 }
 
 test "any place has a puzzle, and its code leads back to it" (place: Place) {
@@ -108,7 +108,46 @@ test "a place gets another landscape only if its first was rude, and then one of
   for seed in 0..300 {
     place = Place.uncharted(Scale.all[seed % 5], seed)
     (first, puzzle) = (first_edition(place), place.puzzle())
-    expect (puzzle != first) == shows_unwelcome_word(first.answer.land)
+    expect (puzzle != first)
+      == (shows_unwelcome_word(first.answer.land) or spells_unwelcome_row(first.answer))
     expect size_of(puzzle) == size_of(first)
   }
+}
+
+// The places that were replaced for their answer alone. Every other has the first edition that is
+// clean with its gaps empty.
+fn replaced_for_their_answers(places: [Place]) -> List<Text> {
+  places.filter_map(place => {
+    var edition = 0
+    loop {
+      puzzle = survey(place.theme(), place.scale(), place.seed(), edition: edition)
+      if is_clean(puzzle.answer.land) {
+        return if puzzle == place.puzzle() { none } else { some(place.code()) }
+      }
+
+      edition += 1
+    }
+  })
+}
+
+test "eight dailies in three years get another landscape for what their answers spelled" {
+  set_time_limit(120s)
+  days = Date { year: 2027, month: 1, day: 9 }.through(Date { year: 2030, month: 1, day: 7 })
+  expect replaced_for_their_answers(days.map(day => Place.daily(day))) == [
+    "daily-2027-02-23",
+    "daily-2027-10-18",
+    "daily-2028-10-21",
+    "daily-2029-04-10",
+    "daily-2029-08-18",
+    "daily-2029-10-17",
+    "daily-2029-11-19",
+    "daily-2030-01-02",
+  ]
+}
+
+test "so do eight of the first 2,000 uncharted lands, and no stop of the voyage" {
+  set_time_limit(120s)
+  lands = List.filled_by(2000, n => Place.uncharted(Scale.all[n / 400], n % 400))
+  expect replaced_for_their_answers(lands + Stop.all.map(stop => Place.voyage(stop))).join(" ")
+    == "village-90 town-201 city-60 city-79 city-153 capital-192 capital-207 capital-314"
 }
