@@ -1,8 +1,8 @@
-import test_tabs { BrowserTab, css, open_blank_tab, open_tab, role }
+import test_tabs { BrowserTab, css, open_blank_tab, open_tab, role, wait }
 import time
 import ./playing {
-  drawn_letters, open_at_the_answer, open_muted, position, press_all, to_hamlet, to_town,
-  to_village,
+  drawn_letters, kingdom_states, open_at_the_answer, open_muted, position, press_all, to_hamlet,
+  to_town, to_village,
 }
 
 with test_tabs
@@ -73,4 +73,34 @@ test "the atlas offers a new convoy, and the one last played with its best total
   expect tab.texts(css(".convoys strong, .convoys .total"))
     == ["New convoy", "Convoy no. 1", "Best: 6 of 9"]
   expect tab.is_visible("0 of 36 stars") and tab.count(css("dialog [aria-current=true]")) == 0
+}
+
+// What the atlas offers as the convoy last played.
+fn last_played(tab: BrowserTab) -> Text {
+  tab.click("Atlas")
+  caption = tab.texts(css(".convoys button:has(.total) strong")).join("")
+  tab.press("escape")
+  wait(1s)
+  caption
+}
+
+test "going back to a convoy that has fallen doesn't make it the last played, until a move" {
+  tab = open_muted("convoy-1")
+  tab.press("enter")
+  tab.visit("/?land=convoy-2")
+  tab.press("right")
+  tab.back()
+  expect kingdom_states(tab)[0] == "flying" and last_played(tab) == "Convoy no. 2"
+  press_all(tab, "up delete 2 1")
+  expect last_played(tab) == "Convoy no. 2"
+  tab.press("right")
+  expect last_played(tab) == "Convoy no. 1"
+}
+
+test "a key that changes nothing in a fresh convoy doesn't make it the last played" {
+  tab = open_muted("convoy-2")
+  tab.press("right")
+  tab.visit("/?land=convoy-1")
+  tab.press(each("up", "delete"))
+  expect last_played(tab) == "Convoy no. 2"
 }
