@@ -1,10 +1,12 @@
 // Several tabs share one logbook.
+import json
 import random
 import test_tabs { BrowserTab, css, open_tab }
 import ./playing {
   advice, drawn_letters, kingdom_states, open_muted, position, press_all, shown_kingdom,
   spare_letters, to_hamlet, to_town, to_village,
 }
+import ./rules/logbook { Logbook }
 
 with test_tabs
 
@@ -152,5 +154,29 @@ test "whatever three tabs do, each letter is in one place, and a kingdom that is
       expect kingdom_states(tab) == kingdom_states(tabs[0])
       if index != actor and before[index].0 { expect (is_down(tab), shown(tab)) == before[index] }
     }
+  }
+}
+
+fn stored_logbook(tab: BrowserTab) -> Logbook {
+  json.try_decode<Logbook>(tab.stored(:local, "logbook") else "\{}") else panic("it can be read")
+}
+
+test "whatever is pressed or opened, the convoy last played is the last in which something changed" {
+  set_time_limit(120s)
+  var rng = random.new(each(0..3)), expected: Int? = none
+  numbers = [1, 1, 2]
+  tabs = numbers.map(number => open_muted("convoy-{number}", browser: "shared"))
+  steps = "reload 1 2 3 up up left ? a space backspace delete ctrl+z enter enter".words().list()
+  for _ in 0..80 {
+    (actor, step) = (rng.below(3), steps[rng.below(steps.size)])
+    tab = tabs[actor]
+    kingdom = shown_kingdom(tab)
+    before = (shown(tab), is_down(tab))
+    if step == "reload" { tab.reload() } else { tab.press(step) }
+    if step != "reload" and shown_kingdom(tab) == kingdom and (shown(tab), is_down(tab)) != before {
+      expected = numbers[actor]
+    }
+
+    expect stored_logbook(tab).last_convoy == expected
   }
 }
