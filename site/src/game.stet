@@ -4,6 +4,7 @@ import storage
 import ./rules/balance { outcome, stars }
 import ./rules/cursor as cursors
 import ./rules/destination { Destination }
+import ./rules/fleet { Fleet }
 import ./rules/landing { Slot }
 import ./rules/landscape { Letter }
 import ./rules/legs { is_sound }
@@ -109,7 +110,8 @@ pub fn drag_by(right: Int, up: Int) {
 }
 
 pub fn end_drag() {
-  if @play.end_drag() { save_draft() }
+  before = @play.settled()
+  if @play.end_drag() { save_move(before) }
 }
 
 pub fn cancel_drag() { @play.cancel_drag() }
@@ -179,6 +181,7 @@ pub fn choose_next_leg() {
 pub fn clear_gaps() { change(it => it.take_all_back()) }
 
 pub fn take_hint() {
+  before = @play.settled()
   match @play.take_hint() else return {
     :fly_to(spot) => {
       sound.shift(spot.height)
@@ -194,7 +197,7 @@ pub fn take_hint() {
     }
   }
 
-  save_draft()
+  save_move(before)
   code = @destination.code()
   @saved.change(it => it.count_hint(code))
 }
@@ -202,26 +205,29 @@ pub fn take_hint() {
 pub fn land() {
   if @is_down { return }
   end_drag()
+  before = @play.settled()
   @play.land()
   (landed, earned) = (@play, stars(@landing))
-  if @is_convoy { save_draft() }
+  if @is_convoy { save_move(before) }
   @saved.change(it => it.record_landing(landed))
   if earned > 0 { sound.fanfare(earned) } else { sound.crash() }
   @notice = none
 }
 
 pub fn take_off() {
+  before = @play.settled()
   @play.take_off()
-  if @is_convoy { save_draft() } else { catch_up() }
+  if @is_convoy { save_move(before) } else { catch_up() }
 }
 
 pub fn undo_step() {
   if @is_down { return take_off() }
 
-  // Saving would make this the convoy last played, though nothing was done in it.
+  // With nothing to take back, a convoy's cursor stays where it is.
   if @is_convoy and not @can_undo and not @is_dragged { return }
+  before = @play.settled()
   missing = @play.undo()
-  save_draft()
+  save_move(before)
   @notice = none
   if missing is some(letter) and kingdom_with(letter) is some(kingdom) {
     @notice =
@@ -231,13 +237,19 @@ pub fn undo_step() {
 
 fn change(make_move: fn(edit Play)) {
   if @is_down { return }
-  spot = @landing.spot
+  (before, spot) = (@play.settled(), @landing.spot)
   make_move(edit @play)
   if @landing.spot != spot { sound.shift(@landing.spot.height) }
   @notice = none
-  save_draft()
+  save_move(before)
 }
 
+fn save_move(before: Fleet) {
+  current = @play
+  if current.fleet != before { @saved.change(it => it.keep_move(before, current)) }
+}
+
+// This is for what the game does by itself, which doesn't count as playing.
 fn save_draft() {
   current = @play
   @saved.change(it => it.keep_draft(current))

@@ -1,5 +1,6 @@
 // The kingdoms that draw on one hold: the three of a convoy, or one by itself.
 import ./balance { outcome, stars }
+import ./cursor { slots }
 import ./landing { Landing, Slot }
 import ./landscape { Letter }
 import ./logbook { Draft }
@@ -168,6 +169,18 @@ pub fn Fleet.stars(self) -> Int {
   }
 
   if @all_stand() { @landings.sum(landing => Int(stars(landing))) } else { 0 }
+}
+
+// The same kingdoms are down, at the same spots, and each cell has the same letter, if perhaps on
+// another tile.
+pub fn Fleet.looks_like(self, other: Fleet) -> Bool {
+  claim if self == other { result }
+
+  @is_down == other.is_down and every kingdom, landing in @landings {
+    twin = other.landings[kingdom]
+    landing.spot == twin.spot
+      and slots(landing).all(slot => landing.letter_at(slot) == twin.letter_at(slot))
+  }
 }
 
 pub fn Fleet.drafts(self) -> List<Draft> { @landings.map(landing => Draft.of(landing)) }

@@ -39,9 +39,11 @@ pub type Logbook {
   claim every pub method except [record_landing] {
     identical(@best, old @best) and identical(@totals, old @totals)
   }
-  claim every pub method except [keep_draft] {
+  claim every pub method except [keep_draft, keep_move] {
     identical(@drafts, old @drafts) and identical(@convoy_drafts, old @convoy_drafts)
   }
+  // Only a move counts as playing a convoy.
+  claim every pub method except [keep_move] { @last_convoy == old @last_convoy }
 
 pub Logbook is Json
 
@@ -114,15 +116,26 @@ pub fn Logbook.keep_draft(edit self, play: Play) {
     other == play.destination or @draft_at(other) == old @draft_at(other)
   }
 
-  claim @last_convoy
-    == if play.destination is :convoy(number) { some(number) } else { old @last_convoy }
-
   match play.destination {
     :lone(place) => @drafts[place.code()] = Draft.of(play.landing())
-    :convoy(number) => {
-      @convoy_drafts[number] = FleetDraft.of(play.fleet)
-      @last_convoy = number
+    :convoy(number) => @convoy_drafts[number] = FleetDraft.of(play.fleet)
+  }
+}
+
+// Keeps what the player has done since `before`, which counts as playing if they can see a change.
+pub fn Logbook.keep_move(edit self, before: Fleet, play: Play) {
+  claim @last_convoy
+    == if play.destination is :convoy(number) and not play.fleet.looks_like(before) {
+      some(number)
+    } else {
+      old @last_convoy
     }
+
+  claim @draft_at(play.destination)?.landings == play.fleet.drafts()
+
+  @keep_draft(play)
+  if play.destination is :convoy(number) and not play.fleet.looks_like(before) {
+    @last_convoy = number
   }
 }
 

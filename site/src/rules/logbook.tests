@@ -113,8 +113,21 @@ test "the logbook remembers the convoy last played, through play elsewhere" {
   var logbook = Logbook()
   expect logbook.last_convoy is none
   for destination in [Destination.convoy(7), :convoy(0), :lone(:uncharted(:hamlet, 7))] {
-    logbook.keep_draft(Play.open(destination, logbook))
+    var play = Play.open(destination, logbook)
+    before = copy play.fleet
+    play.land()
+    logbook.keep_move(before, play)
   }
 
   expect logbook.last_convoy == 0
+}
+
+test "putting an A in place of another A is kept, but doesn't count as playing" {
+  var play = Play.open(:convoy(1), Logbook()), logbook = Logbook()
+  fill(edit play, hamlet, "A")
+  before = copy play.fleet
+  play.put(1, Slot { column: 0, row: 0 })
+  logbook.keep_move(before, play)
+  expect play.fleet != before and gap_letters(play.fleet) == gap_letters(before)
+  expect Play.open(:convoy(1), logbook).fleet == play.fleet and logbook.last_convoy is none
 }

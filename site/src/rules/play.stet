@@ -97,7 +97,7 @@ pub fn Play.landing(self) -> read Landing { @fleet.landings[@shown] }
 pub fn Play.is_down(self) -> Bool { @fleet.is_down[@shown] }
 
 // What belongs in the logbook. A drag doesn't count until it ends.
-fn Play.settled(self) -> Fleet { with_landing(@fleet, @shown, @before_drag else @landing()) }
+pub fn Play.settled(self) -> Fleet { with_landing(@fleet, @shown, @before_drag else @landing()) }
 
 // Takes up what another tab has done here. Undo starts afresh, or it would erase that work.
 pub fn Play.catch_up(edit self, logbook: Logbook) {
