@@ -7,7 +7,9 @@
 //     plot    1   2   3   4   5   6   7   8   9
 //     spire   ~   CE  AR  VE  ~   PE  R   I   I
 //     level   0   0   0   1   0   1   2   2   2
+import json
 import test_tabs { BrowserTab, css, open_blank_tab, open_tab, wait }
+import ./rules/logbook { Logbook }
 
 pub fn open_orchard() -> BrowserTab { open_tab("/?land=voyage-2") }
 
@@ -84,4 +86,8 @@ pub fn kingdom_states(tab: BrowserTab) -> List<Text> {
 
 pub fn shown_kingdom(tab: BrowserTab) -> Text {
   tab.texts(css(".switcher [aria-current=true] strong")).join("")
+}
+
+pub fn stored_logbook(tab: BrowserTab) -> Logbook {
+  json.try_decode<Logbook>(tab.stored(:local, "logbook") else "\{}") else panic("it can be read")
 }

@@ -1,12 +1,10 @@
 // Several tabs share one logbook.
-import json
 import random
 import test_tabs { BrowserTab, css, open_tab }
 import ./playing {
   advice, drawn_letters, kingdom_states, open_muted, position, press_all, shown_kingdom,
-  spare_letters, to_hamlet, to_town, to_village,
+  spare_letters, stored_logbook, to_hamlet, to_town, to_village,
 }
-import ./rules/logbook { Logbook }
 
 with test_tabs
 
@@ -155,10 +153,6 @@ test "whatever three tabs do, each letter is in one place, and a kingdom that is
       if index != actor and before[index].0 { expect (is_down(tab), shown(tab)) == before[index] }
     }
   }
-}
-
-fn stored_logbook(tab: BrowserTab) -> Logbook {
-  json.try_decode<Logbook>(tab.stored(:local, "logbook") else "\{}") else panic("it can be read")
 }
 
 test "whatever is pressed or opened, the convoy last played is the last in which something changed" {

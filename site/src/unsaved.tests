@@ -1,6 +1,10 @@
 // What happens once a save has failed, with other tabs playing meanwhile.
+import random
 import test_tabs { BrowserTab, css }
-import ./playing { drawn_letters, open_muted, position, press_all }
+import ./playing { drawn_letters, open_muted, position, press_all, stored_logbook }
+import ./rules/destination { Destination }
+import ./rules/fleet { Fleet }
+import ./rules/play { Play }
 
 with test_tabs
 
@@ -70,5 +74,46 @@ test "each move or landing that can't be saved says so, though the last notice w
     tab.click("Dismiss")
     expect not tab.is_visible(warning)
     tab.focus(css("#game"))
+  }
+}
+
+fn is_down(tab: BrowserTab) -> Bool { tab.count(css(".verdict")) > 0 }
+
+fn shown(tab: BrowserTab) -> Text { "{position(tab)} {drawn_letters(tab)} {is_down(tab)}" }
+
+fn stored_fleet(tab: BrowserTab, code: Str) -> Fleet {
+  Play.open(Destination.from_code(code) else panic("it names one"), stored_logbook(tab)).fleet
+}
+
+test "however storage fills and empties, each move is saved with all before it, or the page says not" {
+  set_time_limit(120s)
+  (shared, seed) = each(("voyage-1", 0), ("voyage-1", 1), ("convoy-1", 2))
+  codes = [shared, shared, "hamlet-1"]
+  tabs = codes.map(code => open_muted(code))
+  keys = "? ? ? ? ? ? ? ? backspace left enter enter".words().list()
+
+  // For each tab, the hints that it has taken, and its hints and stars as of its last good save.
+  var rng = random.new(seed), taken = [0, 0, 0], hints = [0, 0, 0], stars = [0, 0, 0]
+  for _ in 0..60 {
+    (actor, key, is_full) = (rng.below(3), keys[rng.below(keys.size)], rng.below(2) == 0)
+    (tab, elsewhere) = (tabs[actor], codes[if actor == 2 { 0 } else { 2 }])
+    tab.set_storage_full(is_full)
+    if is_down(tab) { tab.press("ctrl+z") }
+    if tab.is_visible(warning) and rng.below(2) == 0 { tab.click("Dismiss") }
+    (before, their_work) = (shown(tab), stored_fleet(tab, elsewhere))
+    tab.press_in(css("#game"), key)
+    if shown(tab) == before { continue }
+    if key == "?" { taken[actor] += 1 }
+    expect tab.is_visible(warning) == is_full and stored_fleet(tab, elsewhere) == their_work
+    if is_full { continue }
+    (hints[actor], stars[actor]) = (taken[actor], best(tab))
+    logbook = stored_logbook(tab)
+    expect logbook.hints_at(shared) == hints[0] + hints[1]
+      and logbook.hints_at(codes[2]) == hints[2]
+    expect logbook.stars_at(shared) == max(stars[0], stars[1])
+      and logbook.stars_at(codes[2]) == stars[2]
+    if actor < 2 and not is_down(tab) and not is_down(tabs[1 - actor]) {
+      expect shown(tabs[1 - actor]) == shown(tab)
+    }
   }
 }
