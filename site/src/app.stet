@@ -15,6 +15,7 @@ import ./panels/verdict { ConvoyVerdict, Verdict }
 import ./rules/fleet { Fleet }
 import ./rules/logbook { Logbook }
 import ./rules/play { Play }
+import ./saving
 import ./scene/scene { Scene }
 
 // Whatever handler is added, only landing brings a kingdom down or records stars. A convoy's
@@ -22,6 +23,7 @@ import ./scene/scene { Scene }
 claim never uses Play.land except [game.land]
 claim never uses Fleet.land except [game.land, Logbook.resume]
 claim never uses Logbook.record_landing except [game.land]
+claim never uses Logbook.take_up except [saving.take_up_stored]
 
 view Page() {
   <main

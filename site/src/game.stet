@@ -1,6 +1,5 @@
 // The game being played. The moves are in rules/play, and this adds saving, sounds and notices.
 import router
-import storage
 import ./rules/balance { outcome, stars }
 import ./rules/cursor as cursors
 import ./rules/destination { Destination }
@@ -8,12 +7,11 @@ import ./rules/fleet { Fleet }
 import ./rules/landing { Slot }
 import ./rules/landscape { Letter }
 import ./rules/legs { is_sound }
-import ./rules/logbook { Logbook }
 import ./rules/play { Play }
+import ./saving
 import ./sound
 
-live saved = storage.slot("logbook", Logbook(), on.outside_change: catch_up())
-pub live logbook = @saved.value
+pub live logbook = saving.logbook
 
 live addressed = Destination.from_code(router.query("land") else "")
 
@@ -63,7 +61,7 @@ task follow_address {
 
 // The old text is kept under "logbook.unread" at the next save.
 task report_unreadable_logbook {
-  run while @saved.is_unreadable
+  run while saving.is_unreadable
 
   @notice = "Your saved progress couldn't be read, so this is a fresh start."
 }
@@ -74,7 +72,7 @@ fn open(wanted: Destination) {
 }
 
 // Each move saves the whole landing, so a tab that fell behind would wipe another's work.
-fn catch_up() {
+pub fn catch_up() {
   before = copy @fleet
   @play.catch_up(@logbook)
   if @fleet != before { @notice = none }
@@ -197,9 +195,11 @@ pub fn take_hint() {
     }
   }
 
-  save_move(before)
-  code = @destination.code()
-  @saved.change(it => it.count_hint(code))
+  hinted = @play
+  saving.change(it => {
+    it.keep_move(before, hinted)
+    it.count_hint(hinted.destination.code())
+  })
 }
 
 pub fn land() {
@@ -208,8 +208,13 @@ pub fn land() {
   before = @play.settled()
   @play.land()
   (landed, earned) = (@play, stars(@landing))
-  if @is_convoy { save_move(before) }
-  @saved.change(it => it.record_landing(landed))
+
+  // It's one save, so that a convoy can't be kept standing without its total.
+  saving.change(it => {
+    if landed.destination is :convoy(_) { it.keep_move(before, landed) }
+    it.record_landing(landed)
+  })
+
   if earned > 0 { sound.fanfare(earned) } else { sound.crash() }
   @notice = none
 }
@@ -246,11 +251,11 @@ fn change(make_move: fn(edit Play)) {
 
 fn save_move(before: Fleet) {
   current = @play
-  if current.fleet != before { @saved.change(it => it.keep_move(before, current)) }
+  if current.fleet != before { saving.change(it => it.keep_move(before, current)) }
 }
 
 // This is for what the game does by itself, which doesn't count as playing.
 fn save_draft() {
   current = @play
-  @saved.change(it => it.keep_draft(current))
+  saving.change(it => it.keep_draft(current))
 }

@@ -1,10 +1,13 @@
 // What happens once a save has failed, with other tabs playing meanwhile.
 import random
-import test_tabs { BrowserTab, css }
-import ./playing { drawn_letters, open_muted, position, press_all, stored_logbook }
+import test_tabs { BrowserTab, css, open_tab, wait }
+import ./playing {
+  drawn_letters, open_muted, position, press_all, stored_logbook, to_hamlet, to_town, to_village,
+}
 import ./rules/destination { Destination }
 import ./rules/fleet { Fleet }
 import ./rules/play { Play }
+import ./rules/samples { gap_letters }
 
 with test_tabs
 
@@ -77,6 +80,48 @@ test "each move or landing that can't be saved says so, though the last notice w
   }
 }
 
+test "a convoy's total that couldn't be saved outlasts another tab's move in that convoy" {
+  (tab, other) = (open_muted("convoy-1"), open_muted("convoy-1"))
+  press_all(tab, "{to_hamlet} n g a enter {to_village} r c space a r enter")
+  press_while_full(tab, "{to_town} a l space space o l enter")
+  press_all(other, "3 left")
+  expect shown(tab) == shown(other) and tab.is_visible("Best: 6 of 9")
+  tab.press_in(css("#game"), "right")
+  expect other.is_visible("Best: 6 of 9") and shown(other) == shown(tab)
+}
+
+test "a save that another tab made unheard isn't lost, and Try again needs no move" {
+  tab = open_muted("voyage-2")
+  press_while_full(tab, "right down l i a i w enter")
+  tab.store(:local, "logbook", `{"best": {"voyage-1": 2}}`, is_heard: false)
+  tab.set_storage_full(true)
+  tab.click("Try again")
+  expect tab.is_visible(warning)
+  tab.set_storage_full(false)
+  wait(1s)
+  tab.click("Try again")
+  expect not tab.is_visible(warning)
+  expect ["voyage-1", "voyage-2"].map(code => stored_logbook(tab).stars_at(code)) == [2, 3]
+}
+
+test "the stars outlast making room by clearing the logbook, or damage to it" {
+  tab = open_muted("voyage-1")
+  press_all(tab, "right down e e r enter enter")
+  press_while_full(tab, "right down l i a i w enter")
+  text = each(none, some("["))
+  tab.store(:local, "logbook", text)
+  press_all(tab, "ctrl+z left")
+  expect stored_logbook(tab).voyage_stars() == 6 and tab.stored(:local, "logbook.unread") == text
+}
+
+test "the keys stay with the game when the notice is dismissed" {
+  tab = open_tab("/?land=voyage-2")
+  press_while_full(tab, "right")
+  tab.click(each("Dismiss", "Try again"))
+  press_all(tab, "down l space")
+  expect drawn_letters(tab) == "L____" and not tab.is_visible(warning)
+}
+
 fn is_down(tab: BrowserTab) -> Bool { tab.count(css(".verdict")) > 0 }
 
 fn shown(tab: BrowserTab) -> Text { "{position(tab)} {drawn_letters(tab)} {is_down(tab)}" }
@@ -104,8 +149,16 @@ test "however storage fills and empties, each move is saved with all before it, 
     tab.press_in(css("#game"), key)
     if shown(tab) == before { continue }
     if key == "?" { taken[actor] += 1 }
-    expect tab.is_visible(warning) == is_full and stored_fleet(tab, elsewhere) == their_work
-    if is_full { continue }
+    expect stored_fleet(tab, elsewhere) == their_work
+    if tab.is_visible(warning) {
+      expect is_full
+      continue
+    }
+
+    kept = stored_fleet(tab, codes[actor])
+    spot = kept.landings[0].spot
+    expect position(tab) == "plot {spot.offset + 1} at height {spot.height}"
+    expect is_down(tab) or drawn_letters(tab) == gap_letters(kept)[0]
     (hints[actor], stars[actor]) = (taken[actor], best(tab))
     logbook = stored_logbook(tab)
     expect logbook.hints_at(shared) == hints[0] + hints[1]
@@ -116,4 +169,6 @@ test "however storage fills and empties, each move is saved with all before it, 
       expect shown(tabs[1 - actor]) == shown(tab)
     }
   }
+
+  expect stars.has(3)
 }

@@ -35,15 +35,16 @@ pub type Logbook {
   convoy_drafts: Map<Seed, FleetDraft> = Map(),
   pub readonly last_convoy: Seed? = none,
 }
-  // Stars come only from a landing, and only keeping a draft changes the drafts.
-  claim every pub method except [record_landing] {
+  // Stars come only from a landing, and only keeping a draft changes the drafts, in this tab or in
+  // another.
+  claim every pub method except [record_landing, take_up] {
     identical(@best, old @best) and identical(@totals, old @totals)
   }
-  claim every pub method except [keep_draft, keep_move] {
+  claim every pub method except [keep_draft, keep_move, take_up] {
     identical(@drafts, old @drafts) and identical(@convoy_drafts, old @convoy_drafts)
   }
   // Only a move counts as playing a convoy.
-  claim every pub method except [keep_move] { @last_convoy == old @last_convoy }
+  claim every pub method except [keep_move, take_up] { @last_convoy == old @last_convoy }
 
 pub Logbook is Json
 
@@ -136,6 +137,85 @@ pub fn Logbook.keep_move(edit self, before: Fleet, play: Play) {
   @keep_draft(play)
   if play.destination is :convoy(number) and not play.fleet.looks_like(before) {
     @last_convoy = number
+  }
+}
+
+// Takes up what other tabs have saved, which turned `before` into `after`. If this one has changed
+// the same draft, theirs wins, since it's the later.
+pub fn Logbook.take_up(edit self, before: Logbook, after: Logbook) {
+  // Neither side loses a star, and none is made up.
+  claim every code: Text {
+    @stars_at(code) == max(old @stars_at(code), after.stars_at(code))
+  }
+
+  claim every convoy: Seed {
+    @best_total(convoy) == max(old @best_total(convoy), after.best_total(convoy))
+  }
+
+  claim every destination: Destination {
+    theirs = after.draft_at(destination)
+    @draft_at(destination)
+      == if theirs is none or theirs == before.draft_at(destination) {
+        old @draft_at(destination)
+      } else {
+        theirs
+      }
+  }
+
+  claim @last_convoy == old @last_convoy or @last_convoy == after.last_convoy
+
+  take_higher(edit @best, after.best)
+  take_higher(edit @totals, after.totals)
+  take_changed(edit @drafts, before.drafts, after.drafts)
+  take_changed(edit @convoy_drafts, before.convoy_drafts, after.convoy_drafts)
+  for code, count in after.hints {
+    earlier = before.hints.get(code) else 0
+    if count > earlier { @hints.get_or_insert(code, 0) += count - earlier }
+  }
+
+  // They may have moved again in the convoy that was already the last played. A take-off isn't
+  // enough to tell, since a look can cause one.
+  if after.last_convoy is some(last)
+      and (last != before.last_convoy
+        or after.convoy_drafts.get(last)?.landings != before.convoy_drafts.get(last)?.landings) {
+    @last_convoy = last
+  }
+}
+
+fn take_higher<K: Key + Copy + Owned, V: Ordered + Copy + Owned>(
+  edit mine: Map<K, V>,
+  theirs: Map<K, V>,
+) {
+  claim every key: K {
+    mine.get(key)
+      == if theirs.get(key) is some(score) and ((old mine).get(key) else score) <= score {
+        some(score)
+      } else {
+        (old mine).get(key)
+      }
+  }
+
+  for key, score in theirs {
+    if (mine.get(key) else score) <= score { mine[key] = score }
+  }
+}
+
+fn take_changed<K: Key + Copy + Owned, V: Equal + Copy + Owned>(
+  edit mine: Map<K, V>,
+  before: Map<K, V>,
+  after: Map<K, V>,
+) {
+  claim every key: K {
+    mine.get(key)
+      == if after.has(key) and after.get(key) != before.get(key) {
+        after.get(key)
+      } else {
+        (old mine).get(key)
+      }
+  }
+
+  for key, value in after {
+    if before.get(key) != value { mine[key] = value }
   }
 }
 

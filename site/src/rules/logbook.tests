@@ -131,3 +131,22 @@ test "putting an A in place of another A is kept, but doesn't count as playing" 
   expect play.fleet != before and gap_letters(play.fleet) == gap_letters(before)
   expect Play.open(:convoy(1), logbook).fleet == play.fleet and logbook.last_convoy is none
 }
+
+fn after_a_move(take logbook: Logbook, convoy: Seed) -> Logbook {
+  var play = Play.open(:convoy(convoy), logbook)
+  before = copy play.fleet
+  _ = play.take_hint()
+  logbook.keep_move(before, play)
+  logbook.count_hint("convoy-{convoy}")
+  logbook
+}
+
+test "taking up another tab's saves adds its hints, and its convoy is the last played if it moved" {
+  before = after_a_move(Logbook(), 5)
+  (theirs, last, hints) =
+    each((none, 1, [1, 1]), (some(5), 5, [1, 2]), (some(1), 1, [2, 1]), (some(2), 2, [1, 1]))
+  var mine = after_a_move(before, 1)
+  mine.take_up(before, if theirs is some(convoy) { after_a_move(before, convoy) } else { before })
+  expect mine.last_convoy == last
+    and ["convoy-1", "convoy-5"].map(code => mine.hints_at(code)) == hints
+}
