@@ -24,13 +24,13 @@ fn open_on_short_phone(code: Str) -> BrowserTab {
   tab
 }
 
-// Every tile and button is wholly on a short phone's screen, and none covers another.
-fn expect_all_in_view(tab: BrowserTab) {
+// Every tile and button is wholly on the screen, and none covers another.
+fn expect_all_in_view(tab: BrowserTab, width: Int = 390, height: Int = 664) {
   wait(1s)
-  boxes = tab.bounding_boxes(css(".tile, .menu button, .switcher button, .leg, .console button"))
+  boxes = tab.bounding_boxes(css(".tile, #game button"))
   for index, box in boxes {
-    expect box.x >= 0.0 and box.x + box.width <= 390.0
-    expect box.y >= 0.0 and box.y + box.height <= 664.0
+    expect box.x >= 0.0 and box.x + box.width <= F64(width)
+    expect box.y >= 0.0 and box.y + box.height <= F64(height)
     expect not boxes[..index].any(other => other.overlaps(box))
   }
 }
@@ -165,6 +165,21 @@ test "a short phone has room to say that Undo couldn't bring back a letter" {
   expect advice(tab).starts_with("Undo couldn't bring back every letter. The village has")
   expect_all_in_view(tab)
   expect letter_height(tab) >= least
+}
+
+test "a narrow window shows the picture, every tile and every button, and the verdict's too" {
+  set_time_limit(120s)
+  (code, tiles) = each(("voyage-12", 16), ("convoy-1", 17))
+  tab = open_tab("/?land={code}")
+  for is_landed in [false, true] {
+    if is_landed { press_all(tab, "{"? ".repeat(16)} enter") }
+    for (width, height) in [(640, 664), (670, 664), (683, 650), (720, 664)] {
+      tab.resize(width, height)
+      expect_all_in_view(tab, width: width, height: height)
+      expect tab.is_visible("Take off again") == is_landed
+      expect is_landed or tab.bounding_boxes(css(".spare")).size == tiles
+    }
+  }
 }
 
 test "a random run of clicks, keys and reloads doesn't break the page" {
