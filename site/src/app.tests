@@ -1,3 +1,4 @@
+import random
 import test_tabs { BrowserTab, css, open_tab, wait }
 import ./playing { advice, drawn_letters, press_all }
 import ./rules/place { Place }
@@ -179,6 +180,35 @@ test "a narrow window shows the picture, every tile and every button, and the ve
       expect tab.is_visible("Take off again") == is_landed
       expect is_landed or tab.bounding_boxes(css(".spare")).size == tiles
     }
+  }
+}
+
+// A layout is tightest at its edges, and these are the sizes on each side of where one changes.
+const edge_widths = [390, 608, 609, 896, 897, 960, 961]
+const edge_heights = [664, 768, 769, 832, 833]
+
+test "any window from 390 by 664 up fits, with letters about as large as at that size" {
+  set_time_limit(120s)
+  (code, keys) = each(
+    ("voyage-1", ""),
+    ("voyage-12", ""),
+    ("capital-993968", "{"? ".repeat(20)} enter"),
+    ("convoy-937780", "3"),
+    ("convoy-895893", "{"? ".repeat(9)} enter enter ".repeat(2) + "{"? ".repeat(12)} enter"),
+  )
+  tab = open_on_short_phone(code)
+  tab.set_reduced_motion(true)
+  tab.set_frame_rate(2)
+  press_all(tab, keys)
+  least = 0.98 * letter_height(tab)
+  var rng = random.new(code.size)
+  edges = edge_widths.flat_map(width => edge_heights.map(height => (width, height)))
+  drawn = List.filled_by(25, _ => (rng.between(390, 1100), rng.between(664, 1000)))
+  for (width, height) in [(683, 650)] + edges + drawn {
+    tab.resize(width, height)
+    expect_all_in_view(tab, width: width, height: height)
+    expect tab.bounding_box(css("#game")).height <= F64(height) and letter_height(tab) >= least
+    expect not tab.overflows_horizontally(css("html, .leg"))
   }
 }
 
