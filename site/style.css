@@ -132,7 +132,7 @@ h1, h2, h3 { font-family: var(--font-heading) }
 }
 
 /* On a narrow screen the panels go above and below the picture, in place of beside it. */
-@media (max-width: 60rem) and (orientation: portrait), (max-width: 38rem) {
+@media (max-width: 60rem) and (orientation: portrait), (max-width: 56rem) and (min-height: 38rem), (max-width: 38rem) {
   :root { --tile-size: clamp(2.1rem, 9.6vw, 2.7rem) }
 
   .game {
@@ -162,10 +162,15 @@ h1, h2, h3 { font-family: var(--font-heading) }
   .land { padding: 0 0.7rem }
 }
 
-/* On a short phone, the panels give up the room that the picture needs. */
-@media (max-width: 38rem) and (max-height: 50rem) {
+/* If it's short too, the panels give up the room that the picture needs, and a wider window doesn't
+   get larger tiles unless it's also taller. */
+@media (max-width: 56rem) and (38rem <= height <= 52rem), (max-width: 38rem) and (max-height: 52rem) {
+  :root { --tile-size: clamp(2.1rem, min(9.6vw, 5.65dvh), 2.7rem) }
   .console { gap: 0.3rem 0.6rem; padding-block: 0.25rem 0.4rem }
   .advice { font-size: 0.82rem; min-height: 2.5em; line-height: 1.25 }
+
+  /* Here any advice fits on one line. */
+  @media (min-width: 40rem) { .advice { min-height: 0 } }
 }
 
 /* A phone on its side has little height to spare. */

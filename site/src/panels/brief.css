@@ -24,7 +24,7 @@ p { margin: 0 }
   :global(.convoy) .primer { display: none }
 }
 
-@media (max-width: 60rem) and (orientation: portrait), (max-width: 38rem), (max-height: 32rem) {
+@media (max-width: 60rem) and (orientation: portrait), (max-width: 56rem) and (min-height: 38rem), (max-width: 38rem), (max-height: 32rem) {
   .brief { max-width: none; margin: 0.5rem 0 0 0.5rem; padding: 0.5rem 0.7rem; font-size: 0.82rem }
   h1 { margin: 0; padding: 0; border: 0; font-size: 0.8rem }
   h2 { margin: 0; font-size: 1.1rem }
@@ -32,7 +32,7 @@ p { margin: 0 }
   .primer { display: none }
 }
 
-@media (max-width: 38rem) and (max-height: 50rem) {
+@media (max-width: 56rem) and (38rem <= height <= 52rem), (max-width: 38rem) and (max-height: 52rem) {
   .brief { margin-top: 0.35rem; padding-block: 0.3rem; line-height: 1.25 }
   .clue, .ballast { display: inline }
   .clue::after { content: " " }

@@ -25,7 +25,7 @@ h3 small { font: 0.75rem var(--font-sans); color: #625870 }
 .over_water { background: #d7ecfa; color: #1f5a80 }
 
 /* The sides sit next to each other here, as they do under the kingdom. */
-@media (max-width: 60rem) and (orientation: portrait), (max-width: 38rem) {
+@media (max-width: 60rem) and (orientation: portrait), (max-width: 56rem) and (min-height: 38rem), (max-width: 38rem) {
   .ledger {
     display: flex;
     justify-self: stretch;
@@ -52,7 +52,7 @@ h3 small { font: 0.75rem var(--font-sans); color: #625870 }
   .reading { font-size: 0.85rem }
 }
 
-@media (max-width: 38rem) and (max-height: 50rem) {
+@media (max-width: 56rem) and (38rem <= height <= 52rem), (max-width: 38rem) and (max-height: 52rem) {
   .ledger { padding-block: 0.2rem 0.3rem }
   .leg { margin-top: 0.15rem; padding-block: 0.05rem }
 }

@@ -25,7 +25,7 @@ button[aria-current="true"] { background: var(--parchment); box-shadow: inset 0 
 strong { font-family: var(--font-heading); text-transform: capitalize }
 small { display: flex; align-items: center; gap: 0.25em; font-size: 0.8rem; color: #625870 }
 
-@media (max-width: 60rem) and (orientation: portrait), (max-width: 38rem) {
+@media (max-width: 60rem) and (orientation: portrait), (max-width: 56rem) and (min-height: 38rem), (max-width: 38rem) {
   .switcher { grid-auto-flow: column; grid-auto-columns: 1fr; gap: 0.25rem }
   .switcher { max-width: none; margin: 0.5rem 0 0 0.5rem }
   button { flex-direction: column; justify-content: center; gap: 0; padding: 0; line-height: 1.1 }
@@ -33,7 +33,7 @@ small { display: flex; align-items: center; gap: 0.25em; font-size: 0.8rem; colo
   small { font-size: 0.72rem }
 }
 
-@media (max-width: 38rem) and (max-height: 50rem) {
+@media (max-width: 56rem) and (38rem <= height <= 52rem), (max-width: 38rem) and (max-height: 52rem) {
   .switcher { margin-top: 0.35rem }
   button { min-height: 2.1rem }
 }

@@ -27,7 +27,7 @@ p { margin: 0 }
   .score { font-size: 1.7rem }
 }
 
-@media (max-width: 38rem) and (max-height: 50rem) {
+@media (max-width: 56rem) and (38rem <= height <= 52rem), (max-width: 38rem) and (max-height: 52rem) {
   .of-convoy { gap: 0.3rem; padding: 0.2rem 0.5rem 0.4rem }
   .of-convoy h2 { font-size: 1.1rem }
   .words { font-size: 0.78rem; line-height: 1.3 }
