@@ -11,10 +11,17 @@ import tempfile
 import threading
 import time
 
-# Each is a place, the keys to press, a button to click, and labels that have to be there.
+# Each is a place, the keys to press, a button to click, and some labels that have to be there.
 SCENES = [
     ("convoy-1", "2", None, ["2 village", "flying", "U____N", "Slide left", "Hint"]),
     ("voyage-2", "", "Atlas", ["2", "Windfall Vale", "0 of 3 stars"]),
+    ("voyage-1", "", "Mute", ["Mute", "Undo"]),
+    ("voyage-1", "", "How to play", ["hanging", "Close"]),
+    ("voyage-2", "ArrowRight ArrowDown l w a", None, ["OLWVE, not a word", "GRAPE, sound"]),
+    ("voyage-2", "Enter", None, ["Down with a crunch", "Take off again"]),
+    ("voyage-12", "? " * 16 + "Enter", None, ["Home at last", "Share", "3 of 3 stars"]),
+    ("convoy-1", "? ? ? ? Enter", None, ["stands", "3 of 3 stars", "On to the village"]),
+    ("convoy-1", "?", "Atlas", ["Convoy no. 1", "Best: 0 of 9"]),
 ]
 
 # This is WCAG's for text. Icons are held to it too, since they're the buttons' only labels.
@@ -27,7 +34,7 @@ MEASURE = """async png => {
   canvas.drawImage(picture, 0, 0);
   const linear = value => value <= 10 ? value / 3294.6 : ((value / 255 + 0.055) / 1.055) ** 2.4;
   const ratio = (a, b) => (Math.max(a, b) + 0.05) / (Math.min(a, b) + 0.05);
-  const marks = [];
+  const marks = [], theme_ground = matchMedia("(prefers-color-scheme: dark)").matches ? 0 : 1;
   const measure = (element, label, box) => {
     if (!element.checkVisibility({ visibilityProperty: true, opacityProperty: true }) || box.width < 2) return;
     const { data } = canvas.getImageData(...[box.x, box.y, box.width, box.height].map(n => n * devicePixelRatio));
@@ -38,7 +45,8 @@ MEASURE = """async png => {
     lights.sort((a, b) => a - b);
     const ground = lights[lights.length >> 1];
     const contrast = Math.max(ratio(ground, lights[0]), ratio(ground, lights.at(-1)));
-    marks.push({ label, contrast });
+    const is_current = element.closest("[aria-current=true], [aria-pressed=true]") != null;
+    marks.push({ label, contrast, is_current, against_theme: ratio(ground, theme_ground) });
   };
 
   const root = document.querySelector("dialog[open]") ?? document.body;
@@ -127,8 +135,9 @@ def faults_in(marks, labels):
         yield f"{label} isn't there"
     for mark in marks:
         if mark["contrast"] < LEAST_CONTRAST:
-            if mark["label"] in labels:
-                yield f"{mark['label']} has a contrast of {mark['contrast']:.1f}"
+            yield f"{mark['label']} has a contrast of {mark['contrast']:.1f}"
+        if mark["is_current"] and mark["against_theme"] < LEAST_CONTRAST:
+            yield f"{mark['label']} is current, but doesn't stand out"
 
 
 def main():
