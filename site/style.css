@@ -131,6 +131,23 @@ h1, h2, h3 { font-family: var(--font-heading) }
   *, ::before, ::after { animation: none !important; transition: none !important }
 }
 
+/* High-contrast mode doesn't recolor the picture, so whatever is over it needs a ground of its own.
+   Nor does it recolor a button that is current, so the panels' own colors have to give way there. */
+@media (forced-colors: active) {
+  .console, .verdict { background: Canvas }
+  .gold { border: 2px solid }
+  .control:disabled { border-style: dashed; opacity: 1 }
+
+  button:is([aria-current="true"], [aria-pressed="true"]) {
+    background: linear-gradient(Highlight, Highlight) Canvas !important;
+    box-shadow: none !important;
+    color: HighlightText !important;
+    outline-color: CanvasText;
+
+    * { color: inherit !important }
+  }
+}
+
 /* On a narrow screen the panels go above and below the picture, in place of beside it. */
 @media (max-width: 60rem) and (orientation: portrait), (max-width: 56rem) and (min-height: 38rem), (max-width: 38rem) {
   :root { --tile-size: clamp(2.1rem, 9.6vw, 2.7rem) }

@@ -52,3 +52,7 @@ small { font: 0.78rem var(--font-sans); color: #625870 }
   .beyond { grid-template-columns: 1fr; gap: 1.1rem }
   .beyond > :last-child { grid-column: auto }
 }
+
+@media (forced-colors: active) {
+  [aria-current="true"] .label { background: linear-gradient(Highlight, Highlight) Canvas }
+}

@@ -11,3 +11,8 @@ text { font-size: 12px; fill: #625870 }
   svg { order: 1; height: 12rem; justify-self: center }
   .pages > :global(.shortcuts) { order: 2 }
 }
+
+@media (forced-colors: active) {
+  path { stroke: CanvasText }
+  text { fill: CanvasText }
+}

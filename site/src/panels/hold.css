@@ -46,3 +46,8 @@
   .hold:has(> :nth-child(9)) { --tile-size: clamp(1.8rem, min(8.2vw, 4.82dvh), 2.7rem) }
   :global(.game.convoy) .hold { --tile-size: clamp(1.6rem, min(7.5vw, 4.41dvh), 2.7rem) }
 }
+
+@media (forced-colors: active) {
+  .spare { border: 1px solid }
+  .spare.used { border-style: dashed; color: GrayText }
+}

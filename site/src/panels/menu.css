@@ -25,3 +25,7 @@ button:hover { background: #ffeec4 }
 @media (max-width: 56rem) and (38rem <= height <= 52rem), (max-width: 38rem) and (max-height: 52rem) {
   .menu { grid-row-end: stage; align-self: start; margin-top: 0.35rem }
 }
+
+@media (forced-colors: active) {
+  button { border: 1px solid }
+}

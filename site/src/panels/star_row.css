@@ -6,3 +6,8 @@
 :global(.verdict) .earned { animation: pop 0.4s cubic-bezier(0.3, 1.8, 0.6, 1) backwards }
 
 @keyframes pop { from { scale: 0 } }
+
+@media (forced-colors: active) {
+  .star { opacity: 1 }
+  .earned :global(svg) { fill: currentColor }
+}
