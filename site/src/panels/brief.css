@@ -20,7 +20,7 @@ p { margin: 0 }
 .primer li::marker { font-weight: 700; color: #a82f2f }
 
 /* A convoy's buttons and its larger hold take the primer's room. */
-@media (max-height: 48rem) {
+@media (max-height: 48rem), (max-width: 60rem) and (max-height: 52rem) {
   :global(.convoy) .primer { display: none }
 }
 
