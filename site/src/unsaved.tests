@@ -104,6 +104,17 @@ test "a save that another tab made unheard isn't lost, and Try again needs no mo
   expect ["voyage-1", "voyage-2"].map(code => stored_logbook(tab).stars_at(code)) == [2, 3]
 }
 
+test "nor is one that was made unheard just before the save that failed" {
+  tab = open_muted("voyage-2")
+  draft = `{"spot": {"offset": 2, "height": 7}, "places": []}`
+  text = `{"best": {"voyage-1": 2}, "drafts": {"voyage-1": ` + draft + "}}"
+  tab.store(:local, "logbook", text, is_heard: false)
+  press_while_full(tab, "right")
+  tab.press("down")
+  tab.visit("/?land=voyage-1")
+  expect best(tab) == 2 and position(tab) == "plot 3 at height 7"
+}
+
 test "the stars outlast making room by clearing the logbook, or damage to it" {
   tab = open_muted("voyage-1")
   press_all(tab, "right down e e r enter enter")

@@ -132,12 +132,18 @@ pub fn Logbook.keep_move(edit self, before: Fleet, play: Play) {
       old @last_convoy
     }
 
-  claim @draft_at(play.destination)?.landings == play.fleet.drafts()
+  // Otherwise it does just what keeping a draft does.
+  claim identical(self, Logbook { ..with_draft(old self, play), last_convoy: @last_convoy })
 
   @keep_draft(play)
   if play.destination is :convoy(number) and not play.fleet.looks_like(before) {
     @last_convoy = number
   }
+}
+
+fn with_draft(take logbook: Logbook, play: Play) -> Logbook {
+  logbook.keep_draft(play)
+  logbook
 }
 
 // Takes up what other tabs have saved, which turned `before` into `after`. If this one has changed
