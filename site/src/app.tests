@@ -1,6 +1,6 @@
 import random
 import test_tabs { BrowserTab, css, open_tab, wait }
-import ./playing { advice, drawn_letters, press_all }
+import ./playing { advice, drawn_letters, land_by_hints, press_all }
 import ./rules/place { Place }
 import ./rules/survey { Scale }
 import ./rules/themes { Theme }
@@ -173,7 +173,7 @@ test "a narrow window shows the picture, every tile and every button, and the ve
   (code, tiles) = each(("voyage-12", 16), ("convoy-1", 17))
   tab = open_tab("/?land={code}")
   for is_landed in [false, true] {
-    if is_landed { press_all(tab, "{"? ".repeat(16)} enter") }
+    if is_landed { land_by_hints(tab) }
     for (width, height) in [(640, 664), (670, 664), (683, 650), (720, 664)] {
       tab.resize(width, height)
       expect_all_in_view(tab, width: width, height: height)
@@ -189,16 +189,22 @@ const edge_heights = [664, 768, 769, 832, 833]
 
 test "any window from 390 by 664 up fits, with letters about as large as at that size" {
   set_time_limit(120s)
-  (code, keys) = each(
-    ("voyage-1", ""),
-    ("voyage-12", ""),
-    ("capital-993968", "{"? ".repeat(20)} enter"),
-    ("convoy-937780", "3"),
-    ("convoy-895893", "{"? ".repeat(9)} enter enter ".repeat(2) + "{"? ".repeat(12)} enter"),
+  (code, landings, keys) = each(
+    ("voyage-1", 0, ""),
+    ("voyage-12", 0, ""),
+    ("capital-993968", 1, ""),
+    ("convoy-937780", 0, "3"),
+    ("convoy-895893", 3, ""),
   )
   tab = open_on_short_phone(code)
   tab.set_reduced_motion(true)
   tab.set_frame_rate(2)
+  for kingdom in 0..landings {
+    // The verdict's main button goes on to a convoy's next kingdom.
+    if kingdom > 0 { tab.press("enter") }
+    land_by_hints(tab)
+  }
+
   press_all(tab, keys)
   least = 0.98 * letter_height(tab)
   var rng = random.new(code.size)

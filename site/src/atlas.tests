@@ -1,8 +1,7 @@
 import test_tabs { BrowserTab, css, open_blank_tab, open_tab, role, wait }
 import time
 import ./playing {
-  drawn_letters, kingdom_states, open_at_the_answer, open_muted, position, press_all, to_hamlet,
-  to_town, to_village,
+  drawn_letters, for_six_stars, kingdom_states, open_at_the_answer, open_muted, position, press_all,
 }
 
 with test_tabs
@@ -64,8 +63,7 @@ test "the atlas offers a new convoy, and the one last played with its best total
   expect tab.address().starts_with("/?land=convoy-") and tab.count(css(".switcher button")) == 3
   tab.press("down")
   tab.visit("/?land=convoy-1")
-  press_all(tab, "{to_hamlet} n g a enter {to_village} r c space a r enter")
-  press_all(tab, "{to_town} a l space space o l enter")
+  press_all(tab, for_six_stars)
 
   // A look at another doesn't lose the way back.
   tab.visit("/?land=convoy-2")

@@ -5,20 +5,15 @@
 //     town      P[AL]M  A[LD]ER  H[AZ]EL  H[OL]LY       plot 4, height 6
 import test_tabs { BrowserTab, css, open_tab }
 import ./playing {
-  advice, cell, drawn_letters, kingdom_states, middle, open_muted, point_to, position, press_all,
-  shown_kingdom, spare_letters, to_hamlet, to_town, to_village,
+  advice, cell, drawn_letters, follow_hints, for_six_stars, heading, kingdom_states, middle,
+  open_convoy, open_muted, point_to, position, press_all, readings, shown_kingdom, spare_letters,
+  to_hamlet, to_town, to_village,
 }
 
 with test_tabs
 
-fn open_after(keys: Str) -> BrowserTab {
-  tab = open_muted("convoy-1")
-  press_all(tab, keys)
-  tab
-}
-
 test "a convoy opens on its hamlet, and its buttons and keys show each kingdom with its clue" {
-  tab = open_after("")
+  tab = open_convoy("")
   expect shown_kingdom(tab) == "1 hamlet" and spare_letters(tab) == "AAAACDGLLLNORRRUZ"
   expect kingdom_states(tab) == ["flying", "flying", "flying"]
   for (number, subject) in [(2, "sea creatures"), (3, "trees"), (1, "fruit")] {
@@ -45,8 +40,8 @@ test "the last convoy borrows the first village, and there is none after it" {
 }
 
 test "a letter in one kingdom is out of the hold for the others, and typing it says where it is" {
-  tab = open_after("{to_hamlet} c r a enter")
-  expect tab.texts(css(".reading")) == ["MACRO", "GRAPE"] and position(tab) == "plot 3 at height 6"
+  tab = open_convoy("{to_hamlet} c r a enter")
+  expect readings(tab) == ["MACRO", "GRAPE"] and position(tab) == "plot 3 at height 6"
   expect kingdom_states(tab) == ["stands 3", "flying", "flying"] and tab.is_visible("Best: 0 of 9")
   press_all(tab, to_village)
   expect tab.texts(css(".spare")).join("") == "AAADGLLLNORRUZ"
@@ -58,7 +53,7 @@ test "a letter in one kingdom is out of the hold for the others, and typing it s
 }
 
 test "typing a letter that is used up names another kingdom before the shown one" {
-  tab = open_after("{to_village} r r {to_town} r z")
+  tab = open_convoy("{to_village} r r {to_town} r z")
   tab.press("z")
   expect advice(tab) == "No Z is left in the hold. The town has it."
   tab.press("r")
@@ -70,7 +65,7 @@ test "typing a letter that is used up names another kingdom before the shown one
 }
 
 test "a fallen kingdom takes off when it's left, and a move returns only the shown one's letters" {
-  tab = open_after("{to_village} r c enter")
+  tab = open_convoy("{to_village} r c enter")
   expect tab.is_visible("It tips to the right") and kingdom_states(tab)[1] == "fallen"
   press_all(tab, "3 2")
   expect position(tab) == "plot 1 at height 7" and tab.is_visible("URCHIN, sound")
@@ -84,7 +79,7 @@ test "a fallen kingdom takes off when it's left, and a move returns only the sho
 }
 
 test "the key of the kingdom that is shown changes nothing, and no number does outside a convoy" {
-  tab = open_after("{to_village} r c 2")
+  tab = open_convoy("{to_village} r c 2")
   expect tab.is_enabled("Undo")
   press_all(tab, "enter 2 4")
   expect tab.is_visible("It tips to the right")
@@ -122,10 +117,8 @@ test "switching in the middle of a drag ends the drag where it is" {
   expect position(tab) == "plot 1 at height 7"
 }
 
-fn heading(tab: BrowserTab) -> Text { tab.texts(css(".verdict h2")).join("") }
-
 test "three perfect landings empty the hold and earn nine stars, and the places get none" {
-  tab = open_after("{to_hamlet} n g a enter")
+  tab = open_convoy("{to_hamlet} n g a enter")
   expect heading(tab) == "A perfect landing" and not tab.is_visible("Share")
   tab.click("On to the village")
   expect spare_letters(tab) == "AAACDLLLORRRUZ"
@@ -144,14 +137,8 @@ test "three perfect landings empty the hold and earn nine stars, and the places 
   }
 }
 
-fn open_with_six_stars() -> BrowserTab {
-  open_after(
-    "{to_hamlet} n g a enter {to_village} r c space a r enter {to_town} a l space space o l enter"
-  )
-}
-
 test "the total follows each landing, and the best is never lowered" {
-  tab = open_with_six_stars()
+  tab = open_convoy(for_six_stars)
   expect kingdom_states(tab) == ["stands 3", "stands 2", "stands 1"]
   expect heading(tab) == "The convoy earns 6 of 9 stars"
   expect tab.texts(css(".words")) == ["MANGO, GRAPE · URCHIN, SHARK · PALM, HOLLY"]
@@ -167,7 +154,7 @@ test "the total follows each landing, and the best is never lowered" {
 }
 
 test "the main button goes round to the next kingdom that is flying" {
-  tab = open_after("{to_village} r c space a r enter")
+  tab = open_convoy("{to_village} r c space a r enter")
   expect tab.is_focused("On to the town")
   press_all(tab, "enter right down a l space space o l enter")
   expect tab.is_focused("On to the hamlet")
@@ -178,7 +165,7 @@ test "the main button goes round to the next kingdom that is flying" {
 }
 
 test "a convoy's verdict can be shared without its words, and leads to a new convoy" {
-  tab = open_with_six_stars()
+  tab = open_convoy(for_six_stars)
   tab.click("Share")
   [report, link] = (tab.copied() else "").lines() else panic("the report has two lines")
   expect report == "I landed convoy no. 1 for 6 of 9 stars: ★★★ ★★☆ ★☆☆ with no hints."
@@ -188,23 +175,19 @@ test "a convoy's verdict can be shared without its words, and leads to a new con
   expect kingdom_states(tab) == ["flying", "flying", "flying"] and tab.is_visible("Best: 0 of 9")
 }
 
-fn follow_hints(tab: BrowserTab) {
-  while tab.is_enabled("Hint") { tab.press("?") }
-}
-
 test "a hint names the kingdom that is down on a needed letter, and that hint isn't counted" {
-  tab = open_after("{to_hamlet} c r a enter {to_village} c ?")
+  tab = open_convoy("{to_hamlet} c r a enter {to_village} c ?")
   expect drawn_letters(tab) == "R_____"
   saved = tab.stored(:local, "logbook")
   press_all(tab, "? ?")
   expect advice(tab) == "The hamlet has the C that is needed here, and must take off first."
   expect drawn_letters(tab) == "R_____" and tab.stored(:local, "logbook") == saved
   tab.press("1")
-  expect kingdom_states(tab)[0] == "stands 3" and tab.texts(css(".reading")) == ["MACRO", "GRAPE"]
+  expect kingdom_states(tab)[0] == "stands 3" and readings(tab) == ["MACRO", "GRAPE"]
   expect tab.texts(css(".score small")) == ["with 1 hint"]
   tab.click("Take off again")
   follow_hints(tab)
-  expect tab.texts(css(".reading")) == ["MANGO", "GRAPE"]
+  expect readings(tab) == ["MANGO", "GRAPE"]
   for key in ["2", "3"] {
     tab.press(key)
     follow_hints(tab)

@@ -1,6 +1,7 @@
 import test_tabs { BrowserTab, css, role, wait }
 import ./playing {
-  cell, cell_size, drawn_letters, middle, open_at_the_answer, point_to, position, press_all,
+  cell, cell_size, drawn_letters, heading, middle, open_at_the_answer, point_to, position,
+  press_all,
 }
 
 with test_tabs
@@ -11,8 +12,6 @@ fn land_after(keys: Str) -> BrowserTab {
   tab.click("Land")
   tab
 }
-
-fn heading(tab: BrowserTab) -> Text { tab.texts(css(".verdict h2")).join("") }
 
 test "three words make a perfect landing" {
   tab = land_after("l i a i w")

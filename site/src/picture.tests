@@ -1,6 +1,6 @@
 // Reads the picture back from where its pieces are on the screen.
 import test_tabs { BrowserTab, css, open_tab }
-import ./playing { cell, cell_size, middle, open_at_the_answer, press_all }
+import ./playing { cell, cell_size, follow_hints, middle, open_at_the_answer, press_all }
 
 with test_tabs
 
@@ -39,7 +39,7 @@ test "each leg is drawn as one unbroken column, on the right side of the crown" 
 
 test "a kingdom whose crown is off the middle is drawn that way" {
   tab = open_tab("/?land=voyage-12")
-  for _ in 0..15 { tab.press("?") }
+  follow_hints(tab)
   expect columns(tab, [-4, -3, -2, -1, 1, 2])
     == ["QUEEN", "BANNER", "TOWER", "PALACE", "SWORD", "KNIGHT"]
 }

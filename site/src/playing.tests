@@ -70,10 +70,50 @@ pub fn cell(column: Int, row: Int) -> Text {
   css(".gap[data-column='{column}'] .slot:nth-child({row + 1})")
 }
 
+// The legs as the ledger writes them out, such as "OL_VE".
+pub fn readings(tab: BrowserTab) -> List<Text> { tab.texts(css(".reading")) }
+
+pub fn is_down(tab: BrowserTab) -> Bool { tab.count(css(".verdict")) > 0 }
+
+pub fn heading(tab: BrowserTab) -> Text { tab.texts(css(".verdict h2")).join("") }
+
+// The stars beside the place's caption, which are the most that it has earned.
+pub fn best_stars(tab: BrowserTab) -> Int { tab.count(css(".brief .earned")) }
+
+pub fn spot_and_letters(tab: BrowserTab) -> Text { "{position(tab)} {drawn_letters(tab)}" }
+
+// All that a move, a landing or a take-off can change in the shown kingdom.
+pub data LandingState { spot_and_letters: Text, is_down: Bool }
+
+pub fn landing_state(tab: BrowserTab) -> LandingState {
+  LandingState { spot_and_letters: spot_and_letters(tab), is_down: is_down(tab) }
+}
+
+// Takes hints until the shown kingdom needs no more.
+pub fn follow_hints(tab: BrowserTab) {
+  while tab.is_enabled("Hint") { tab.press("?") }
+}
+
+pub fn land_by_hints(tab: BrowserTab) {
+  follow_hints(tab)
+  tab.press("enter")
+}
+
+// Opens convoy-1, and presses these keys. The top of convoy.tests has its answers.
+pub fn open_convoy(keys: Str) -> BrowserTab {
+  tab = open_muted("convoy-1")
+  press_all(tab, keys)
+  tab
+}
+
 // In convoy-1, these keys show a kingdom and fly it from its start to where its answer fits.
 pub const to_hamlet = "1 right down"
 pub const to_village = "2 left left"
 pub const to_town = "3 right down"
+
+// These land its hamlet, village and town for three stars, two and one.
+pub const for_six_stars =
+  "{to_hamlet} n g a enter {to_village} r c space a r enter {to_town} a l space space o l enter"
 
 // What the three buttons of a convoy say, as "stands 3" or "flying".
 pub fn kingdom_states(tab: BrowserTab) -> List<Text> {

@@ -1,5 +1,6 @@
 // A click that changes what is under the pointer mustn't leave its echo to press what comes next.
 import test_tabs { BrowserTab, css, open_tab, role, wait }
+import ./playing { follow_hints }
 
 with test_tabs
 
@@ -33,7 +34,7 @@ fn open_solved(width: Int, height: Int) -> BrowserTab {
   tab.resize(width, height)
   for stop in [12, 11] {
     tab.visit("/?land=voyage-{stop}")
-    for _ in 0..17 { tab.press("?") }
+    follow_hints(tab)
   }
 
   tab
@@ -58,7 +59,7 @@ test "a double click on the buttons of a convoy's verdicts does what one click d
   tab = open_tab("/?land=convoy-1")
   tab.resize(width, height)
   for label in ["On to the village", "On to the town", "New convoy"] {
-    while tab.is_enabled("Hint") { tab.press("?") }
+    follow_hints(tab)
     expect_one_press(tab, "Land", 0.5)
     expect_one_press(tab, label, 0.5)
   }

@@ -1,16 +1,17 @@
 import test_tabs { BrowserTab, css }
 import ./playing {
-  advice, drawn_letters, open_at_the_answer, open_muted, open_orchard, position, press_all,
+  advice, best_stars, drawn_letters, open_at_the_answer, open_muted, open_orchard, position,
+  press_all, readings,
 }
 
 with test_tabs
 
 test "the ledger writes out each leg, and says which sides are held" {
   tab = open_orchard()
-  expect tab.texts(css(".reading")) == ["O____AR", "GR", "K___R"]
+  expect readings(tab) == ["O____AR", "GR", "K___R"]
   expect tab.is_visible("GR, over water")
   press_all(tab, "right down l i w")
-  expect tab.texts(css(".reading")) == ["OLIVE", "GRWPE", "K__I"]
+  expect readings(tab) == ["OLIVE", "GRWPE", "K__I"]
   expect tab.is_visible("OLIVE, sound") and tab.is_visible("GRWPE, not a word")
   expect tab.texts(css(".side small")) == ["Held", "Neither side", "Needs a word"]
   press_all(tab, "delete space space i w")
@@ -72,6 +73,6 @@ test "TEL bears no weight" {
 test "a spot where every leg is already a word earns three stars" {
   tab = open_over_second_plot("hamlet-51", 6)
   tab.press("enter")
-  expect tab.texts(css(".reading")) == ["LACE", "MOT"] and tab.count(css(".spare.used")) == 0
-  expect tab.is_visible("A perfect landing") and tab.count(css(".brief .earned")) == 3
+  expect readings(tab) == ["LACE", "MOT"] and tab.count(css(".spare.used")) == 0
+  expect tab.is_visible("A perfect landing") and best_stars(tab) == 3
 }

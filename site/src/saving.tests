@@ -1,14 +1,12 @@
 import json
 import test_tabs { BrowserTab, css, open_blank_tab, open_tab }
 import ./playing {
-  advice, drawn_letters, kingdom_states, open_at_the_answer, open_muted, open_orchard, position,
-  press_all, shown_kingdom, to_hamlet, to_town, to_village,
+  advice, best_stars, drawn_letters, kingdom_states, land_by_hints, open_at_the_answer, open_muted,
+  open_orchard, position, press_all, shown_kingdom, to_hamlet, to_town, to_village,
 }
 import ./rules/logbook { Logbook }
 
 with test_tabs
-
-fn best(tab: BrowserTab) -> Int { tab.count(css(".brief .earned")) }
 
 test "a reload keeps the spot and the letters" {
   tab = open_at_the_answer()
@@ -20,22 +18,22 @@ test "a reload keeps the spot and the letters" {
 test "stars are earned by landing, and a worse landing doesn't take them away" {
   tab = open_at_the_answer()
   press_all(tab, "l i space i w")
-  expect best(tab) == 0
+  expect best_stars(tab) == 0
   tab.press("enter")
-  expect best(tab) == 2
+  expect best_stars(tab) == 2
   tab.click("Take off again")
   press_all(tab, "delete enter")
   tab.reload()
-  expect best(tab) == 2
+  expect best_stars(tab) == 2
 }
 
 test "flying on starts the next stop afresh, and Back returns to the letters that were left" {
   tab = open_at_the_answer()
   press_all(tab, "l i a i w enter enter")
   expect tab.is_visible("The Glittering Coast") and tab.address() == "/?land=voyage-3"
-  expect best(tab) == 0 and tab.is_disabled("Undo") and tab.is_disabled("Empty the gaps")
+  expect best_stars(tab) == 0 and tab.is_disabled("Undo") and tab.is_disabled("Empty the gaps")
   tab.back()
-  expect drawn_letters(tab) == "LIAIW" and best(tab) == 3
+  expect drawn_letters(tab) == "LIAIW" and best_stars(tab) == 3
 }
 
 test "a new visit goes on from the first stop that isn't landed" {
@@ -53,7 +51,7 @@ test "two tabs that play at once keep each other's stars" {
   press_all(orchard, "i w enter")
   farm.reload()
   orchard.reload()
-  expect best(farm) == 3 and best(orchard) == 3
+  expect best_stars(farm) == 3 and best_stars(orchard) == 3
 }
 
 test "a key in a tab that was left open doesn't wipe the letters that were placed in another" {
@@ -70,15 +68,14 @@ test "the game can be played with a damaged logbook and nowhere to save" {
   tab.store(:local, "logbook", `{"best": {"voyage-1": 9}}`)
   tab.set_storage_full(true)
   tab.visit("/")
-  expect best(tab) == 0
+  expect best_stars(tab) == 0
   press_all(tab, "right down e e r enter")
   expect tab.is_visible("A perfect landing")
 }
 
 test "the voyage has an ending, and leads on to uncharted lands of the same size" {
   tab = open_tab("/?land=voyage-12")
-  for _ in 0..15 { tab.press("?") }
-  tab.press("enter")
+  land_by_hints(tab)
   expect tab.is_visible("Home at last")
   tab.click("Fly on")
   expect tab.address().starts_with("/?land=capital-") and tab.count(css(".reading")) == 6
@@ -87,13 +84,13 @@ test "the voyage has an ending, and leads on to uncharted lands of the same size
 test "going back while the kingdom is down takes neither its stars nor its steps along" {
   tab = open_tab("/?land=voyage-1")
   press_all(tab, "right down e e r enter enter right down l i space i w enter")
-  expect best(tab) == 2
+  expect best_stars(tab) == 2
   tab.back()
   expect tab.is_visible("Clover Downs") and tab.is_disabled("Undo")
   press_all(tab, "delete enter")
-  expect tab.is_visible("Down with a crunch") and best(tab) == 3
+  expect tab.is_visible("Down with a crunch") and best_stars(tab) == 3
   tab.forward()
-  expect best(tab) == 2 and drawn_letters(tab) == "LI_IW" and tab.is_disabled("Undo")
+  expect best_stars(tab) == 2 and drawn_letters(tab) == "LI_IW" and tab.is_disabled("Undo")
 }
 
 test "a logbook that an earlier visit saved is read in full" {
@@ -106,7 +103,7 @@ test "a logbook that an earlier visit saved is read in full" {
       + `"places": [null, {"column": 0, "row": 1}, null, {"column": 0, "row": 0}, null]}}}`,
   )
   tab.visit("/?land=voyage-2")
-  expect best(tab) == 1 and drawn_letters(tab) == "LI___"
+  expect best_stars(tab) == 1 and drawn_letters(tab) == "LI___"
   press_all(tab, "a i w enter")
   expect tab.texts(css(".score small")) == ["with 4 hints"]
 }
@@ -148,7 +145,7 @@ test "a convoy neither uses nor changes what an old logbook has for the places t
   press_all(tab, "? n g a enter")
   expect tab.texts(css(".score small")) == ["with 1 hint"]
   tab.visit("/?land=hamlet-1")
-  expect drawn_letters(tab) == "__A" and best(tab) == 2
+  expect drawn_letters(tab) == "__A" and best_stars(tab) == 2
   press_all(tab, "n g enter")
   expect tab.texts(css(".score small")) == ["with 4 hints"]
 }
@@ -166,7 +163,7 @@ fn open_with_logbook(text: Str) -> BrowserTab {
 test "a logbook that can't be read is reported, until play has begun again" {
   damaged = `{"best": {"voyage-1": 3, "voyage-2": 9}}`
   tab = open_with_logbook(damaged)
-  expect tab.address() == "/?land=voyage-1" and best(tab) == 0 and tab.is_visible(fresh_start)
+  expect tab.address() == "/?land=voyage-1" and best_stars(tab) == 0 and tab.is_visible(fresh_start)
   tab.press("right")
   tab.reload()
   expect not tab.is_visible(fresh_start) and tab.stored(:local, "logbook.unread") == damaged
@@ -193,10 +190,10 @@ test "a first visit, and one with a sound logbook, say nothing of a fresh start"
 
 test "a logbook that is damaged while the page is open is reported too" {
   tab = open_with_logbook(`{"best": {"voyage-1": 3, "voyage-2": 1}}`)
-  is_down = each(false, true)
-  if is_down { tab.press("enter") }
+  is_landed = each(false, true)
+  if is_landed { tab.press("enter") }
   tab.store(:local, "logbook", "[")
-  if is_down { tab.click("Take off again") }
+  if is_landed { tab.click("Take off again") }
   expect tab.is_visible(fresh_start)
 }
 

@@ -1,6 +1,8 @@
 // The places whose first landscape spelled an unwelcome word.
 import test_tabs { BrowserTab, css, open_blank_tab, wait }
-import ./playing { drawn_letters, open_muted, position, press_all }
+import ./playing {
+  best_stars, drawn_letters, follow_hints, land_by_hints, open_muted, position, press_all,
+}
 import ./rules/unwelcome { unwelcome_words }
 
 with test_tabs
@@ -13,9 +15,8 @@ test "a place that was given another landscape keeps its clue, and its hints lea
   )
   tab = open_muted(code)
   expect tab.texts(css(".clue strong")) == [subject] and tab.count(css(".reading")) == 5
-  for _ in 0..16 { tab.press("?") }
-  tab.press("enter")
-  expect tab.is_visible("A perfect landing") and tab.count(css(".brief .earned")) == 3
+  land_by_hints(tab)
+  expect tab.is_visible("A perfect landing") and best_stars(tab) == 3
 }
 
 // The draft is the answer to town-1153's first landscape. In its second, those tiles spell a slur.
@@ -27,7 +28,7 @@ test "such a place keeps its stars, and starts afresh in place of its old unfini
   tab = open_blank_tab()
   tab.store(:local, "logbook", "\{\"best\": \{\"{code}\": 2}, \"drafts\": \{\"{code}\": {draft}}}")
   tab.visit("/?land={code}")
-  expect tab.count(css(".brief .earned")) == 2
+  expect best_stars(tab) == 2
   expect tab.count(css(".spare.used")) == 0
   expect position(tab) == position(open_muted(code, browser: "newcomer"))
 
@@ -36,7 +37,7 @@ test "such a place keeps its stars, and starts afresh in place of its old unfini
   (spot, letters) = (position(tab), drawn_letters(tab))
   tab.reload()
   expect position(tab) == spot and drawn_letters(tab) == letters
-  expect tab.count(css(".spare.used")) == 2 and tab.count(css(".brief .earned")) == 2
+  expect tab.count(css(".spare.used")) == 2 and best_stars(tab) == 2
 }
 
 // The letters in each row of the picture, from left to right.
@@ -55,7 +56,7 @@ fn drawn_rows(tab: BrowserTab) -> List<Text> {
 test "the hints don't spell a slur across the picture" {
   (code, word) = each(("village-90", "NEGRO"), ("daily-2027-10-18", "WOP"))
   tab = open_muted(code)
-  while tab.is_enabled("Hint") { tab.press("?") }
+  follow_hints(tab)
   rows = drawn_rows(tab)
   expect rows.any(row => row.size > 4) and not rows.any(row => row.contains(word))
 }
@@ -71,10 +72,10 @@ test "a place that was replaced for its answer keeps its stars and its clue, in 
     `{"best": {"village-90": 3}, "drafts": {"village-90": ` + draft + "}}",
   )
   tab.visit("/?land=village-90")
-  expect tab.count(css(".brief .earned")) == 3 and tab.count(css(".spare.used")) == 0
+  expect best_stars(tab) == 3 and tab.count(css(".spare.used")) == 0
   expect tab.count(css(".reading")) == 3 and tab.texts(css(".clue strong")) == ["wild animals"]
   landscape = tab.texts(css(".hanger, .plot"))
-  while tab.is_enabled("Hint") { tab.press("?") }
+  follow_hints(tab)
   expect not drawn_rows(tab).any(row => unwelcome_words.any(word => row.contains(word)))
   tab.press("enter")
   expect tab.count(css(".verdict .earned")) == 3

@@ -2,8 +2,8 @@
 import random
 import test_tabs { BrowserTab, css, open_tab }
 import ./playing {
-  advice, drawn_letters, kingdom_states, open_muted, position, press_all, shown_kingdom,
-  spare_letters, stored_logbook, to_hamlet, to_town, to_village,
+  advice, drawn_letters, is_down, kingdom_states, landing_state, open_convoy, open_muted, press_all,
+  shown_kingdom, spare_letters, spot_and_letters, stored_logbook, to_hamlet, to_town, to_village,
 }
 
 with test_tabs
@@ -19,58 +19,47 @@ table Move | key: Str {
   land     | "enter"
 }
 
-fn open_in(browser: Str) -> BrowserTab { open_muted("voyage-2", browser: browser) }
-
-fn is_down(tab: BrowserTab) -> Bool { tab.count(css(".verdict")) > 0 }
-
 fn make(tab: BrowserTab, move: Move) {
   if is_down(tab) { tab.press("ctrl+z") }
   tab.press(move.key)
 }
 
-fn shown(tab: BrowserTab) -> Text { "{position(tab)} {drawn_letters(tab)}" }
-
 test "moves that are shared between two tabs come to the same as in one" {
   set_time_limit(120s)
   var rng = random.new(each(0..4))
-  (first, second, alone) = (open_in("shared"), open_in("shared"), open_in("alone"))
+  (first, second, alone) =
+    (open_muted("voyage-2"), open_muted("voyage-2"), open_muted("voyage-2", browser: "alone"))
   for _ in 0..60 {
     move = Move.all[rng.below(Move.all.size)]
     (tab, other) = if rng.below(2) == 0 { (first, second) } else { (second, first) }
-    before = shown(other)
+    before = spot_and_letters(other)
     make(tab, move)
     make(alone, move)
-    expect shown(tab) == shown(alone)
-    expect shown(other) == if is_down(other) { before } else { shown(alone) }
+    expect spot_and_letters(tab) == spot_and_letters(alone)
+    expect spot_and_letters(other) == if is_down(other) { before } else { spot_and_letters(alone) }
   }
 
-  expect shown(open_in("shared")) == shown(alone)
+  expect spot_and_letters(open_muted("voyage-2")) == spot_and_letters(alone)
 }
 
 test "Undo can't erase another tab's letters, but outlasts its moves in another landscape" {
-  tab = open_in("shared")
+  tab = open_muted("voyage-2")
   press_all(tab, "right down l")
-  open_tab("/?land=voyage-1", browser: "shared").press("right")
+  open_tab("/?land=voyage-1").press("right")
   expect drawn_letters(tab) == "L____" and tab.is_enabled("Undo")
-  open_in("shared").press("i")
+  open_muted("voyage-2").press("i")
   tab.press("ctrl+z")
   expect drawn_letters(tab) == "LI___" and tab.is_disabled("Undo")
 }
 
 test "letters that couldn't be saved aren't given up for the older ones that were" {
-  tab = open_in("shared")
+  tab = open_muted("voyage-2")
   press_all(tab, "right down l")
   tab.set_storage_full(true)
   press_all(tab, "i a")
   tab.set_storage_full(false)
-  open_tab("/?land=voyage-1", browser: "shared").press("right")
+  open_tab("/?land=voyage-1").press("right")
   expect drawn_letters(tab) == "LIA__"
-}
-
-fn open_convoy(keys: Str) -> BrowserTab {
-  tab = open_muted("convoy-1", browser: "shared")
-  press_all(tab, keys)
-  tab
 }
 
 test "a letter that one tab places leaves the hold of another, which shows another kingdom" {
@@ -113,7 +102,7 @@ test "a kingdom that has fallen in one tab stays down, whatever another does in 
 test "opening a convoy takes off its fallen kingdom in every tab" {
   fallen = open_convoy("{to_village} r c enter")
   is_by_atlas = each(false, true)
-  tab = open_muted(if is_by_atlas { "voyage-1" } else { "convoy-1" }, browser: "shared")
+  tab = open_muted(if is_by_atlas { "voyage-1" } else { "convoy-1" })
   if is_by_atlas {
     tab.click("Atlas")
     tab.click(css(".convoys button", showing: "Convoy no. 1"))
@@ -138,10 +127,10 @@ test "whatever three tabs do, each letter is in one place, and a kingdom that is
   keys = "? ? ? ? a c l r r backspace delete ctrl+z enter left right".words().list()
   for _ in 0..50 {
     (actor, key) = (rng.below(3), keys[rng.below(keys.size)])
-    before = tabs.map(tab => (is_down(tab), shown(tab)))
+    before = tabs.map(landing_state)
 
     // Enter would go on to another kingdom, and each tab has to keep its own.
-    tabs[actor].press(if key == "enter" and before[actor].0 { "ctrl+z" } else { key })
+    tabs[actor].press(if key == "enter" and before[actor].is_down { "ctrl+z" } else { key })
     placed = tabs.map(tab => drawn_letters(tab).replace("_", "")).join("")
     for index, tab in tabs {
       // A verdict hides the hold.
@@ -150,7 +139,7 @@ test "whatever three tabs do, each letter is in one place, and a kingdom that is
       }
 
       expect kingdom_states(tab) == kingdom_states(tabs[0])
-      if index != actor and before[index].0 { expect (is_down(tab), shown(tab)) == before[index] }
+      if index != actor and before[index].is_down { expect landing_state(tab) == before[index] }
     }
   }
 }
@@ -159,15 +148,15 @@ test "whatever is pressed or opened, the convoy last played is the last in which
   set_time_limit(120s)
   var rng = random.new(each(0..3)), expected: Int? = none
   numbers = [1, 1, 2]
-  tabs = numbers.map(number => open_muted("convoy-{number}", browser: "shared"))
+  tabs = numbers.map(number => open_muted("convoy-{number}"))
   steps = "reload 1 2 3 up up left ? a space backspace delete ctrl+z enter enter".words().list()
   for _ in 0..80 {
     (actor, step) = (rng.below(3), steps[rng.below(steps.size)])
     tab = tabs[actor]
     kingdom = shown_kingdom(tab)
-    before = (shown(tab), is_down(tab))
+    before = landing_state(tab)
     if step == "reload" { tab.reload() } else { tab.press(step) }
-    if step != "reload" and shown_kingdom(tab) == kingdom and (shown(tab), is_down(tab)) != before {
+    if step != "reload" and shown_kingdom(tab) == kingdom and landing_state(tab) != before {
       expected = numbers[actor]
     }
 

@@ -1,22 +1,14 @@
 // Undo in a convoy. The top of convoy.tests has the first convoy's answers.
 import test_tabs { BrowserTab, css }
 import ./playing {
-  advice, drawn_letters, kingdom_states, open_muted, position, press_all, shown_kingdom,
+  advice, drawn_letters, kingdom_states, open_convoy, position, press_all, readings, shown_kingdom,
   spare_letters, to_hamlet, to_town, to_village,
 }
 
 with test_tabs
 
-fn open_after(keys: Str) -> BrowserTab {
-  tab = open_muted("convoy-1")
-  press_all(tab, keys)
-  tab
-}
-
-fn readings(tab: BrowserTab) -> List<Text> { tab.texts(css(".reading")) }
-
 test "a slide can be undone after a look at another kingdom" {
-  tab = open_after("{to_village} r c r u a r right")
+  tab = open_convoy("{to_village} r c r u a r right")
   expect spare_letters(tab) == "AAAACDGLLLNORRRUZ"
   press_all(tab, "3 2 ctrl+z")
   expect position(tab) == "plot 1 at height 7" and readings(tab) == ["URCHIN", "WALRUS", "SHARK"]
@@ -24,7 +16,7 @@ test "a slide can be undone after a look at another kingdom" {
 }
 
 test "Undo takes back only the shown kingdom's steps" {
-  tab = open_after("{to_hamlet} n {to_village} r c 1 g 2 ctrl+z")
+  tab = open_convoy("{to_hamlet} n {to_village} r c 1 g 2 ctrl+z")
   expect drawn_letters(tab) == "R_____"
   tab.press("1")
   expect readings(tab)[0] == "MANGO"
@@ -37,7 +29,7 @@ test "Undo takes back only the shown kingdom's steps" {
 }
 
 test "a kingdom with no step has nothing to undo, even if another has" {
-  tab = open_after("right 3")
+  tab = open_convoy("right 3")
   before = tab.screen()
   expect tab.is_disabled("Undo")
   tab.press("ctrl+z")
@@ -49,7 +41,7 @@ test "a kingdom with no step has nothing to undo, even if another has" {
 }
 
 test "a kingdom that takes off because it fell and was left keeps its steps" {
-  tab = open_after("{to_village} r c enter")
+  tab = open_convoy("{to_village} r c enter")
   expect tab.is_visible("It tips to the right")
   press_all(tab, "3 2")
   expect kingdom_states(tab)[1] == "flying" and readings(tab)[0] == "URCHIN"
@@ -58,7 +50,7 @@ test "a kingdom that takes off because it fell and was left keeps its steps" {
 }
 
 test "after the main button, Undo takes a kingdom off and then takes back its steps" {
-  tab = open_after("{to_hamlet} n g a enter")
+  tab = open_convoy("{to_hamlet} n g a enter")
   tab.click("On to the village")
   press_all(tab, "1 ctrl+z")
   expect kingdom_states(tab)[0] == "flying" and readings(tab) == ["MANGO", "GRAPE"]
@@ -67,7 +59,7 @@ test "after the main button, Undo takes a kingdom off and then takes back its st
 }
 
 test "hints can be undone after a switch by the buttons, and still count" {
-  tab = open_after("3 ? ?")
+  tab = open_convoy("3 ? ?")
   expect position(tab) == "plot 4 at height 6" and drawn_letters(tab) == "A_______"
   for number in [1, 3] { tab.click(css(".switcher > :nth-child({number})")) }
   press_all(tab, "ctrl+z ctrl+z")
@@ -77,11 +69,11 @@ test "hints can be undone after a switch by the buttons, and still count" {
 }
 
 test "Undo starts afresh in every kingdom after a reload, a visit or another tab's doing" {
-  tab = open_after("right 2 right")
+  tab = open_convoy("right 2 right")
   match each(0..4) {
     0 => tab.reload()
-    1 => _ = open_after("3 right")
-    2 => _ = open_after("3 enter")
+    1 => _ = open_convoy("3 right")
+    2 => _ = open_convoy("3 enter")
     else => {
       tab.click("Atlas")
       tab.click("New convoy")
@@ -96,15 +88,15 @@ test "Undo starts afresh in every kingdom after a reload, a visit or another tab
 }
 
 test "another tab that only looks at the kingdoms leaves Undo alone" {
-  tab = open_after("right 2")
-  _ = open_after("3 2 1")
+  tab = open_convoy("right 2")
+  _ = open_convoy("3 2 1")
   press_all(tab, "1 ctrl+z")
   expect position(tab) == "plot 2 at height 7"
 }
 
 test "Undo sends a hint's letter back to its kingdom after a switch, unless that one is down" {
   is_down = each(false, true)
-  tab = open_after("{to_hamlet} c r a {to_village} r z ? 1")
+  tab = open_convoy("{to_hamlet} c r a {to_village} r z ? 1")
   expect drawn_letters(tab) == "_RA"
   if is_down {
     press_all(tab, "delete n g a enter")
@@ -118,7 +110,7 @@ test "Undo sends a hint's letter back to its kingdom after a switch, unless that
 }
 
 test "Undo leaves a letter that another kingdom has taken since, and says where it is" {
-  tab = open_after("{to_village} r c r u a r right {to_hamlet} c r a {each("", "enter")} 2 ctrl+z")
+  tab = open_convoy("{to_village} r c r u a r right {to_hamlet} c r a {each("", "enter")} 2 ctrl+z")
   expect position(tab) == "plot 1 at height 7" and drawn_letters(tab) == "R_RUA_"
   expect advice(tab) == "Undo couldn't bring back every letter. The hamlet has the C."
   tab.press("1")
@@ -126,13 +118,13 @@ test "Undo leaves a letter that another kingdom has taken since, and says where 
 }
 
 test "Undo says nothing if the hold has another of the letter that was taken" {
-  tab = open_after("{to_village} r c r u a r right {to_town} a 2 ctrl+z")
+  tab = open_convoy("{to_village} r c r u a r right {to_town} a 2 ctrl+z")
   expect readings(tab) == ["URCHIN", "WALRUS", "SHARK"] and spare_letters(tab) == "AADGLLLNOZ"
   expect advice(tab) == "Every leg is a word. Bring the kingdom down!"
 }
 
 test "with nothing to undo, the key doesn't move the cursor or count as playing the convoy" {
-  tab = open_after("{to_town} 1")
+  tab = open_convoy("{to_town} 1")
   tab.visit("/?land=convoy-2")
   tab.press("right")
   tab.visit("/?land=convoy-1")

@@ -2,7 +2,8 @@
 import random
 import test_tabs { BrowserTab, css, open_tab, wait }
 import ./playing {
-  drawn_letters, open_muted, position, press_all, stored_logbook, to_hamlet, to_town, to_village,
+  best_stars, drawn_letters, is_down, landing_state, open_muted, position, press_all, readings,
+  spot_and_letters, stored_logbook, to_hamlet, to_town, to_village,
 }
 import ./rules/destination { Destination }
 import ./rules/fleet { Fleet }
@@ -12,8 +13,6 @@ import ./rules/samples { gap_letters }
 with test_tabs
 
 const warning = "Your changes couldn't be saved on this device."
-
-fn best(tab: BrowserTab) -> Int { tab.count(css(".brief .earned")) }
 
 fn press_while_full(tab: BrowserTab, keys: Str) {
   tab.set_storage_full(true)
@@ -31,7 +30,7 @@ test "a tab saves again once there is room, and keeps what another has saved mea
   press_all(tab, "i a i w enter")
   expect not tab.is_visible(warning)
   tab.reload()
-  expect best(tab) == 3 and tab.texts(css(".reading")) == ["OLIVE", "GRAPE", "KIWI"]
+  expect best_stars(tab) == 3 and readings(tab) == ["OLIVE", "GRAPE", "KIWI"]
   other.reload()
   expect position(other) == "plot 3 at height 7"
 }
@@ -43,7 +42,7 @@ test "stars that couldn't be saved are saved with the next move" {
   press_all(tab, "ctrl+z left")
   tab.reload()
   other.reload()
-  expect best(tab) == 3 and position(tab) == "plot 3 at height 6"
+  expect best_stars(tab) == 3 and position(tab) == "plot 3 at height 6"
   expect position(other) == "plot 3 at height 7"
 }
 
@@ -51,7 +50,7 @@ test "stars that couldn't be saved are saved with the next move" {
 fn kingdoms(tab: BrowserTab) -> List<Text> {
   ["1", "2", "3"].map(key => {
     tab.press(key)
-    "{position(tab)} {drawn_letters(tab)}"
+    spot_and_letters(tab)
   })
 }
 
@@ -85,9 +84,9 @@ test "a convoy's total that couldn't be saved outlasts another tab's move in tha
   press_all(tab, "{to_hamlet} n g a enter {to_village} r c space a r enter")
   press_while_full(tab, "{to_town} a l space space o l enter")
   press_all(other, "3 left")
-  expect shown(tab) == shown(other) and tab.is_visible("Best: 6 of 9")
+  expect landing_state(tab) == landing_state(other) and tab.is_visible("Best: 6 of 9")
   tab.press_in(css("#game"), "right")
-  expect other.is_visible("Best: 6 of 9") and shown(other) == shown(tab)
+  expect other.is_visible("Best: 6 of 9") and landing_state(other) == landing_state(tab)
 }
 
 test "a save that another tab made unheard isn't lost, and Try again needs no move" {
@@ -112,7 +111,7 @@ test "nor is one that was made unheard just before the save that failed" {
   press_while_full(tab, "right")
   tab.press("down")
   tab.visit("/?land=voyage-1")
-  expect best(tab) == 2 and position(tab) == "plot 3 at height 7"
+  expect best_stars(tab) == 2 and position(tab) == "plot 3 at height 7"
 }
 
 test "the stars outlast making room by clearing the logbook, or damage to it" {
@@ -133,10 +132,6 @@ test "the keys stay with the game when the notice is dismissed" {
   expect drawn_letters(tab) == "L____" and not tab.is_visible(warning)
 }
 
-fn is_down(tab: BrowserTab) -> Bool { tab.count(css(".verdict")) > 0 }
-
-fn shown(tab: BrowserTab) -> Text { "{position(tab)} {drawn_letters(tab)} {is_down(tab)}" }
-
 fn stored_fleet(tab: BrowserTab, code: Str) -> Fleet {
   Play.open(Destination.from_code(code) else panic("it names one"), stored_logbook(tab)).fleet
 }
@@ -156,9 +151,9 @@ test "however storage fills and empties, each move is saved with all before it, 
     tab.set_storage_full(is_full)
     if is_down(tab) { tab.press("ctrl+z") }
     if tab.is_visible(warning) and rng.below(2) == 0 { tab.click("Dismiss") }
-    (before, their_work) = (shown(tab), stored_fleet(tab, elsewhere))
+    (before, their_work) = (landing_state(tab), stored_fleet(tab, elsewhere))
     tab.press_in(css("#game"), key)
-    if shown(tab) == before { continue }
+    if landing_state(tab) == before { continue }
     if key == "?" { taken[actor] += 1 }
     expect stored_fleet(tab, elsewhere) == their_work
     if tab.is_visible(warning) {
@@ -170,14 +165,14 @@ test "however storage fills and empties, each move is saved with all before it, 
     spot = kept.landings[0].spot
     expect position(tab) == "plot {spot.offset + 1} at height {spot.height}"
     expect is_down(tab) or drawn_letters(tab) == gap_letters(kept)[0]
-    (hints[actor], stars[actor]) = (taken[actor], best(tab))
+    (hints[actor], stars[actor]) = (taken[actor], best_stars(tab))
     logbook = stored_logbook(tab)
     expect logbook.hints_at(shared) == hints[0] + hints[1]
       and logbook.hints_at(codes[2]) == hints[2]
     expect logbook.stars_at(shared) == max(stars[0], stars[1])
       and logbook.stars_at(codes[2]) == stars[2]
     if actor < 2 and not is_down(tab) and not is_down(tabs[1 - actor]) {
-      expect shown(tabs[1 - actor]) == shown(tab)
+      expect landing_state(tabs[1 - actor]) == landing_state(tab)
     }
   }
 

@@ -12,6 +12,7 @@ import threading
 import time
 
 # Each is a place, the keys to press, a button to click, and some labels that have to be there.
+# "hints" isn't a key, but takes hints until the kingdom needs no more.
 SCENES = [
     ("convoy-1", "2", None, ["2 village", "flying", "U____N", "Slide left", "Hint"]),
     ("voyage-2", "", "Atlas", ["2", "Windfall Vale", "0 of 3 stars"]),
@@ -19,8 +20,8 @@ SCENES = [
     ("voyage-1", "", "How to play", ["hanging", "Close"]),
     ("voyage-2", "ArrowRight ArrowDown l w a", None, ["OLWVE, not a word", "GRAPE, sound"]),
     ("voyage-2", "Enter", None, ["Down with a crunch", "Take off again"]),
-    ("voyage-12", "? " * 16 + "Enter", None, ["Home at last", "Share", "3 of 3 stars"]),
-    ("convoy-1", "? ? ? ? Enter", None, ["stands", "3 of 3 stars", "On to the village"]),
+    ("voyage-12", "hints Enter", None, ["Home at last", "Share", "3 of 3 stars"]),
+    ("convoy-1", "hints Enter", None, ["stands", "3 of 3 stars", "On to the village"]),
     ("convoy-1", "?", "Atlas", ["Convoy no. 1", "Best: 0 of 9"]),
 ]
 
@@ -105,6 +106,10 @@ class Tab:
             self.call("Input.dispatchKeyEvent", type=kind, key=key)
         self.draw()
 
+    def follow_hints(self):
+        while not self.run("""document.querySelector("button[aria-label='Hint']").disabled"""):
+            self.press("?")
+
     def click(self, label):
         self.run(f"""document.querySelector("button[aria-label='{label}']").click()""")
         self.draw()
@@ -154,7 +159,10 @@ def main():
             for place, keys, button, labels in SCENES:
                 tab.open_afresh(f"http://127.0.0.1:{server.server_port}", place)
                 for key in keys.split():
-                    tab.press(key)
+                    if key == "hints":
+                        tab.follow_hints()
+                    else:
+                        tab.press(key)
                 if button:
                     tab.click(button)
                 faults += [f"{theme}, {place}: {fault}" for fault in faults_in(tab.marks(), labels)]
