@@ -26,7 +26,7 @@ test "a word on each side stands, even beside a leg that isn't one" {
   expect tab.count(css(".rainbow")) == 0
 }
 
-test "without a word on each side, it falls and earns nothing" {
+test "without a word on each side, the kingdom falls and earns nothing" {
   (keys, expected) = each(
     ("l i a", "It tips to the right"),
     ("space space i w", "It tips to the left"),

@@ -100,7 +100,7 @@ test "a double click on any button of the menu that opens a dialog does what one
   }
 }
 
-test "a later click on the same point, outside the dialog, still closes it" {
+test "a click outside a dialog closes it, once the double click that opened it is over" {
   tab = open_tab("/")
   tab.resize(1280, 800)
   tab.hover(role(:button, "Atlas"))

@@ -188,7 +188,7 @@ test "a first visit, and one with a sound logbook, say nothing of a fresh start"
   expect not open_with_logbook(each("\{}", `{"best": {"voyage-1": 3}}`)).is_visible(fresh_start)
 }
 
-test "a logbook that is damaged while the page is open is reported too" {
+test "a logbook that is damaged while the page is open is reported" {
   tab = open_with_logbook(`{"best": {"voyage-1": 3, "voyage-2": 1}}`)
   is_landed = each(false, true)
   if is_landed { tab.press("enter") }
@@ -197,7 +197,7 @@ test "a logbook that is damaged while the page is open is reported too" {
   expect tab.is_visible(fresh_start)
 }
 
-test "the report gives way to the advice after a move, even if nothing can be saved" {
+test "the report of a damaged logbook gives way after a move, even if nothing can be saved" {
   tab = open_with_logbook("[")
   tab.set_storage_full(each(false, true))
   expect tab.is_visible(fresh_start)

@@ -20,7 +20,7 @@ test "a place that was given another landscape keeps its clue, and its hints lea
 }
 
 // The draft is the answer to town-1153's first landscape. In its second, those tiles spell a slur.
-test "such a place keeps its stars, and starts afresh in place of its old unfinished landing" {
+test "a place that was given another landscape keeps its stars, but not its unfinished landing" {
   code = each("town-26", "town-1153")
   cells = [(0, 0), (2, 1), (0, 1), (0, 2), (4, 1), (4, 0), (5, 0), (2, 0), (5, 1)]
   places = cells.map(((column, row)) => "\{\"column\": {column}, \"row\": {row}}").join(", ")

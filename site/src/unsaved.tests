@@ -103,7 +103,7 @@ test "a save that another tab made unheard isn't lost, and Try again needs no mo
   expect ["voyage-1", "voyage-2"].map(code => stored_logbook(tab).stars_at(code)) == [2, 3]
 }
 
-test "nor is one that was made unheard just before the save that failed" {
+test "a save that another tab made unheard, just before this one's failed, isn't lost" {
   tab = open_muted("voyage-2")
   draft = `{"spot": {"offset": 2, "height": 7}, "places": []}`
   text = `{"best": {"voyage-1": 2}, "drafts": {"voyage-1": ` + draft + "}}"
@@ -124,7 +124,7 @@ test "the stars outlast making room by clearing the logbook, or damage to it" {
   expect stored_logbook(tab).voyage_stars() == 6 and tab.stored(:local, "logbook.unread") == text
 }
 
-test "the keys stay with the game when the notice is dismissed" {
+test "the keys stay with the game when the notice of a failed save is dismissed" {
   tab = open_tab("/?land=voyage-2")
   press_while_full(tab, "right")
   tab.click(each("Dismiss", "Try again"))

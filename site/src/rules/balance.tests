@@ -8,12 +8,12 @@ fn with_legs(columns: [Int], center: Int = 1) -> Landing {
   landing
 }
 
-test "it stands with a sound leg on each side, and earns three stars with all of them" {
+test "a kingdom stands with a sound leg on each side, and earns three stars with all of them" {
   expect outcome(with_legs([0, 3])) == :stands and stars(with_legs([0, 3])) == 2
   expect outcome(with_legs([0, 1, 3])) == :stands and stars(with_legs([0, 1, 3])) == 3
 }
 
-test "it tips away from its only sound side, turning on the leg nearest the center" {
+test "a kingdom tips away from its only sound side, turning on the leg nearest the center" {
   expect outcome(with_legs([0])) == :tips_right(0)
   expect outcome(with_legs([3])) == :tips_left(3)
   expect outcome(with_legs([0, 1], center: 2)) == :tips_right(1)
@@ -27,7 +27,7 @@ test "a leg under the center counts for neither side" {
   expect outcome(with_legs([1, 3])) == :tips_left(1)
 }
 
-test "it drops with no sound leg, even if its gaps are full" {
+test "a kingdom drops with no sound leg, even if its gaps are full" {
   var landing = hovering()
   expect outcome(landing) == :drops
   spell(edit landing, 0, "CT")

@@ -1,5 +1,5 @@
 import ./landscape { Spot }
-import ./samples { hovering, spell }
+import ./samples { hovering, spell, valley_puzzle }
 
 fn at(column: Int, row: Int) -> Slot { Slot { column, row } }
 
@@ -26,8 +26,7 @@ test "the next leg skips a column that has no gap, and starts at its first empty
 }
 
 test "the cursor rests on the last cell when all are full, and nowhere if there are no gaps" {
-  var landing = hovering()
-  for (column, text) in [(0, "ON"), (1, "RC"), (3, "AT")] { spell(edit landing, column, text) }
+  var landing = valley_puzzle().answer
   expect resting_place(landing) == at(3, 1)
   landing.fly_to(Spot { offset: 1, height: 3 })
   expect resting_place(landing) is none

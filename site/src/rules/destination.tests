@@ -1,20 +1,12 @@
-import ./legs { is_sound, reading }
+import ./samples { answer_words }
 
 fn hold_of(puzzle: Puzzle) -> Text { puzzle.answer.land.hold.map(it => "{Char(it)}").join("") }
-
-fn words_of(puzzle: Puzzle) -> Text {
-  var words = List<Text>()
-  for column in 0..puzzle.answer.land.hangers.size {
-    if is_sound(puzzle.answer, column) { words.push(reading(puzzle.answer, column)) }
-  }
-
-  words.join(" ")
-}
 
 test "the first convoy has one hold for the words of three places" {
   puzzles = Destination.convoy(1).puzzles()
   expect puzzles.all(puzzle => hold_of(puzzle) == "AAAACDGLLLNORRRUZ")
-  expect puzzles.map(words_of) == ["MANGO GRAPE", "URCHIN WALRUS SHARK", "PALM ALDER HAZEL HOLLY"]
+  expect puzzles.map(answer_words)
+    == ["MANGO GRAPE", "URCHIN WALRUS SHARK", "PALM ALDER HAZEL HOLLY"]
 }
 
 test "the last convoy goes round to the first village and the second town" {
@@ -28,7 +20,7 @@ test "any convoy has its places' words and letters, and its answers use each til
 ) {
   convoy = Destination.convoy(number)
   (own, pooled) = (convoy.places().map(place => place.puzzle()), convoy.puzzles())
-  expect pooled.map(words_of) == own.map(words_of)
+  expect pooled.map(answer_words) == own.map(answer_words)
   letters = own.map(hold_of).join("").bytes.sorted()
   expect pooled.all(puzzle => hold_of(puzzle).bytes == letters)
   for tile in 0..letters.size {

@@ -1,8 +1,5 @@
 import ./cursor { slots }
-import ./destination { Destination }
-import ./samples { hamlet, town, village }
-
-fn first_convoy() -> Fleet { Fleet(Destination.convoy(1).puzzles()) }
+import ./samples { first_convoy, hamlet, town, village }
 
 // The kingdom's answer, without the letters of these columns.
 fn answer_without(fleet: Fleet, kingdom: Int, columns: [Int]) -> Landing {
@@ -15,13 +12,13 @@ fn answer_without(fleet: Fleet, kingdom: Int, columns: [Int]) -> Landing {
 }
 
 fn solved() -> Fleet {
-  var fleet = first_convoy()
+  var fleet = first_convoy().fleet
   expect fleet.replay(fleet.puzzles.map(puzzle => Draft.of(puzzle.answer)))
   fleet
 }
 
 test "a tile in one kingdom's gaps can't be used by the others" {
-  var fleet = first_convoy()
+  var fleet = first_convoy().fleet
   fleet.set(village, answer_without(fleet, village, []))
 
   // The only C is in URCHIN, and the only D is still in the hold.
@@ -50,7 +47,7 @@ test "neither a move nor a replay changes a kingdom that is down" {
   var fleet = solved()
   fleet.land(village)
   fleet.set(village, fleet.puzzles[village].start())
-  expect fleet.replay(first_convoy().drafts())
+  expect fleet.replay(first_convoy().fleet.drafts())
   expect fleet.landings.map(landing => landing.is_bare()) == [true, false, true]
 }
 
@@ -64,6 +61,6 @@ test "drafts are all refused if they share a tile, or if one is missing or can't
     else => drafts[town].spot.height = 0
   }
 
-  var fleet = first_convoy()
-  expect not fleet.replay(drafts) and fleet == first_convoy()
+  var fleet = first_convoy().fleet
+  expect not fleet.replay(drafts) and fleet == first_convoy().fleet
 }

@@ -2,7 +2,9 @@ import ./logbook { Logbook }
 import ./place { Place, Seed }
 import ./play { Play }
 import ./puzzle { Puzzle }
-import ./samples { fill, gap_letters, hamlet, hovering, spell, town, village }
+import ./samples {
+  fill, first_convoy, gap_letters, hamlet, hovering, spell, town, valley_puzzle, village,
+}
 
 fn hint_for(puzzle: Puzzle, landing: Landing) -> Hint? {
   var fleet = Fleet([puzzle])
@@ -35,17 +37,11 @@ test "from any muddle, hints end in a perfect landing, with at most one for each
 }
 
 test "a word of the player's own is left alone until its letter is needed" {
-  var answer = hovering()
-  for (column, text) in [(0, "ON"), (1, "RC"), (3, "AT")] { spell(edit answer, column, text) }
-  puzzle = Puzzle.of(answer) else panic("all three legs are words")
-
   // STORE is a word, but ARCH needs its R.
   var landing = hovering()
   spell(edit landing, 0, "OR")
-  expect hint_for(puzzle, landing) == :put(2, Slot { column: 1, row: 0 })
+  expect hint_for(valley_puzzle(), landing) == :put(2, Slot { column: 1, row: 0 })
 }
-
-fn first_convoy() -> Play { Play.open(:convoy(1), Logbook()) }
 
 test "in a convoy, hints turn a perfect landing into the answer" {
   var play = first_convoy()

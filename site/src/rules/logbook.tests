@@ -1,11 +1,10 @@
-import ./puzzle { Puzzle }
-import ./samples { fill, gap_letters, hamlet, home, hovering, spell, town, village }
+import ./samples {
+  fill, first_convoy, gap_letters, hamlet, home, hovering, town, valley_puzzle, village,
+}
 
 // What this draft becomes over the valley.
 fn resumed(draft: Draft) -> Landing {
-  var answer = hovering(), logbook = Logbook {}
-  for (column, text) in [(0, "ON"), (1, "RC"), (3, "AT")] { spell(edit answer, column, text) }
-  var start = Fleet([Puzzle.of(answer) else panic("all three legs are words")])
+  var start = Fleet([valley_puzzle()]), logbook = Logbook {}
   start.set(0, hovering())
   logbook.drafts["voyage-1"] = draft
   logbook.resume(:lone(:voyage(:first)), start).landings[0]
@@ -60,7 +59,7 @@ test "a perfect landing earns nothing until the kingdom is down" {
 
 // Shows each kingdom in turn, fills it with its letters and lands it.
 fn landed_on(letters: [Str]) -> Play {
-  var play = Play.open(:convoy(1), Logbook())
+  var play = first_convoy()
   for kingdom, text in letters {
     fill(edit play, kingdom, text)
     play.land()
@@ -123,7 +122,7 @@ test "the logbook remembers the convoy last played, through play elsewhere" {
 }
 
 test "putting an A in place of another A is kept, but doesn't count as playing" {
-  var play = Play.open(:convoy(1), Logbook()), logbook = Logbook()
+  var play = first_convoy(), logbook = Logbook()
   fill(edit play, hamlet, "A")
   before = copy play.fleet
   play.put(1, Slot { column: 0, row: 0 })

@@ -1,23 +1,12 @@
 import fnv
 import json
 import ./editions { size_of }
-import ./legs { is_sound, reading }
-import ./samples { painted_lines }
+import ./samples { answer_words, painted_lines }
 import ./screening { shows_unwelcome_word, spells_unwelcome_row }
-
-fn answer_words(place: Place) -> Text {
-  answer = place.puzzle().answer
-  var words = List<Text>()
-  for column in 0..answer.land.hangers.size {
-    if is_sound(answer, column) { words.push(reading(answer, column)) }
-  }
-
-  words.join(" ")
-}
 
 // A change to the themes or the survey that fails here also changes what old links lead to.
 test "the voyage is the twelve puzzles that were picked for it" {
-  expect Stop.all.map(stop => answer_words(:voyage(stop))) == [
+  expect Stop.all.map(stop => answer_words(Place.voyage(stop).puzzle())) == [
     "SHEEP MARE",
     "OLIVE GRAPE KIWI",
     "SEAL TUNA WALRUS",
@@ -65,7 +54,7 @@ test "every kind of place still leads to the very same landscape, hold and answe
 }
 
 test "any place has a puzzle, and its code leads back to it" (place: Place) {
-  expect answer_words(place).words().list().size == place.scale().legs
+  expect answer_words(place.puzzle()).words().list().size == place.scale().legs
   expect Place.from_code(place.code()) == place
 }
 
@@ -78,12 +67,12 @@ test "a code that names no place is refused" {
 test "each day of a year has a different puzzle" {
   first = Date { year: 2027, month: 1, day: 1 }
   days = first.through(Date { year: 2027, month: 12, day: 31 })
-  expect Set.of(days.map(day => answer_words(:daily(day)))).size == 365
+  expect Set.of(days.map(day => answer_words(Place.daily(day).puzzle()))).size == 365
 }
 
 fn named(code: Str) -> Place { Place.from_code(code) else panic("that code names no place") }
 
-test "the places that once spelled a rude word don't" {
+test "the places that once spelled a rude word no longer do" {
   (code, word) = each(
     ("daily-2027-04-13", "COON"),
     ("daily-2027-11-18", "SHIT"),
@@ -145,7 +134,7 @@ test "eight dailies in three years get another landscape for what their answers 
   ]
 }
 
-test "so do eight of the first 2,000 uncharted lands, and no stop of the voyage" {
+test "eight of 2,000 uncharted lands, and no stop of the voyage, are replaced for their answers" {
   set_time_limit(120s)
   lands = List.filled_by(2000, n => Place.uncharted(Scale.all[n / 400], n % 400))
   expect replaced_for_their_answers(lands + Stop.all.map(stop => Place.voyage(stop))).join(" ")

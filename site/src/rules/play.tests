@@ -1,7 +1,7 @@
 import random
 import ./cursor { slots }
 import ./place { Seed, Stop }
-import ./samples { fill, gap_letters, hamlet, town, village }
+import ./samples { fill, first_convoy, gap_letters, hamlet, town, village }
 
 type Cells = Int where -2 <= it <= 2
 
@@ -80,7 +80,7 @@ test "a kingdom that is down can't be picked up or dragged" {
 }
 
 test "each kingdom of a convoy keeps its own letters, and can't take another's" {
-  var play = Play.open(:convoy(1), Logbook())
+  var play = first_convoy()
   fill(edit play, hamlet, "CRA")
   fill(edit play, village, "R_RU")
 
@@ -92,7 +92,7 @@ test "each kingdom of a convoy keeps its own letters, and can't take another's" 
 }
 
 test "switching keeps Undo, and takes off a kingdom that has fallen but not one that stands" {
-  var play = Play.open(:convoy(1), Logbook())
+  var play = first_convoy()
   fill(edit play, hamlet, "NGA")
   play.land()
   fill(edit play, village, "RC")
@@ -108,7 +108,7 @@ test "switching keeps Undo, and takes off a kingdom that has fallen but not one 
 }
 
 test "switching in the middle of a drag leaves it as a step of the kingdom that was dragged" {
-  var play = Play.open(:convoy(1), Logbook())
+  var play = first_convoy()
   play.begin_drag()
   play.drag_by(1, 0)
   play.show(town)

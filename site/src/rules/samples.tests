@@ -12,7 +12,10 @@ import ./cursor { slots }
 import ./fleet { Fleet }
 import ./landing { Landing, Slot }
 import ./landscape { Landscape, Letter, Plot, Spot }
+import ./legs { is_sound, reading }
+import ./logbook { Logbook }
 import ./play { Play }
+import ./puzzle { Puzzle }
 
 pub const home = Spot { offset: 1, height: 5 }
 
@@ -45,6 +48,23 @@ pub fn spell(edit landing: Landing, column: Int, text: Str) {
     tile = tiles.first_where(it => landing.land.hold[it] == letter and not landing.uses(it))
     expect landing.put(tile else panic("that letter is not in the hold"), Slot { column, row })
   }
+}
+
+// The valley as a puzzle, whose answer is STONE, ARCH and GATE.
+pub fn valley_puzzle() -> Puzzle {
+  var answer = hovering()
+  for (column, text) in [(0, "ON"), (1, "RC"), (3, "AT")] { spell(edit answer, column, text) }
+  Puzzle.of(answer) else panic("all three legs are words")
+}
+
+// The legs of a puzzle's answer, from left to right, as "OLIVE GRAPE KIWI".
+pub fn answer_words(puzzle: Puzzle) -> Text {
+  var words = List<Text>()
+  for column in 0..puzzle.answer.land.hangers.size {
+    if is_sound(puzzle.answer, column) { words.push(reading(puzzle.answer, column)) }
+  }
+
+  words.join(" ")
 }
 
 // Paints the picture at each spot, with no letter placed, and gives all its rows and columns. It
@@ -96,6 +116,9 @@ fn painted_columns(land: Landscape, offset: Int, height: Int) -> List<Text>? {
 
   columns
 }
+
+// Convoy no. 1, as a newcomer opens it.
+pub fn first_convoy() -> Play { Play.open(:convoy(1), Logbook()) }
 
 // A convoy's kingdoms.
 pub const hamlet = 0

@@ -18,7 +18,7 @@ fn sketch(hangers: [Str], plots: Str) -> Landscape {
   Landscape { hangers: hangers.map(hanger => Text(hanger)), center: 0, ground, hold: [] }
 }
 
-test "a word is found down or across, in hanging letters, in spires or in both" {
+test "an unwelcome word is found down or across, in hanging letters, in spires or in both" {
   expect not is_clean(sketch(["O"], "0E 2ASS"))
   expect not is_clean(sketch(["", "TIT"], "0 0"))
   expect not is_clean(sketch(["SH"], "0E 0E 3IT"))
@@ -27,7 +27,7 @@ test "a word is found down or across, in hanging letters, in spires or in both" 
   expect not is_clean(sketch(["A", "S"], "0 0 0 6S"))
 }
 
-test "a word is found inside a longer run" {
+test "an unwelcome word is found inside a longer run" {
   expect not is_clean(sketch(["BRA"], "0SSY"))
   expect not is_clean(sketch(["E"], "0G 0R 0A 0P 0E"))
 }
@@ -46,7 +46,7 @@ fn scrap(edit rng: random.Rng) -> Text {
   List.filled_by(rng.below(4), _ => Text(["A", "S", "T", "I", "E"][rng.below(5)])).join("")
 }
 
-test "the search agrees with reading the painted picture" (seed: Int) {
+test "the search of a landscape without tiles agrees with reading the painted picture" (seed: Int) {
   var rng = random.new(seed)
   hangers = List.filled_by(3, _ => scrap(edit rng))
   plots = List.filled_by(5, _ => "{rng.below(3)}{scrap(edit rng)}")

@@ -41,7 +41,7 @@ test "a search lands every landscape, on words that fit its clue" (
   expect land.hangers[land.center + 1..].any(hanger => not hanger.is_empty())
 }
 
-test "the search finds nothing once a needed letter is gone" {
+test "a search finds no landing once a needed letter is gone" {
   land = survey(:farm, :town, 1).start().land
   expect not can_be_landed(Landscape { ..land, hold: land.hold[1..] }, Theme.farm.words())
 }

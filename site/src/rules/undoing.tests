@@ -1,7 +1,6 @@
 // The first convoy's hold is AAAACDGLLLNORRRUZ, so it has three Rs and just one C.
-import ./logbook { Logbook }
 import ./play { Play }
-import ./samples { fill, gap_letters, hamlet, town, village }
+import ./samples { fill, first_convoy, gap_letters, hamlet, town, village }
 
 // The village has these letters, and slides away from them. Returns the landing that it left.
 fn slide_village(edit play: Play, text: Str) -> Landing {
@@ -10,8 +9,6 @@ fn slide_village(edit play: Play, text: Str) -> Landing {
   play.fly_to(before.spot.beside(1, 0))
   before
 }
-
-fn first_convoy() -> Play { Play.open(:convoy(1), Logbook()) }
 
 test "a kingdom gets its own tiles back if the others have left them" {
   var play = first_convoy()
