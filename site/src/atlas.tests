@@ -1,7 +1,8 @@
 import test_tabs { BrowserTab, css, open_blank_tab, open_tab, role, wait }
 import time
 import ./playing {
-  drawn_letters, for_six_stars, kingdom_states, open_at_the_answer, open_muted, position, press_all,
+  drawn_letters, for_six_stars, kingdom_states, open_at_the_answer, open_muted, open_with_logbook,
+  position, press_all,
 }
 
 with test_tabs
@@ -9,9 +10,7 @@ with test_tabs
 fn card(name: Str) -> Text { css(".cards .postcard", showing: name) }
 
 test "the atlas shows each stop's stars, and adds up only the voyage's" {
-  tab = open_blank_tab()
-  tab.store(:local, "logbook", `{"best": {"voyage-1": 3, "voyage-4": 1, "town-7": 2}}`)
-  tab.visit("/")
+  tab = open_with_logbook(`{"best": {"voyage-1": 3, "voyage-4": 1, "town-7": 2}}`)
   tab.click("Atlas")
   expect tab.is_visible("4 of 36 stars")
   earned = [1, 2, 4].map(stop => tab.count(css(".cards > :nth-child({stop}) .earned")))

@@ -21,6 +21,15 @@ pub fn open_muted(code: Str, browser: Str = "tab") -> BrowserTab {
   tab
 }
 
+// Opens an address in a muted browser that already has this text as its logbook.
+pub fn open_with_logbook(text: Str, address: Str = "/") -> BrowserTab {
+  tab = open_blank_tab()
+  tab.store(:local, "muted", "true")
+  tab.store(:local, "logbook", text)
+  tab.visit(address)
+  tab
+}
+
 pub fn press_all(tab: BrowserTab, keys: Str) {
   for key in keys.words() { tab.press(key) }
 }
@@ -127,6 +136,8 @@ pub fn kingdom_states(tab: BrowserTab) -> List<Text> {
 pub fn shown_kingdom(tab: BrowserTab) -> Text {
   tab.texts(css(".switcher [aria-current=true] strong")).join("")
 }
+
+pub const fresh_start = "Your saved progress couldn't be read, so this is a fresh start."
 
 pub fn stored_logbook(tab: BrowserTab) -> Logbook {
   json.try_decode<Logbook>(tab.stored(:local, "logbook") else "\{}") else panic("it can be read")

@@ -1,7 +1,8 @@
 // The places whose first landscape spelled an unwelcome word.
-import test_tabs { BrowserTab, css, open_blank_tab, wait }
+import test_tabs { BrowserTab, css, wait }
 import ./playing {
-  best_stars, drawn_letters, follow_hints, land_by_hints, open_muted, position, press_all,
+  best_stars, drawn_letters, follow_hints, land_by_hints, open_muted, open_with_logbook, position,
+  press_all,
 }
 import ./rules/unwelcome { unwelcome_words }
 
@@ -22,12 +23,15 @@ test "a place that was given another landscape keeps its clue, and its hints lea
 // The draft is the answer to town-1153's first landscape. In its second, those tiles spell a slur.
 test "a place that was given another landscape keeps its stars, but not its unfinished landing" {
   code = each("town-26", "town-1153")
-  cells = [(0, 0), (2, 1), (0, 1), (0, 2), (4, 1), (4, 0), (5, 0), (2, 0), (5, 1)]
-  places = cells.map(((column, row)) => "\{\"column\": {column}, \"row\": {row}}").join(", ")
-  draft = `{"spot": {"offset": 4, "height": 6}, "places": [` + places + "]}"
-  tab = open_blank_tab()
-  tab.store(:local, "logbook", "\{\"best\": \{\"{code}\": 2}, \"drafts\": \{\"{code}\": {draft}}}")
-  tab.visit("/?land={code}")
+  text = `
+    {"best": {"town-1153": 2}, "drafts": {"town-1153": {
+      "spot": {"offset": 4, "height": 6},
+      "places": [
+        {"column": 0, "row": 0}, {"column": 2, "row": 1}, {"column": 0, "row": 1},
+        {"column": 0, "row": 2}, {"column": 4, "row": 1}, {"column": 4, "row": 0},
+        {"column": 5, "row": 0}, {"column": 2, "row": 0}, {"column": 5, "row": 1}]}}}
+    `
+  tab = open_with_logbook(text.replace("town-1153", code), address: "/?land={code}")
   expect best_stars(tab) == 2
   expect tab.count(css(".spare.used")) == 0
   expect position(tab) == position(open_muted(code, browser: "newcomer"))
@@ -62,16 +66,14 @@ test "the hints don't spell a slur across the picture" {
 }
 
 test "a place that was replaced for its answer keeps its stars and its clue, in a convoy too" {
-  cells = [(1, 0), (1, 1), (0, 1), (4, 0), (0, 0)]
-  places = cells.map(((column, row)) => "\{\"column\": {column}, \"row\": {row}}").join(", ")
-  draft = `{"spot": {"offset": 3, "height": 5}, "edition": 0, "places": [` + places + "]}"
-  tab = open_blank_tab()
-  tab.store(
-    :local,
-    "logbook",
-    `{"best": {"village-90": 3}, "drafts": {"village-90": ` + draft + "}}",
-  )
-  tab.visit("/?land=village-90")
+  text = `
+    {"best": {"village-90": 3}, "drafts": {"village-90": {
+      "spot": {"offset": 3, "height": 5}, "edition": 0,
+      "places": [
+        {"column": 1, "row": 0}, {"column": 1, "row": 1}, {"column": 0, "row": 1},
+        {"column": 4, "row": 0}, {"column": 0, "row": 0}]}}}
+    `
+  tab = open_with_logbook(text, address: "/?land=village-90")
   expect best_stars(tab) == 3 and tab.count(css(".spare.used")) == 0
   expect tab.count(css(".reading")) == 3 and tab.texts(css(".clue strong")) == ["wild animals"]
   landscape = tab.texts(css(".hanger, .plot"))

@@ -2,11 +2,31 @@
 import random
 import test_tabs { BrowserTab, css, open_tab }
 import ./playing {
-  advice, drawn_letters, is_down, kingdom_states, landing_state, open_convoy, open_muted, press_all,
-  shown_kingdom, spare_letters, spot_and_letters, stored_logbook, to_hamlet, to_town, to_village,
+  advice, best_stars, drawn_letters, is_down, kingdom_states, landing_state, open_at_the_answer,
+  open_convoy, open_muted, open_orchard, position, press_all, shown_kingdom, spare_letters,
+  spot_and_letters, stored_logbook, to_hamlet, to_town, to_village,
 }
 
 with test_tabs
+
+test "two tabs that play at once keep each other's stars" {
+  (orchard, farm) = (open_at_the_answer(), open_tab("/?land=voyage-1"))
+  press_all(orchard, "l i a")
+  press_all(farm, "right down e e r enter")
+  press_all(orchard, "i w enter")
+  farm.reload()
+  orchard.reload()
+  expect best_stars(farm) == 3 and best_stars(orchard) == 3
+}
+
+test "a key in a tab that was left open doesn't wipe the letters that were placed in another" {
+  left_open = open_orchard()
+  tab = open_at_the_answer()
+  press_all(tab, "l i a i")
+  left_open.press("ctrl+z")
+  tab.reload()
+  expect position(tab) == "plot 4 at height 6" and drawn_letters(tab) == "LIAI_"
+}
 
 // None of these depends on the cursor or on Undo, which each tab has to itself.
 table Move | key: Str {
@@ -50,16 +70,6 @@ test "Undo can't erase another tab's letters, but outlasts its moves in another 
   open_muted("voyage-2").press("i")
   tab.press("ctrl+z")
   expect drawn_letters(tab) == "LI___" and tab.is_disabled("Undo")
-}
-
-test "letters that couldn't be saved aren't given up for the older ones that were" {
-  tab = open_muted("voyage-2")
-  press_all(tab, "right down l")
-  tab.set_storage_full(true)
-  press_all(tab, "i a")
-  tab.set_storage_full(false)
-  open_tab("/?land=voyage-1").press("right")
-  expect drawn_letters(tab) == "LIA__"
 }
 
 test "a letter that one tab places leaves the hold of another, which shows another kingdom" {

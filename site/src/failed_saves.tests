@@ -1,9 +1,10 @@
-// What happens once a save has failed, with other tabs playing meanwhile.
+// What happens when a save fails, in one tab or with others playing meanwhile.
 import random
-import test_tabs { BrowserTab, css, open_tab, wait }
+import test_tabs { BrowserTab, css, open_blank_tab, open_tab, wait }
 import ./playing {
-  best_stars, drawn_letters, is_down, landing_state, open_muted, position, press_all, readings,
-  spot_and_letters, stored_logbook, to_hamlet, to_town, to_village,
+  advice, best_stars, drawn_letters, fresh_start, is_down, landing_state, open_muted,
+  open_with_logbook, position, press_all, readings, spot_and_letters, stored_logbook, to_hamlet,
+  to_town, to_village,
 }
 import ./rules/destination { Destination }
 import ./rules/fleet { Fleet }
@@ -105,8 +106,10 @@ test "a save that another tab made unheard isn't lost, and Try again needs no mo
 
 test "a save that another tab made unheard, just before this one's failed, isn't lost" {
   tab = open_muted("voyage-2")
-  draft = `{"spot": {"offset": 2, "height": 7}, "places": []}`
-  text = `{"best": {"voyage-1": 2}, "drafts": {"voyage-1": ` + draft + "}}"
+  text = `
+    {"best": {"voyage-1": 2},
+     "drafts": {"voyage-1": {"spot": {"offset": 2, "height": 7}, "places": []}}}
+    `
   tab.store(:local, "logbook", text, is_heard: false)
   press_while_full(tab, "right")
   tab.press("down")
@@ -130,6 +133,34 @@ test "the keys stay with the game when the notice of a failed save is dismissed"
   tab.click(each("Dismiss", "Try again"))
   press_all(tab, "down l space")
   expect drawn_letters(tab) == "L____" and not tab.is_visible(warning)
+}
+
+test "letters that couldn't be saved aren't given up for the older ones that were" {
+  tab = open_muted("voyage-2")
+  press_all(tab, "right down l")
+  tab.set_storage_full(true)
+  press_all(tab, "i a")
+  tab.set_storage_full(false)
+  open_tab("/?land=voyage-1").press("right")
+  expect drawn_letters(tab) == "LIA__"
+}
+
+test "the game can be played with a damaged logbook and nowhere to save" {
+  tab = open_blank_tab()
+  tab.store(:local, "logbook", `{"best": {"voyage-1": 9}}`)
+  tab.set_storage_full(true)
+  tab.visit("/")
+  expect best_stars(tab) == 0
+  press_all(tab, "right down e e r enter")
+  expect tab.is_visible("A perfect landing")
+}
+
+test "the report of a damaged logbook gives way after a move, even if nothing can be saved" {
+  tab = open_with_logbook("[")
+  tab.set_storage_full(each(false, true))
+  expect tab.is_visible(fresh_start)
+  tab.press("right")
+  expect advice(tab).starts_with("The gaps here take")
 }
 
 fn stored_fleet(tab: BrowserTab, code: Str) -> Fleet {
