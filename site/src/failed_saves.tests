@@ -2,9 +2,9 @@
 import random
 import test_tabs { BrowserTab, css, open_blank_tab, open_tab, wait }
 import ./playing {
-  advice, best_stars, drawn_letters, fresh_start, is_down, landing_state, open_muted,
-  open_with_logbook, position, press_all, readings, spot_and_letters, stored_logbook, to_hamlet,
-  to_town, to_village,
+  advice, best_stars, drawn_letters, fresh_start, heading, is_down, landing_state, open_muted,
+  open_with_logbook, position, press_all, readings, spare_letters, spot_and_letters, stored_logbook,
+  to_hamlet, to_town, to_village,
 }
 import ./rules/destination { Destination }
 import ./rules/fleet { Fleet }
@@ -66,6 +66,22 @@ test "two tabs on a convoy agree again after one couldn't save" {
   tab.reload()
   other.reload()
   expect kingdoms(tab) == agreed and kingdoms(other) == agreed
+}
+
+test "hints that couldn't be saved still count, though another tab's move takes their letters" {
+  (first, second) = (open_muted("voyage-2"), open_muted("voyage-2"))
+  press_while_full(first, "? ?")
+  expect readings(first)[0] == "OL_VE"
+  second.press("left")
+  for tab in [first, second] {
+    expect position(tab) == "plot 2 at height 7" and spare_letters(tab) == "AIILW"
+  }
+
+  press_all(first, "? l i a i w enter")
+  expect heading(first) == "A perfect landing"
+  expect first.texts(css(".score small")) == ["with 3 hints"]
+  first.reload()
+  expect best_stars(first) == 3 and readings(first) == ["OLIVE", "GRAPE", "KIWI"]
 }
 
 test "each move or landing that can't be saved says so, though the last notice was dismissed" {

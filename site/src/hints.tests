@@ -1,5 +1,8 @@
 import test_tabs { css }
-import ./playing { advice, drawn_letters, open_at_the_answer, open_orchard, position, press_all }
+import ./playing {
+  advice, drawn_letters, land_by_hints, open_at_the_answer, open_muted, open_orchard, position,
+  press_all, readings,
+}
 
 with test_tabs
 
@@ -32,4 +35,14 @@ test "a double click or a held key takes just one hint" {
   tab.key_repeat("?")
   tab.key_up("?")
   expect drawn_letters(tab) == "LI___"
+}
+
+test "a daily is captioned with its date, its hints land it, and it leads on to a city" {
+  tab = open_muted("daily-2027-01-09")
+  expect tab.is_visible("Daily: January 9, 2027")
+  land_by_hints(tab)
+  expect readings(tab) == ["GONG", "ORGAN", "BASSOON", "TUBA", "BUGLE"]
+  expect tab.texts(css(".score small")) == ["with 11 hints"]
+  tab.click("Fly on")
+  expect tab.address().starts_with("/?land=city-") and readings(tab).size == 5
 }

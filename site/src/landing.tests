@@ -1,7 +1,7 @@
 import test_tabs { BrowserTab, css, role, wait }
 import ./playing {
-  cell, cell_size, drawn_letters, heading, middle, open_at_the_answer, point_to, position,
-  press_all,
+  cell, cell_size, drawn_letters, heading, middle, open_at_the_answer, open_muted, point_to,
+  position, press_all,
 }
 
 with test_tabs
@@ -24,6 +24,15 @@ test "a word on each side stands, even beside a leg that isn't one" {
   expect heading(tab) == "The kingdom stands" and tab.count(css(".verdict .earned")) == 2
   expect tab.is_visible("1 leg bears no weight. There is a better landing here.")
   expect tab.count(css(".rainbow")) == 0
+}
+
+test "a word on each side, with two legs that bear no weight, earns one star" {
+  tab = open_muted("town-3")
+  expect tab.is_visible("Uncharted town no. 3")
+  press_all(tab, "right down a l space space o l enter")
+  expect tab.texts(css(".leg.sound .reading")) == ["PALM", "HOLLY"]
+  expect heading(tab) == "The kingdom stands" and tab.count(css(".verdict .earned")) == 1
+  expect tab.is_visible("2 legs bear no weight. There is a better landing here.")
 }
 
 test "without a word on each side, the kingdom falls and earns nothing" {

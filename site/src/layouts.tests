@@ -238,3 +238,22 @@ test "any window from 390 by 664 up fits, with letters about as large as at that
     expect letter_height(tab) >= least
   }
 }
+
+test "the list of legs is below the picture in a narrow window, and beside it in a wider one" {
+  tab = open_tab("/?land=voyage-12")
+  below: List<WindowSize> = [(896, 800), (960, 1000)]
+  for window in below + [(897, 800), (961, 1000), (844, 390)] {
+    tab.resize(window.0, window.1)
+    (picture, legs) = (tab.bounding_box(css(".stage")), tab.bounding_box(css(".ledger")))
+    expect (legs.y >= picture.y + picture.height) == below.has(window)
+    expect (legs.x >= picture.x + picture.width) == not below.has(window)
+  }
+}
+
+test "a convoy leaves out the steps for newcomers in a window where a lone kingdom has them" {
+  (code, height, has_steps) =
+    each(("convoy-1", 800, true), ("convoy-1", 768, false), ("voyage-12", 768, true))
+  tab = open_in_window(code, (1280, height))
+  expect tab.is_visible(css(".primer")) == has_steps
+  expect not has_steps or tab.bounding_boxes(css(".primer li")).size == 3
+}

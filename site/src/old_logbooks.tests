@@ -1,8 +1,11 @@
 // What the page makes of a logbook that is already in the browser, whether it's sound or damaged.
-// Each is written out as text, so that it can't follow a change to the types in rules/logbook.
+// Old ones are written out as text, so that they can't follow a change to the logbook's types.
 import json
 import test_tabs { css, open_tab }
-import ./playing { best_stars, drawn_letters, fresh_start, open_with_logbook, position, press_all }
+import ./playing {
+  best_stars, drawn_letters, for_six_stars, fresh_start, kingdom_states, open_convoy,
+  open_with_logbook, position, press_all, shown_kingdom, spare_letters,
+}
 import ./rules/logbook { Logbook }
 
 with test_tabs
@@ -34,6 +37,19 @@ test "a convoy neither uses nor changes what an old logbook has for the places t
   expect drawn_letters(tab) == "__A" and best_stars(tab) == 2
   press_all(tab, "n g enter")
   expect tab.texts(css(".score small")) == ["with 4 hints"]
+}
+
+test "a convoy that was saved on other editions of its landscapes starts afresh, with its best total" {
+  tab = open_convoy(for_six_stars)
+  saved = tab.stored(:local, "logbook") else panic("the convoy was saved")
+
+  // The hamlet and the village are on edition 0, and the town is on edition 1.
+  expect saved.split_text(`"edition":0`).list().size == 3
+  tab.store(:local, "logbook", saved.replace(`"edition":0`, `"edition":1`), is_heard: false)
+  tab.reload()
+  expect kingdom_states(tab) == ["flying", "flying", "flying"]
+  expect shown_kingdom(tab) == "1 hamlet" and position(tab) == "plot 2 at height 7"
+  expect spare_letters(tab).size == 17 and tab.is_visible("Best: 6 of 9")
 }
 
 test "a logbook that can't be read is reported, until play has begun again" {

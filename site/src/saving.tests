@@ -1,8 +1,8 @@
 // What is saved as one tab plays. See also tabs.tests, failed_saves.tests and old_logbooks.tests.
 import test_tabs { css, open_tab }
 import ./playing {
-  best_stars, drawn_letters, kingdom_states, land_by_hints, open_at_the_answer, open_muted,
-  position, press_all, shown_kingdom, to_hamlet, to_town, to_village,
+  best_stars, drawn_letters, for_six_stars, kingdom_states, land_by_hints, open_at_the_answer,
+  open_muted, position, press_all, shown_kingdom, to_hamlet, to_town, to_village,
 }
 
 with test_tabs
@@ -89,4 +89,43 @@ test "a convoy's kingdom that had fallen, or had been taken off, resumes flying 
   expect shown_kingdom(tab) == "2 village"
     and kingdom_states(tab) == ["stands 3", "flying", "flying"]
   expect drawn_letters(tab) == letters
+}
+
+// Players' browsers already have logbooks in this format, so no field's name in it may change.
+test "the logbook is saved in the format that it has always had" {
+  tab = open_muted("voyage-1")
+  press_all(tab, "? e e r enter")
+  tab.visit("/?land=convoy-1")
+  press_all(tab, for_six_stars)
+  expected = `
+    {"best": {"voyage-1": 3},
+     "drafts": {"voyage-1": {
+       "spot": {"offset": 2, "height": 6},
+       "places": [{"column": 0, "row": 0}, {"column": 0, "row": 1}, {"column": 4, "row": 0}],
+       "edition": 0}},
+     "hints": {"voyage-1": 1},
+     "totals": [[1, 6]],
+     "convoy_drafts": [[1, {
+       "landings": [
+         {"spot": {"offset": 2, "height": 6},
+          "places": [
+            {"column": 4, "row": 0}, null, null, null, null, null, {"column": 0, "row": 1}, null,
+            null, null, {"column": 0, "row": 0}, null, null, null, null, null, null],
+          "edition": 0},
+         {"spot": {"offset": 0, "height": 7},
+          "places": [
+            null, {"column": 4, "row": 0}, null, null, {"column": 0, "row": 1}, null, null, null,
+            null, null, null, null, {"column": 0, "row": 0}, {"column": 4, "row": 1}, null, null,
+            null],
+          "edition": 0},
+         {"spot": {"offset": 3, "height": 6},
+          "places": [
+            null, null, {"column": 0, "row": 0}, null, null, null, null, {"column": 0, "row": 1},
+            {"column": 5, "row": 1}, null, null, {"column": 5, "row": 0}, null, null, null, null,
+            null],
+          "edition": 1}],
+       "is_down": [true, true, true]}]],
+     "last_convoy": 1}
+    `
+  expect tab.stored(:local, "logbook") == expected.words().list().join("")
 }

@@ -3,8 +3,8 @@ import random
 import test_tabs { BrowserTab, css, open_tab }
 import ./playing {
   advice, best_stars, drawn_letters, is_down, kingdom_states, landing_state, open_at_the_answer,
-  open_convoy, open_muted, open_orchard, position, press_all, shown_kingdom, spare_letters,
-  spot_and_letters, stored_logbook, to_hamlet, to_town, to_village,
+  open_convoy, open_muted, open_orchard, position, press_all, readings, shown_kingdom,
+  spare_letters, spot_and_letters, stored_logbook, to_hamlet, to_town, to_village,
 }
 
 with test_tabs
@@ -26,6 +26,16 @@ test "a key in a tab that was left open doesn't wipe the letters that were place
   left_open.press("ctrl+z")
   tab.reload()
   expect position(tab) == "plot 4 at height 6" and drawn_letters(tab) == "LIAI_"
+}
+
+test "a lone kingdom that is down takes up another tab's letter only when it takes off" {
+  first = open_muted("voyage-2")
+  press_all(first, "right down l i space i w enter")
+  expect best_stars(first) == 2
+  open_muted("voyage-2").press("a")
+  expect is_down(first) and readings(first) == ["OLIVE", "GR_PE", "KIWI"]
+  first.click("Take off again")
+  expect readings(first) == ["OLIVE", "GRAPE", "KIWI"] and first.is_disabled("Undo")
 }
 
 // None of these depends on the cursor or on Undo, which each tab has to itself.

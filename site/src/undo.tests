@@ -1,8 +1,8 @@
-// Undo in a convoy. The top of convoy.tests has the first convoy's answers.
+// Undo, mostly in a convoy. The top of convoy.tests has the first convoy's answers.
 import test_tabs { BrowserTab, css }
 import ./playing {
-  advice, drawn_letters, kingdom_states, open_convoy, position, press_all, readings, shown_kingdom,
-  spare_letters, to_hamlet, to_town, to_village,
+  advice, drawn_letters, kingdom_states, open_convoy, open_muted, position, press_all, readings,
+  shown_kingdom, spare_letters, to_hamlet, to_town, to_village,
 }
 
 with test_tabs
@@ -133,4 +133,21 @@ test "with nothing to undo, the key doesn't move the cursor or count as playing 
   expect tab.stored(:local, "logbook") == saved
   tab.press("l")
   expect drawn_letters(tab) == "__L_____"
+}
+
+test "outside a convoy, the Undo key sends the cursor back even with nothing to undo" {
+  tab = open_muted("voyage-2")
+  press_all(tab, "right down")
+  tab.reload()
+  press_all(tab, "space ctrl+z a")
+  expect readings(tab) == ["OA_VE", "GR_PE", "K__I"]
+}
+
+test "Undo keeps the last 1,000 steps" {
+  set_time_limit(120s)
+  tab = open_muted("voyage-2")
+  press_all(tab, "right down {"up down ".repeat(500)} {"ctrl+z ".repeat(999)}")
+  expect position(tab) == "plot 4 at height 7" and tab.is_enabled("Undo")
+  tab.press("ctrl+z")
+  expect position(tab) == "plot 4 at height 6" and tab.is_disabled("Undo")
 }
