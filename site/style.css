@@ -1,4 +1,5 @@
 @import "stet/look";
+@import "./layouts.css";
 
 @palette { color: #c8413f; gray: warm }
 
@@ -7,6 +8,9 @@
   --radius: 10px;
   --parchment: #fffaf0;
   --ink: #2b2338;
+  --muted-ink: #625870;
+  /* This marks the cursor, the plumb line, and the leg, kingdom or card that is current. */
+  --current-red: #d6403d;
   --stone: #566179;
   --mortar: #2d3448;
   --tile-size: 2.7rem;
@@ -39,6 +43,7 @@
   --window: #ffc94d; --stone: #2c3352; --mortar: #a5b0d9;
 }
 
+/* This is the Wide layout. The others are in layouts.css. */
 .game {
   display: grid;
   grid-template:
@@ -146,54 +151,4 @@ h1, h2, h3 { font-family: var(--font-heading) }
 
     * { color: inherit !important }
   }
-}
-
-/* On a narrow screen the panels go above and below the picture, in place of beside it. */
-@media (max-width: 60rem) and (orientation: portrait), (max-width: 56rem) and (min-height: 38rem), (max-width: 38rem) {
-  :root { --tile-size: clamp(2.1rem, 9.6vw, 2.7rem) }
-
-  .game {
-    grid-template:
-      "brief   menu" auto
-      "stage   stage" minmax(17rem, 1fr)
-      "ledger  ledger" auto
-      "console console" auto
-      / minmax(0, 1fr) auto;
-  }
-
-  .game.convoy {
-    grid-template-areas: "switcher menu" "brief menu" "stage stage" "ledger ledger" "console console";
-    grid-template-rows: auto auto minmax(17rem, 1fr) auto auto;
-  }
-
-  .console {
-    grid-template: "advice advice" "hold hold" "helm actions" / minmax(0, 4fr) minmax(0, 5fr);
-    gap: 0.45rem 0.6rem;
-    padding: 0.4rem 0.5rem 0.6rem;
-  }
-
-  /* Room for two lines keeps the picture still when the advice changes. */
-  .advice { display: grid; align-content: center; min-height: 2.6em; line-height: 1.3 }
-  .helm, .actions { gap: 0.25rem }
-  .console .control { flex: 0 1 2.75rem; min-width: 0 }
-  .land { padding: 0 0.7rem }
-}
-
-/* If it's short too, the panels give up the room that the picture needs, and a wider window doesn't
-   get larger tiles unless it's also taller. */
-@media (max-width: 56rem) and (38rem <= height <= 52rem), (max-width: 38rem) and (max-height: 52rem) {
-  :root { --tile-size: clamp(2.1rem, min(9.6vw, 5.65dvh), 2.7rem) }
-  .console { gap: 0.3rem 0.6rem; padding-block: 0.25rem 0.4rem }
-  .advice { font-size: 0.82rem; min-height: 2.5em; line-height: 1.25 }
-
-  /* Here any advice fits on one line. */
-  @media (min-width: 40rem) { .advice { min-height: 0 } }
-}
-
-/* A phone on its side has little height to spare. */
-@media (max-height: 32rem) and (min-width: 38.01rem) {
-  :root { --tile-size: 1.9rem }
-  .game { grid-template-columns: 12.5rem minmax(0, 1fr) 12.5rem; grid-template-rows: auto minmax(13rem, 1fr) auto }
-  .console { gap: 0.2rem 0.5rem; padding: 0 0.5rem 0.4rem }
-  .control, .gold { min-width: 2.2rem; height: 2.2rem }
 }

@@ -1,4 +1,4 @@
-// How the page fits windows of different sizes.
+// How the page fits windows of different sizes. The layouts are in site/layouts.css.
 import random
 import test_tabs { BrowserTab, css, open_tab, wait }
 import ./playing { advice, drawn_letters, is_down, land_by_hints, press_all }

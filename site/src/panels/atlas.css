@@ -1,5 +1,5 @@
 h3 { display: flex; justify-content: space-between; align-items: baseline; margin: 0 0 0.5rem }
-small { font: 0.78rem var(--font-sans); color: #625870 }
+small { font: 0.78rem var(--font-sans); color: var(--muted-ink) }
 
 .cards, .beyond { display: grid; grid-template-columns: repeat(4, 1fr); gap: 0.6rem }
 .beyond { margin-top: 1.1rem }
@@ -21,7 +21,7 @@ small { font: 0.78rem var(--font-sans); color: #625870 }
 }
 
 .postcard:hover { box-shadow: 0 0 0 1px #2b233866, 0 3px 10px #2b233840 }
-.postcard[aria-current="true"] { box-shadow: 0 0 0 2px #d6403d }
+.postcard[aria-current="true"] { box-shadow: 0 0 0 2px var(--current-red) }
 .postcard > svg { width: 100%; height: 3rem; background: linear-gradient(var(--sky)) }
 .far { fill: var(--far) }
 .near { fill: var(--turf) }
@@ -45,13 +45,7 @@ small { font: 0.78rem var(--font-sans); color: #625870 }
 
 .convoys { display: grid; grid-template-columns: 1fr 1fr; gap: 0 0.6rem; margin-top: 1.1rem }
 .convoys h3 { grid-column: span 2 }
-.convoys [aria-current="true"] { box-shadow: 0 0 0 2px #d6403d }
-
-@media (max-width: 44rem) {
-  .cards { grid-template-columns: 1fr 1fr }
-  .beyond { grid-template-columns: 1fr; gap: 1.1rem }
-  .beyond > :last-child { grid-column: auto }
-}
+.convoys [aria-current="true"] { box-shadow: 0 0 0 2px var(--current-red) }
 
 @media (forced-colors: active) {
   [aria-current="true"] .label { background: linear-gradient(Highlight, Highlight) Canvas }

@@ -4,13 +4,7 @@ ol { padding-left: 1.2rem }
 p { margin: 0 }
 
 path { fill: none; stroke: #2b233859 }
-text { font-size: 12px; fill: #625870 }
-
-@media (max-width: 44rem) {
-  .pages { grid-template-columns: 1fr }
-  svg { order: 1; height: 12rem; justify-self: center }
-  .pages > :global(.shortcuts) { order: 2 }
-}
+text { font-size: 12px; fill: var(--muted-ink) }
 
 @media (forced-colors: active) {
   path { stroke: CanvasText }

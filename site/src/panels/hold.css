@@ -37,16 +37,6 @@
   .spare:not(.used):hover { translate: 0 -3px }
 }
 
-@media (max-width: 60rem) and (orientation: portrait), (max-width: 56rem) and (min-height: 38rem), (max-width: 38rem) {
-  .hold { justify-self: center; gap: 0.25rem; padding: 0.35rem }
-}
-
-/* With ten to a row, or eleven in a convoy, the fullest hold takes two. */
-@media (max-width: 56rem) and (38rem <= height <= 52rem), (max-width: 38rem) and (max-height: 52rem) {
-  .hold:has(> :nth-child(9)) { --tile-size: clamp(1.8rem, min(8.2vw, 4.82dvh), 2.7rem) }
-  :global(.game.convoy) .hold { --tile-size: clamp(1.6rem, min(7.5vw, 4.41dvh), 2.7rem) }
-}
-
 @media (forced-colors: active) {
   .spare { border: 1px solid }
   .spare.used { border-style: dashed; color: GrayText }

@@ -20,15 +20,3 @@ p { margin: 0 }
 .choices { display: flex; flex-wrap: wrap; justify-content: center; gap: 0.5rem }
 
 @keyframes arrive { from { opacity: 0; translate: 0 12px } }
-
-@media (max-width: 60rem) and (orientation: portrait), (max-width: 38rem) {
-  .verdict { flex-flow: column nowrap; text-align: center; gap: 0.5rem }
-  h2 { font-size: 1.3rem }
-  .score { font-size: 1.7rem }
-}
-
-@media (max-width: 56rem) and (38rem <= height <= 52rem), (max-width: 38rem) and (max-height: 52rem) {
-  .of-convoy { gap: 0.3rem; padding: 0.2rem 0.5rem 0.4rem }
-  .of-convoy h2 { font-size: 1.1rem }
-  .words { font-size: 0.78rem; line-height: 1.3 }
-}

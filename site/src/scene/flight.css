@@ -1,3 +1,3 @@
 #kingdom { cursor: grab }
 #kingdom.held { cursor: grabbing }
-.plumb { stroke: #d6403d; stroke-width: 2.5; stroke-dasharray: 1 7; stroke-linecap: round }
+.plumb { stroke: var(--current-red); stroke-width: 2.5; stroke-dasharray: 1 7; stroke-linecap: round }

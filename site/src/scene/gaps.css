@@ -1,7 +1,7 @@
 .slot { cursor: pointer }
 .socket { fill: #ffffff70; stroke: #2b233899; stroke-width: 1.3; stroke-dasharray: 4 3 }
 .cursor .socket { fill: #ffffffd9; stroke: none }
-.ring { fill: none; stroke: #d6403d; stroke-width: 2.5; animation: breathe 0.9s infinite alternate }
+.ring { fill: none; stroke: var(--current-red); stroke-width: 2.5; animation: breathe 0.9s infinite alternate }
 
 .filling { animation: rise 0.16s ease-out }
 .lifted .filling { opacity: 0.3 }
