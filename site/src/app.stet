@@ -23,7 +23,7 @@ import ./scene/scene { Scene }
 claim never uses Play.land except [game.land]
 claim never uses Fleet.land except [game.land, Logbook.resume]
 claim never uses Logbook.record_landing except [game.land]
-claim never uses Logbook.take_up except [saving.take_up_stored]
+claim never uses Logbook.take_up except [saving.Unsaved.take_up_stored]
 
 view Page() {
   <main

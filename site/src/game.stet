@@ -1,14 +1,15 @@
-// The game being played. The moves are in rules/play, and this adds saving, sounds and notices.
+// The game being played. The moves are in rules/play, and this adds sounds and notices. It tells
+// saving.stet of each turn, and that decides what to save.
 import router
 import ./rules/balance { outcome, stars }
 import ./rules/cursor as cursors
 import ./rules/destination { Destination }
-import ./rules/fleet { Fleet }
+import ./rules/hint { Hint }
 import ./rules/landing { Slot }
 import ./rules/landscape { Letter }
 import ./rules/legs { is_sound }
 import ./rules/play { Play }
-import ./saving
+import ./saving { Turn }
 import ./sound
 
 pub live logbook = saving.logbook
@@ -55,8 +56,7 @@ task follow_address {
     none => router.replace("?land={@destination.code()}")
   }
 
-  // Opening a convoy takes off any kingdom that had fallen, which the other tabs have to hear of.
-  if @is_convoy and @logbook.resume(@destination, @fleet).is_down != @fleet.is_down { save_draft() }
+  saving.after_opening(@play)
 }
 
 // The old text is kept under "logbook.unread" at the next save.
@@ -83,9 +83,7 @@ pub fn name_of(kingdom: Int) -> Str { @destination.places()[kingdom].scale().nam
 pub fn show(kingdom: Int) {
   if kingdom == @shown { return }
   end_drag()
-  has_fallen = @fleet.has_fallen(@shown)
-  @play.show(kingdom)
-  if has_fallen { save_draft() }
+  saving.after_switching(take_turn(it => it.show(kingdom)))
   @notice = none
 }
 
@@ -94,7 +92,9 @@ pub fn can_nudge(right: Int, up: Int) -> Bool {
   reached != @landing.spot
 }
 
-pub fn nudge(right: Int, up: Int) { change(it => it.fly_to(it.landing().spot.beside(right, up))) }
+pub fn nudge(right: Int, up: Int) {
+  make_move(it => it.fly_to(it.landing().spot.beside(right, up)))
+}
 
 pub fn begin_drag() {
   @play.begin_drag()
@@ -107,10 +107,7 @@ pub fn drag_by(right: Int, up: Int) {
   if @landing.spot != spot { sound.shift(@landing.spot.height) }
 }
 
-pub fn end_drag() {
-  before = @play.settled()
-  if @play.end_drag() { save_move(before) }
-}
+pub fn end_drag() { saving.after_move(take_turn(it => it.end_drag())) }
 
 pub fn cancel_drag() { @play.cancel_drag() }
 
@@ -151,7 +148,7 @@ pub fn play_tile(tile: Int) {
 pub fn put(tile: Int, slot: Slot) {
   // Another tab may have taken the tile while it was being carried.
   if @is_down or not @fleet.can_use(@shown, tile) { return }
-  change(it => it.put(tile, slot))
+  make_move(it => it.put(tile, slot))
   sound_placing(slot)
 }
 
@@ -160,7 +157,7 @@ fn sound_placing(slot: Slot) {
 }
 
 // Empties a cell, and leaves the cursor there.
-pub fn choose(slot: Slot) { change(it => it.take_back(slot)) }
+pub fn choose(slot: Slot) { make_move(it => it.take_back(slot)) }
 
 pub fn backspace() {
   from = @cursor else return
@@ -176,11 +173,12 @@ pub fn choose_next_leg() {
   if cursors.next_leg(@landing, from) is some(slot) { @play.point_at(slot) }
 }
 
-pub fn clear_gaps() { change(it => it.take_all_back()) }
+pub fn clear_gaps() { make_move(it => it.take_all_back()) }
 
 pub fn take_hint() {
-  before = @play.settled()
-  match @play.take_hint() else return {
+  var hint: Hint? = none
+  turn = take_turn(it => hint = it.take_hint())
+  match hint else return {
     :fly_to(spot) => {
       sound.shift(spot.height)
       @notice = "The navigator takes the helm. Every leg can be a word here."
@@ -195,44 +193,31 @@ pub fn take_hint() {
     }
   }
 
-  hinted = @play
-  saving.change(it => {
-    it.keep_move(before, hinted)
-    it.count_hint(hinted.destination.code())
-  })
+  saving.after_hint(turn)
 }
 
 pub fn land() {
   if @is_down { return }
   end_drag()
-  before = @play.settled()
-  @play.land()
-  (landed, earned) = (@play, stars(@landing))
-
-  // It's one save, so that a convoy can't be kept standing without its total.
-  saving.change(it => {
-    if landed.destination is :convoy(_) { it.keep_move(before, landed) }
-    it.record_landing(landed)
-  })
-
+  turn = take_turn(it => it.land())
+  earned = stars(@landing)
+  saving.after_landing(turn)
   if earned > 0 { sound.fanfare(earned) } else { sound.crash() }
   @notice = none
 }
 
 pub fn take_off() {
-  before = @play.settled()
-  @play.take_off()
-  if @is_convoy { save_move(before) } else { catch_up() }
+  saving.after_move(take_turn(it => it.take_off()))
+
+  // A lone kingdom doesn't follow other tabs while it's down.
+  catch_up()
 }
 
 pub fn undo_step() {
   if @is_down { return take_off() }
-
-  // With nothing to take back, a convoy's cursor stays where it is.
-  if @is_convoy and not @can_undo and not @is_dragged { return }
-  before = @play.settled()
-  missing = @play.undo()
-  save_move(before)
+  if not @play.heeds_undo() { return }
+  var missing: Letter? = none
+  saving.after_move(take_turn(it => missing = it.undo()))
   @notice = none
   if missing is some(letter) and kingdom_with(letter) is some(kingdom) {
     @notice =
@@ -240,22 +225,17 @@ pub fn undo_step() {
   }
 }
 
-fn change(make_move: fn(edit Play)) {
+fn make_move(move: fn(edit Play)) {
   if @is_down { return }
-  (before, spot) = (@play.settled(), @landing.spot)
-  make_move(edit @play)
+  spot = @landing.spot
+  turn = take_turn(move)
   if @landing.spot != spot { sound.shift(@landing.spot.height) }
   @notice = none
-  save_move(before)
+  saving.after_move(turn)
 }
 
-fn save_move(before: Fleet) {
-  current = @play
-  if current.fleet != before { saving.change(it => it.keep_move(before, current)) }
-}
-
-// This is for what the game does by itself, which doesn't count as playing.
-fn save_draft() {
-  current = @play
-  saving.change(it => it.keep_draft(current))
+fn take_turn(act: fn(edit Play)) -> Turn {
+  before = @play.settled()
+  act(edit @play)
+  Turn { before, after: @play }
 }

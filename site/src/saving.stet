@@ -1,9 +1,67 @@
-// Keeps the logbook in the browser, where every tab shares it, and says when it can't.
+// What is saved and when. Nothing else writes the logbook, which every tab of the browser shares.
+//
+//     After                    The logbook gets                        It counts as playing
+//     a move, a drag or Undo   the draft, if that has changed          yes
+//     a take-off               the same                                yes
+//     a landing                the same, and the stars                 yes
+//     a hint                   the draft, and one more hint            yes
+//     opening or switching     the draft, if a kingdom took off        no
+//
+// A draft has each kingdom's spot and letters. Only a convoy's has which kingdoms are down, and
+// only a convoy can be the last played.
 import json
 import storage
 import widgets/toasts
 import ./game
+import ./rules/fleet { Fleet }
 import ./rules/logbook { Logbook }
+import ./rules/play { Play }
+
+// What one thing that the player did has changed. A drag is one turn, from where it began.
+pub data Turn { before: Fleet, after: Play }
+
+fn Turn.changes_draft(self) -> Bool {
+  match @after.destination {
+    :lone(_) => @after.fleet.landings != @before.landings
+    :convoy(_) => @after.fleet != @before
+  }
+}
+
+// This is also for a drag, Undo and a take-off.
+pub fn after_move(turn: Turn) {
+  if turn.changes_draft() { write(it => it.keep_as_played(turn.before, turn.after)) }
+}
+
+// It's one write, so that a convoy can't be kept standing without its total.
+pub fn after_landing(turn: Turn) {
+  write(it => {
+    if turn.changes_draft() { it.keep_as_played(turn.before, turn.after) }
+    it.record_landing(turn.after)
+  })
+}
+
+pub fn after_hint(turn: Turn) {
+  write(it => {
+    it.keep_as_played(turn.before, turn.after)
+    it.count_hint(turn.after.destination.code())
+  })
+}
+
+// A kingdom that had fallen takes off when it's left, which the other tabs have to hear of.
+pub fn after_switching(turn: Turn) {
+  if turn.after.fleet.is_down != turn.before.is_down {
+    write(it => it.keep_without_playing(turn.after))
+  }
+}
+
+// Opening a convoy takes off those that the logbook has as fallen, just as leaving them does.
+pub fn after_opening(play: Play) {
+  if play.destination is :convoy(_) {
+    after_switching(Turn { before: @logbook.resume(play.destination, play.fleet), after: play })
+  }
+}
+
+// The rest of this file keeps the logbook in the browser, and says when it can't.
 
 live saved =
   storage.slot("logbook", Logbook(), shows_notice: false, on.outside_change: game.catch_up())
@@ -18,34 +76,32 @@ live other_tabs = storage.watch("logbook", on.outside_change: follow_other_tabs(
 pub live logbook = if @unsaved is some(unsaved) { unsaved.logbook } else { @saved.value }
 pub live is_unreadable = @saved.is_unreadable
 
-pub fn change(make_change: pure fn(edit Logbook)) {
-  take_up_stored()
-  if edit @unsaved is some(unsaved) { make_change(edit unsaved.logbook) }
-  if @unsaved is none { @saved.change(make_change) } else { @saved.set(@logbook) }
-
-  if not @saved.has_failed {
-    @unsaved = none
-    return report_failure.stop()
+fn write(make_change: pure fn(edit Logbook)) {
+  var earlier = @unsaved.take()
+  if edit earlier is some(unsaved) {
+    unsaved.take_up_stored()
+    make_change(edit unsaved.logbook)
+    @saved.set(unsaved.logbook)
+  } else {
+    @saved.change(make_change)
   }
 
-  if @unsaved is none {
-    @unsaved = Unsaved { logbook: @saved.value, stored: read_stored() else Logbook() }
-  }
-
+  if not @saved.has_failed { return report_failure.stop() }
+  @unsaved = earlier else Unsaved { logbook: @saved.value, stored: read_stored() else Logbook() }
   report_failure()
 }
 
 fn follow_other_tabs() {
-  if @unsaved is none { return }
-  take_up_stored()
-  game.catch_up()
+  if edit @unsaved is some(unsaved) {
+    unsaved.take_up_stored()
+    game.catch_up()
+  }
 }
 
-fn take_up_stored() {
-  if edit @unsaved is some(unsaved) and read_stored() is some(stored) {
-    unsaved.logbook.take_up(unsaved.stored, stored)
-    unsaved.stored = stored
-  }
+fn Unsaved.take_up_stored(edit self) {
+  stored = read_stored() else return
+  @logbook.take_up(@stored, stored)
+  @stored = stored
 }
 
 fn read_stored() -> Logbook? { json.try_decode<Logbook>(try Storage.get(:local, "logbook")) }
@@ -57,6 +113,6 @@ action report_failure() {
   text = "Your changes couldn't be saved on this device."
   while await toasts.show_with_button(text, "Try again", kind: :error, duration: 0s) {
     follow_other_tabs()
-    change(_ => {})
+    write(_ => {})
   }
 }

@@ -40,11 +40,11 @@ pub type Logbook {
   claim every pub method except [record_landing, take_up] {
     identical(@best, old @best) and identical(@totals, old @totals)
   }
-  claim every pub method except [keep_draft, keep_move, take_up] {
+  claim every pub method except [keep_without_playing, keep_as_played, take_up] {
     identical(@drafts, old @drafts) and identical(@convoy_drafts, old @convoy_drafts)
   }
   // Only a move counts as playing a convoy.
-  claim every pub method except [keep_move, take_up] { @last_convoy == old @last_convoy }
+  claim every pub method except [keep_as_played, take_up] { @last_convoy == old @last_convoy }
 
 pub Logbook is Json
 
@@ -106,7 +106,8 @@ pub fn Logbook.next_stop(self) -> Stop {
   Stop.all.first_where(stop => @stars_at(Place.voyage(stop).code()) == 0) else :twelfth
 }
 
-pub fn Logbook.keep_draft(edit self, play: Play) {
+// Keeps the draft, and leaves the convoy last played as it is.
+pub fn Logbook.keep_without_playing(edit self, play: Play) {
   // Whether a lone kingdom is down isn't kept.
   claim if play.destination is :convoy(_) or not play.is_down() {
     @resumes_as(play.destination, play.fleet)
@@ -123,8 +124,9 @@ pub fn Logbook.keep_draft(edit self, play: Play) {
   }
 }
 
-// Keeps what the player has done since `before`, which counts as playing if they can see a change.
-pub fn Logbook.keep_move(edit self, before: Fleet, play: Play) {
+// Keeps the draft, and makes a convoy the last played if the player can see a change since
+// `before`.
+pub fn Logbook.keep_as_played(edit self, before: Fleet, play: Play) {
   claim @last_convoy
     == if play.destination is :convoy(number) and not play.fleet.looks_like(before) {
       some(number)
@@ -132,17 +134,17 @@ pub fn Logbook.keep_move(edit self, before: Fleet, play: Play) {
       old @last_convoy
     }
 
-  // Otherwise it does just what keeping a draft does.
+  // The draft is kept in just the same way.
   claim identical(self, Logbook { ..with_draft(old self, play), last_convoy: @last_convoy })
 
-  @keep_draft(play)
+  @keep_without_playing(play)
   if play.destination is :convoy(number) and not play.fleet.looks_like(before) {
     @last_convoy = number
   }
 }
 
 fn with_draft(take logbook: Logbook, play: Play) -> Logbook {
-  logbook.keep_draft(play)
+  logbook.keep_without_playing(play)
   logbook
 }
 

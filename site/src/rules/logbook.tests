@@ -37,7 +37,7 @@ test "a landing that is kept comes back from storage just as it was left" {
   play.fly_to(Spot { offset: 3, height: 6 })
   play.put(4, Slot { column: 4, row: 1 })
   var logbook = Logbook()
-  logbook.keep_draft(play)
+  logbook.keep_without_playing(play)
   stored = json.decode<Logbook>(json.encode(logbook))
   expect Play.open(:lone(:voyage(:second)), stored).landing() == play.landing()
     and not play.landing().is_bare()
@@ -70,7 +70,7 @@ fn landed_on(letters: [Str]) -> Play {
 
 test "a convoy comes back from storage with just its standing kingdoms down" {
   var logbook = Logbook()
-  logbook.keep_draft(landed_on(["NGA", "RC"]))
+  logbook.keep_without_playing(landed_on(["NGA", "RC"]))
   stored = json.decode<Logbook>(json.encode(logbook))
   play = Play.open(:convoy(1), stored)
   expect play.shown == village and play.fleet.is_down == [true, false, false]
@@ -83,7 +83,7 @@ test "a tab on a convoy catches up even while its kingdom is down, and goes on s
   var other = copy play
   other.take_off()
   fill(edit other, town, "AL")
-  logbook.keep_draft(other)
+  logbook.keep_without_playing(other)
   play.catch_up(logbook)
   expect play.fleet == other.fleet and play.shown == hamlet and not play.can_undo()
 }
@@ -115,7 +115,7 @@ test "the logbook remembers the convoy last played, through play elsewhere" {
     var play = Play.open(destination, logbook)
     before = copy play.fleet
     play.land()
-    logbook.keep_move(before, play)
+    logbook.keep_as_played(before, play)
   }
 
   expect logbook.last_convoy == 0
@@ -126,7 +126,7 @@ test "putting an A in place of another A is kept, but doesn't count as playing" 
   fill(edit play, hamlet, "A")
   before = copy play.fleet
   play.put(1, Slot { column: 0, row: 0 })
-  logbook.keep_move(before, play)
+  logbook.keep_as_played(before, play)
   expect play.fleet != before and gap_letters(play.fleet) == gap_letters(before)
   expect Play.open(:convoy(1), logbook).fleet == play.fleet and logbook.last_convoy is none
 }
@@ -135,7 +135,7 @@ fn after_a_move(take logbook: Logbook, convoy: Seed) -> Logbook {
   var play = Play.open(:convoy(convoy), logbook)
   before = copy play.fleet
   _ = play.take_hint()
-  logbook.keep_move(before, play)
+  logbook.keep_as_played(before, play)
   logbook.count_hint("convoy-{convoy}")
   logbook
 }

@@ -142,6 +142,11 @@ pub fn Play.show(edit self, kingdom: Int) {
 
 pub fn Play.can_undo(self) -> Bool { @histories[@shown].can_undo() }
 
+// With nothing to take back, Undo still sends a lone kingdom's cursor back, but not a convoy's.
+pub fn Play.heeds_undo(self) -> Bool {
+  @destination is :lone(_) or @can_undo() or @before_drag is not none
+}
+
 pub fn Play.hint(self) -> Hint? {
   claim (result is none) == is_home(@fleet, @shown)
 

@@ -202,7 +202,7 @@ fn hears_of_a_landing(edit play: Play, kingdom: Int) -> Bool {
   var other = copy play, logbook = Logbook()
   other.show(kingdom)
   other.land()
-  logbook.keep_draft(other)
+  logbook.keep_without_playing(other)
   play.catch_up(logbook)
   true
 }
