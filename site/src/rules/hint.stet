@@ -1,4 +1,5 @@
-// The royal navigator, who gives away a kingdom's answer one step at a time.
+// The royal navigator, who gives away a kingdom's answer one step at a time. What is proved of
+// following the hints to the end is in proofs/hint.
 import ./balance { is_perfect, stars }
 import ./cursor { slots }
 import ./fleet { Fleet }
@@ -136,90 +137,4 @@ pub fn followed(take fleet: Fleet, kingdom: Int, hint: Hint) -> Fleet {
 
   fleet.set(kingdom, landing)
   fleet
-}
-
-// Unless the player has placed a letter of their own, no hint spells an unwelcome word across the
-// picture, and so neither does the next. A convoy's answer has another hold than its place's `own`.
-pub proof fn hints_spell_nothing_unwelcome(fleet: Fleet, kingdom: Int, own: Landing) {
-  require 0 <= kingdom < fleet.size() and not fleet.is_down[kingdom]
-  require differs_only_in_hold(fleet.puzzles[kingdom].answer, own) and has_clean_rows(own)
-  require fleet.landings[kingdom].is_bare() or fleet.landings[kingdom].is_part_of(own)
-  claim if next_hint(fleet, kingdom) is some(hint) {
-    after = followed(fleet, kingdom, hint).landings[kingdom]
-    after.is_part_of(own) and has_clean_rows(after)
-  }
-
-  if next_hint(fleet, kingdom) is some(hint) {
-    part_of_a_clean_answer_is_clean(followed(fleet, kingdom, hint).landings[kingdom], own)
-  }
-}
-
-// From any muddle, taking one hint after another comes to an end, in a perfect landing. It undoes
-// no kingdom that has its answer, and such a one is never in the way, even if it's down.
-pub fn hints_lead_home(take fleet: Fleet, kingdom: Int) -> Fleet {
-  proved require 0 <= kingdom < fleet.size() and not fleet.is_down[kingdom]
-  proved require every other, is_down in fleet.is_down { not is_down or is_home(fleet, other) }
-  claim result.puzzles == fleet.puzzles and result.is_down == fleet.is_down
-  claim is_home(result, kingdom) and is_perfect(result.landings[kingdom])
-  claim every other, landing in fleet.landings {
-    if is_home(fleet, other) { result.landings[other] == landing }
-  }
-
-  claim terminates
-  claim never panics
-
-  var now = copy fleet
-  spec answer = fleet.puzzles[kingdom].answer
-  while next_hint(now, kingdom) is some(hint) {
-    invariant now.puzzles == fleet.puzzles and now.is_down == fleet.is_down
-    invariant every other, landing in fleet.landings {
-      if is_home(fleet, other) { now.landings[other] == landing }
-    }
-
-    decreases (
-      Int(now.landings[kingdom].spot != answer.spot),
-      wrong_cells(now.landings[kingdom], answer),
-    )
-
-    spec before = now.landings[kingdom]
-    now = followed(now, kingdom, hint)
-    spec after = now.landings[kingdom]
-    prove hint is not :held_by(_, _)
-    prove if hint is :put(_, _) {
-      after.spot == before.spot and wrong_cells(after, answer) < wrong_cells(before, answer)
-    } by {
-      if hint is :put(tile, slot) {
-        prove after.places[tile] == some(slot) and not is_wrong(after, answer, slot)
-        prove every cell: Slot {
-          is_wrong(before, answer, cell) or not is_wrong(after, answer, cell)
-        }
-
-        fewer_cells_are_wrong(before, after, answer, slot)
-      }
-    }
-  }
-
-  proof the_answers_letters_are_perfect(now.landings[kingdom], answer)
-  now
-}
-
-// From any position, the kingdoms can take off, follow their hints and land for three stars each.
-pub fn hints_earn_every_star(take fleet: Fleet) -> Bool {
-  claim result
-  claim terminates
-  claim never panics
-
-  for kingdom in 0..fleet.size() { fleet.take_off(kingdom) }
-  for kingdom in 0..fleet.size() {
-    // Those before it are down on their answers, and the rest are flying.
-    invariant every other, is_down in fleet.is_down {
-      is_down == (other < kingdom)
-        and if is_down { is_home(fleet, other) and stars(fleet.landings[other]) == 3 }
-    }
-
-    fleet = hints_lead_home(fleet, kingdom)
-    fleet.land(kingdom)
-  }
-
-  fleet.stars() == 3 * fleet.size()
 }

@@ -93,7 +93,8 @@ pub fn Landing.letter_at(self, slot: Slot) -> Letter? {
 
 pub fn Landing.uses(self, tile: Int) -> Bool { @places.get(tile) is some(some(_)) }
 
-// It's at the other's spot, and each of its cells is empty or has the same letter as there.
+// It's at the other's spot on the same landscape, though perhaps with another hold, and each of its
+// cells is empty or has the same letter as there.
 pub spec fn Landing.is_part_of(self, other: Landing) -> Bool {
   @land == Landscape { ..other.land, hold: @land.hold }
     and @spot == other.spot

@@ -143,9 +143,10 @@ pub fn Logbook.keep_as_played(edit self, before: Fleet, play: Play) {
   }
 }
 
-fn with_draft(take logbook: Logbook, play: Play) -> Logbook {
-  logbook.keep_without_playing(play)
-  logbook
+spec fn with_draft(logbook: Logbook, play: Play) -> Logbook {
+  var kept = logbook
+  kept.keep_without_playing(play)
+  kept
 }
 
 // Takes up what other tabs have saved, which turned `before` into `after`. If this one has changed

@@ -1,5 +1,5 @@
 // A visit to one destination: its kingdoms, the one that is shown, and every move that a player can
-// make there.
+// make there. What is proved of Undo is in proofs/play.
 import extra/undo
 import ./cursor { next_empty }
 import ./destination { Destination }
@@ -12,6 +12,8 @@ import ./place { Place }
 import ./undoing {
   Loan, a_hint_is_one_step, is_back, is_one_step_on, loses_nothing, missing_letter, undone,
 }
+
+part proofs/play
 
 // What Undo needs to take a step back. A draft has no landscape, so it can't bring the wrong one.
 data PastStep { before: Draft, loan: Loan? = none }
@@ -340,97 +342,4 @@ fn with_tile(take landing: Landing, tile: Int, slot: Slot) -> Landing {
 fn emptied(take landing: Landing, slot: Slot) -> Landing {
   landing.take_back(slot)
   landing
-}
-
-pub type Step = flight(Spot) | placing(tile: Int, slot: Slot) | emptying(Slot) | clearing | hinting
-
-// Either nothing has changed since `was`, or the change is the shown kingdom's last step.
-spec fn Play.has_stepped_from(self, was: Fleet) -> Bool {
-  @fleet == was
-    or (@before_drag is none
-      and last_step(@histories[@shown]) is some(past)
-      and past.before == Draft.of(was.landings[@shown])
-      and is_one_step_on(@fleet, was, @shown, past.loan))
-}
-
-fn after_step(take play: Play, step: Step) -> Play {
-  claim result.destination == play.destination and result.shown == play.shown
-  claim result.has_stepped_from(play.fleet)
-  claim never panics
-
-  match step {
-    :flight(spot) => play.fly_to(spot)
-    :placing(tile, slot) => play.put(tile, slot)
-    :emptying(slot) => play.take_back(slot)
-    :clearing => play.take_all_back()
-    :hinting => _ = play.take_hint()
-  }
-
-  play
-}
-
-// The shown kingdom's last step was made from `was`, and anything may have happened in the others.
-fn undo_takes_back_an_earlier_step(take play: Play, was: Fleet, past: PastStep) -> Play {
-  proved require play.before_drag is none and not play.is_down()
-  proved require was.puzzles == play.fleet.puzzles
-  proved require last_step(play.histories[play.shown]) == past
-  proved require past.before == Draft.of(was.landings[play.shown])
-  proved require past.loan?.lender != play.shown
-  claim is_back(result.fleet, play.shown, was.landings[play.shown])
-  claim if is_one_step_on(play.fleet, was, play.shown, past.loan) { result.fleet == was }
-  claim never panics
-
-  spec before = was.landings[play.shown]
-  prove Landing.replay(play.landing().land, past.before.spot, past.before.places) == before
-  play.undo()
-  play
-}
-
-// Straight after a step, Undo brings back the spot and every letter, in every kingdom.
-pub fn undo_takes_back_a_step(play: Play, step: Step) -> Bool {
-  claim result
-  claim never panics
-
-  after = after_step(play, step)
-  if after.fleet == play.fleet { return true }
-  past = last_step(copy after.histories[after.shown]) else return false
-  undo_takes_back_an_earlier_step(after, play.fleet, past).fleet == play.fleet
-}
-
-// Switching away and straight back doesn't change what Undo does in a kingdom that is flying. One
-// that has fallen in another tab would take off as it's left, so that case is tested instead.
-pub fn a_look_elsewhere_changes_no_undo(take play: Play, other: Int) -> Bool {
-  proved require not play.is_down() and 0 <= other < play.fleet.size()
-  proved require not play.fleet.has_fallen(other)
-  claim result
-
-  var back = copy play
-  back.show(other)
-  back.show(play.shown)
-  prove other == play.shown or identical(back, let_go(play))
-  play.undo() == back.undo() and play == back
-}
-
-fn let_go(take play: Play) -> Play {
-  play.end_drag()
-  play.chosen = none
-  play
-}
-
-// A whole drag is one step.
-pub fn undo_takes_back_a_drag(take play: Play) -> Bool {
-  claim result
-  claim never panics
-
-  landing = copy play.before_drag else return true
-  before = play.settled()
-  if not play.end_drag() { return true }
-  play.undo()
-  play.fleet == before and play.landing() == landing
-}
-
-// For the proofs above, which can't read the history's own fields.
-fn last_step(take history: undo.History<PastStep>) -> PastStep? {
-  var step = PastStep { before: Draft { spot: Spot { offset: 0, height: 0 }, places: [] } }
-  if history.undo(edit step) { step } else { none }
 }

@@ -64,7 +64,7 @@ fn restored(take fleet: Fleet, kingdom: Int, before: Landing) -> Fleet {
   cells = slots(before)
   for index, slot in cells {
     invariant changes_only(fleet, old fleet, kingdom)
-    invariant fleet.is_down[kingdom] or is_part_of(fleet.landings[kingdom], before)
+    invariant fleet.is_down[kingdom] or fleet.landings[kingdom].is_part_of(before)
     invariant fleet.is_down[kingdom]
       or every earlier in 0..index { is_cell_back(fleet, kingdom, before, cells[earlier]) }
 
@@ -77,7 +77,7 @@ fn restored(take fleet: Fleet, kingdom: Int, before: Landing) -> Fleet {
 // One tile is as good as another with its letter, so a cell that is already right stays as it is.
 fn trimmed_to(take landing: Landing, before: Landing) -> Landing {
   proved require landing.land == before.land
-  claim result.land == before.land and is_part_of(result, before)
+  claim result.land == before.land and result.is_part_of(before)
   claim every tile, place in result.places { place is none or place == landing.places[tile] }
 
   landing.fly_to(before.spot)
@@ -151,7 +151,7 @@ fn refilled(take fleet: Fleet, kingdom: Int, slot: Slot, letter: Letter) -> Flee
 // The first letter that Undo couldn't bring back.
 pub fn missing_letter(now: Landing, before: Landing) -> Letter? {
   proved require now.land == before.land
-  claim if is_part_of(now, before) {
+  claim if now.is_part_of(before) {
     (result is none) == every slot: Slot { now.letter_at(slot) == before.letter_at(slot) }
   }
 

@@ -25,13 +25,6 @@ pub spec fn loses_nothing(now: Landing, was: Landing) -> Bool {
     and every tile, place in was.places { place is none or now.places.get(tile) == some(place) }
 }
 
-// It's at the same spot, and each cell has the letter that it had or is empty.
-spec fn is_part_of(landing: Landing, before: Landing) -> Bool {
-  landing.spot == before.spot and every slot: Slot {
-    landing.letter_at(slot) is none or landing.letter_at(slot) == before.letter_at(slot)
-  }
-}
-
 // The other kingdoms are as they were, but for the tile that one may have lent.
 pub spec fn is_one_step_on(now: Fleet, was: Fleet, kingdom: Int, loan: Loan?) -> Bool {
   now.puzzles == was.puzzles
