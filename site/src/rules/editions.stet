@@ -3,7 +3,7 @@
 import ./landscape { Spot, ceiling }
 import ./legs { reading }
 import ./puzzle { Puzzle }
-import ./screening { has_clean_rows, is_clean }
+import ./screening { has_clean_rows, is_clean_without_tiles }
 import ./survey { Scale, survey }
 import ./themes { Theme }
 
@@ -20,7 +20,9 @@ pub fn clean_puzzle(
 
   // A place is given another landscape only if it needs one.
   spec first = survey(theme, scale, seed)
-  claim if editions > 0 and is_clean(first.answer.land) and has_clean_rows(first.answer) {
+  claim if editions > 0
+      and is_clean_without_tiles(first.answer.land)
+      and has_clean_rows(first.answer) {
     result == first
   }
 
@@ -36,7 +38,7 @@ pub fn clean_puzzle(
 }
 
 fn passes_screening(puzzle: Puzzle) -> Bool {
-  is_clean(puzzle.answer.land) and has_clean_rows(puzzle.answer)
+  is_clean_without_tiles(puzzle.answer.land) and has_clean_rows(puzzle.answer)
 }
 
 // It shows no unwelcome word, its answer fits the clue, and the kingdom can cross it.

@@ -4,7 +4,7 @@ import time { Date }
 import ./editions { clean_puzzle }
 import ./legs { reading }
 import ./puzzle { Puzzle }
-import ./screening { has_clean_rows, is_clean }
+import ./screening { has_clean_rows, is_clean_without_tiles }
 import ./survey { Scale, survey }
 import ./themes { Theme }
 
@@ -44,12 +44,14 @@ pub fn Place.puzzle(self) -> Puzzle {
   }
 
   // Nothing rude is on show before the player places a letter, or across the finished answer.
-  claim is_clean(result.answer.land)
+  claim is_clean_without_tiles(result.answer.land)
   claim has_clean_rows(result.answer)
 
   // A landscape that never was rude stays as it was.
   spec original = survey(@theme(), @scale(), @seed())
-  claim if is_clean(original.answer.land) and has_clean_rows(original.answer) { result == original }
+  claim if is_clean_without_tiles(original.answer.land) and has_clean_rows(original.answer) {
+    result == original
+  }
 
   clean_puzzle(@theme(), @scale(), @seed())
 }

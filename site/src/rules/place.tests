@@ -110,7 +110,7 @@ fn replaced_for_their_answers(places: [Place]) -> List<Text> {
     var edition = 0
     loop {
       puzzle = survey(place.theme(), place.scale(), place.seed(), edition: edition)
-      if is_clean(puzzle.answer.land) {
+      if is_clean_without_tiles(puzzle.answer.land) {
         return if puzzle == place.puzzle() { none } else { some(place.code()) }
       }
 

@@ -1,26 +1,68 @@
-// Reads what a landscape spells by itself, and what its answer spells across the picture.
+// Two searches of the picture for unwelcome words. A landscape has to pass both (rules/editions).
+//
+// `is_clean_without_tiles` reads the hanging letters and spires, down and across, wherever the
+// kingdom fits. That is thousands of runs of letters, so it reads each once and looks it up.
+//
+// `has_clean_rows` reads one landing with its tiles, and only across. It has time to try the words
+// one by one, a letter at a time, and that is what proves that taking tiles out spells nothing new.
 import ./landing { Landing, Slot }
 import ./landscape { Landscape, Spot, ceiling }
 import ./unwelcome { is_unwelcome, unwelcome_words }
 
-// One cell of the picture. Rows count up from the lowest ground.
-data Cell { plot: Int, row: Int }
+// One square of the picture, which may be sky, earth, a letter or a cell of a gap. Rows count up
+// from the lowest ground.
+data Square { plot: Int, row: Int }
 
 type Direction = down | across
 
-fn Cell.after(self, steps: Int, direction: Direction) -> Cell {
+fn Square.after(self, steps: Int, direction: Direction) -> Square {
   match direction {
-    :down => Cell { ..self, row: @row - steps }
-    :across => Cell { ..self, plot: @plot + steps }
+    :down => Square { ..self, row: @row - steps }
+    :across => Square { ..self, plot: @plot + steps }
   }
 }
 
+// Walks the picture for both searches. It skips the empty sky, and each claims that this misses
+// nothing.
+fn has_no_word(
+  land: Landscape,
+  spot: Spot,
+  starts_word: pure fn(Landscape, Spot, Square) -> Bool,
+) -> Bool {
+  proved require land.fits(spot)
+  claim result == every square: Square {
+    not (is_below_sky(land, spot, square) and starts_word(land, spot, square))
+  }
+
+  for plot, ground in land.ground {
+    invariant every seen: Square {
+      if seen.plot < plot and is_below_sky(land, spot, seen) { not starts_word(land, spot, seen) }
+    }
+
+    for row in 0..max(spot.height, ground.level + ground.spire.size) {
+      invariant every seen: Square {
+        if seen.plot == plot and 0 <= seen.row < row { not starts_word(land, spot, seen) }
+      }
+
+      if starts_word(land, spot, Square { plot, row }) { return false }
+    }
+  }
+
+  true
+}
+
+// The square is over a plot, and no higher than the kingdom's underside or that plot's spire.
+spec fn is_below_sky(land: Landscape, spot: Spot, square: Square) -> Bool {
+  land.ground.get(square.plot) is some(ground)
+    and 0 <= square.row < max(spot.height, ground.level + ground.spire.size)
+}
+
 // Whether the landscape shows no unwelcome word, wherever the kingdom is flown.
-pub fn is_clean(land: Landscape) -> Bool {
-  // The search leaves out no spot and no cell, and passes whatever has no such word.
+pub fn is_clean_without_tiles(land: Landscape) -> Bool {
+  // The search leaves out no spot and no square, and passes whatever has no such word.
   claim result == every spot: Spot {
-    every cell: Cell {
-      not (land.fits(spot) and starts_unwelcome_word(land, spot, cell))
+    every square: Square {
+      not (land.fits(spot) and starts_unwelcome_word(land, spot, square))
     }
   }
 
@@ -49,50 +91,36 @@ pub fn is_clean(land: Landscape) -> Bool {
 
 fn is_clean_at(land: Landscape, spot: Spot) -> Bool {
   proved require land.fits(spot)
-  claim result == every cell: Cell { not starts_unwelcome_word(land, spot, cell) }
+  claim result == every square: Square { not starts_unwelcome_word(land, spot, square) }
 
-  for plot, ground in land.ground {
-    invariant every seen: Cell {
-      if seen.plot < plot { not starts_unwelcome_word(land, spot, seen) }
-    }
-
-    for row in 0..max(spot.height, ground.level + ground.spire.size) {
-      invariant every seen: Cell {
-        if seen.plot == plot and seen.row < row { not starts_unwelcome_word(land, spot, seen) }
-      }
-
-      if starts_unwelcome_word(land, spot, Cell { plot, row }) { return false }
-    }
-  }
-
-  true
+  has_no_word(land, spot, starts_unwelcome_word)
 }
 
-fn starts_unwelcome_word(land: Landscape, spot: Spot, cell: Cell) -> Bool {
+fn starts_unwelcome_word(land: Landscape, spot: Spot, square: Square) -> Bool {
   proved require land.fits(spot)
-  claim if result { letter_at(land, spot, cell) is not none }
+  claim if result { letter_without_tiles(land, spot, square) is not none }
 
-  begins_badly(run_from(land, spot, cell, :down))
-    or begins_badly(run_from(land, spot, cell, :across))
+  begins_badly(run_from(land, spot, square, :down))
+    or begins_badly(run_from(land, spot, square, :across))
 }
 
 fn begins_badly(run: [u8]) -> Bool {
   any size in 1..=run.size { is_unwelcome(run[..size]) }
 }
 
-// The unbroken run of letters that starts in this cell.
-fn run_from(land: Landscape, spot: Spot, from: Cell, direction: Direction) -> List<u8> {
+// The unbroken run of letters that starts in this square.
+fn run_from(land: Landscape, spot: Spot, from: Square, direction: Direction) -> List<u8> {
   proved require land.fits(spot)
   claim every step, letter in result {
-    letter_at(land, spot, from.after(step, direction)) == letter
+    letter_without_tiles(land, spot, from.after(step, direction)) == letter
   }
 
-  claim letter_at(land, spot, from.after(result.size, direction)) is none
+  claim letter_without_tiles(land, spot, from.after(result.size, direction)) is none
   claim never panics
   claim terminates
 
   var run = List<u8>()
-  while letter_at(land, spot, from.after(run.size, direction)) is some(letter) {
+  while letter_without_tiles(land, spot, from.after(run.size, direction)) is some(letter) {
     decreases land.ground.size - from.plot + from.row - run.size
 
     run.push(letter)
@@ -101,70 +129,54 @@ fn run_from(land: Landscape, spot: Spot, from: Cell, direction: Direction) -> Li
   run
 }
 
-// The letter of a spire or a hanger that is in this cell.
-fn letter_at(land: Landscape, spot: Spot, cell: Cell) -> u8? {
+// The letter of a spire or a hanger that is in this square.
+fn letter_without_tiles(land: Landscape, spot: Spot, square: Square) -> u8? {
   proved require land.fits(spot)
 
-  plot = try land.ground.get(cell.plot)
+  plot = try land.ground.get(square.plot)
   tip = plot.level + plot.spire.size
-  if cell.row < plot.level { return none }
-  if cell.row < tip { return plot.spire[tip - 1 - cell.row] }
-  hanger = try land.hangers.get(cell.plot - spot.offset)
-  hanger.bytes.get(spot.height - 1 - cell.row)
+  if square.row < plot.level { return none }
+  if square.row < tip { return plot.spire[tip - 1 - square.row] }
+  hanger = try land.hangers.get(square.plot - spot.offset)
+  hanger.bytes.get(spot.height - 1 - square.row)
 }
 
 // Whether no row of the picture contains an unwelcome word, with this landing's tiles in the gaps.
 // Its columns aren't read, since a leg such as GRAPE is a word in its own right.
 pub fn has_clean_rows(landing: Landing) -> Bool {
-  claim result == every cell: Cell { not starts_unwelcome_row(landing, cell) }
+  claim result == every square: Square { not starts_unwelcome_row(landing, square) }
   claim never panics
   claim terminates
 
-  for plot, ground in landing.land.ground {
-    invariant every seen: Cell {
-      if seen.plot < plot { not starts_unwelcome_row(landing, seen) }
-    }
-
-    for row in 0..max(landing.spot.height, ground.level + ground.spire.size) {
-      invariant every seen: Cell {
-        if seen.plot == plot and seen.row < row { not starts_unwelcome_row(landing, seen) }
-      }
-
-      if starts_unwelcome_row(landing, Cell { plot, row }) { return false }
-    }
-  }
-
-  true
+  has_no_word(landing.land, landing.spot, (_, _, square) => starts_unwelcome_row(landing, square))
 }
 
-fn starts_unwelcome_row(landing: Landing, cell: Cell) -> Bool {
-  claim result == any word in unwelcome_words { is_written_across(landing, cell, word) }
-  claim if result { shown_at(landing, cell) is not none }
+fn starts_unwelcome_row(landing: Landing, square: Square) -> Bool {
+  claim result == any word in unwelcome_words { is_written_across(landing, square, word) }
+  claim if result { letter_with_tiles(landing, square) is not none }
   claim never panics
 
-  first = shown_at(landing, cell) else return false
-  unwelcome_words.any(word => word[0] == first and is_written_across(landing, cell, word))
+  first = letter_with_tiles(landing, square) else return false
+  unwelcome_words.any(word => word[0] == first and is_written_across(landing, square, word))
 }
 
-fn is_written_across(landing: Landing, from: Cell, word: [u8]) -> Bool {
-  every step, letter in word { shown_at(landing, from.after(step, :across)) == letter }
-}
-
-// The letter of a spire, a hanger or a tile that is in this cell.
-fn shown_at(landing: Landing, cell: Cell) -> u8? {
-  claim if result is not none {
-    landing.land.ground.get(cell.plot) is some(ground)
-      and 0 <= cell.row < max(landing.spot.height, ground.level + ground.spire.size)
+fn is_written_across(landing: Landing, from: Square, word: [u8]) -> Bool {
+  every step, letter in word {
+    letter_with_tiles(landing, from.after(step, :across)) == letter
   }
+}
 
+// The letter of a spire, a hanger or a tile that is in this square.
+fn letter_with_tiles(landing: Landing, square: Square) -> u8? {
+  claim if result is not none { is_below_sky(landing.land, landing.spot, square) }
   claim never panics
 
   (land, spot) = (landing.land, landing.spot)
-  if letter_at(land, spot, cell) is some(letter) { return letter }
-  if cell.plot < spot.offset or not (0 <= cell.row < spot.height) { return none }
-  column = cell.plot - spot.offset
+  if letter_without_tiles(land, spot, square) is some(letter) { return letter }
+  if square.plot < spot.offset or not (0 <= square.row < spot.height) { return none }
+  column = square.plot - spot.offset
   hanger = try land.hangers.get(column)
-  try landing.letter_at(Slot { column, row: spot.height - 1 - cell.row - hanger.size })
+  try landing.letter_at(Slot { column, row: spot.height - 1 - square.row - hanger.size })
 }
 
 // Leaving out some of an answer's letters spells nothing new, whichever hold the rest came from.
@@ -172,7 +184,8 @@ pub proof fn part_of_a_clean_answer_is_clean(part: Landing, answer: Landing) {
   require part.is_part_of(answer)
   claim if has_clean_rows(answer) { has_clean_rows(part) }
 
-  prove every cell: Cell {
-    shown_at(part, cell) is none or shown_at(part, cell) == shown_at(answer, cell)
+  prove every square: Square {
+    letter_with_tiles(part, square) is none
+      or letter_with_tiles(part, square) == letter_with_tiles(answer, square)
   }
 }

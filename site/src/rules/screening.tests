@@ -19,26 +19,26 @@ fn sketch(hangers: [Str], plots: Str) -> Landscape {
 }
 
 test "an unwelcome word is found down or across, in hanging letters, in spires or in both" {
-  expect not is_clean(sketch(["O"], "0E 2ASS"))
-  expect not is_clean(sketch(["", "TIT"], "0 0"))
-  expect not is_clean(sketch(["SH"], "0E 0E 3IT"))
-  expect not is_clean(sketch(["OA", "OS", "OS"], "0 0 0"))
-  expect not is_clean(sketch(["O"], "0 1K 0EEK 0KE 1OK 0KE"))
-  expect not is_clean(sketch(["A", "S"], "0 0 0 6S"))
+  expect not is_clean_without_tiles(sketch(["O"], "0E 2ASS"))
+  expect not is_clean_without_tiles(sketch(["", "TIT"], "0 0"))
+  expect not is_clean_without_tiles(sketch(["SH"], "0E 0E 3IT"))
+  expect not is_clean_without_tiles(sketch(["OA", "OS", "OS"], "0 0 0"))
+  expect not is_clean_without_tiles(sketch(["O"], "0 1K 0EEK 0KE 1OK 0KE"))
+  expect not is_clean_without_tiles(sketch(["A", "S"], "0 0 0 6S"))
 }
 
 test "an unwelcome word is found inside a longer run" {
-  expect not is_clean(sketch(["BRA"], "0SSY"))
-  expect not is_clean(sketch(["E"], "0G 0R 0A 0P 0E"))
+  expect not is_clean_without_tiles(sketch(["BRA"], "0SSY"))
+  expect not is_clean_without_tiles(sketch(["E"], "0G 0R 0A 0P 0E"))
 }
 
 test "letters that are apart, backward or never in reach of each other spell nothing" {
-  expect is_clean(sketch(["E"], "0K 0K 0 0K"))
-  expect is_clean(sketch(["E"], "0K 0K 1K"))
-  expect is_clean(sketch(["E"], "0S 0S 0A 0SSA"))
+  expect is_clean_without_tiles(sketch(["E"], "0K 0K 0 0K"))
+  expect is_clean_without_tiles(sketch(["E"], "0K 0K 1K"))
+  expect is_clean_without_tiles(sketch(["E"], "0S 0S 0A 0SSA"))
 
   // The O comes to rest on its spire while SH is still a row above IT.
-  expect is_clean(sketch(["SH", "O"], "0IT 3E"))
+  expect is_clean_without_tiles(sketch(["SH", "O"], "0IT 3E"))
 }
 
 // These few letters spell ASS, TIT and TITS often, and miss them by one letter more often still.
@@ -51,7 +51,7 @@ test "the search of a landscape without tiles agrees with reading the painted pi
   hangers = List.filled_by(3, _ => scrap(edit rng))
   plots = List.filled_by(5, _ => "{rng.below(3)}{scrap(edit rng)}")
   land = sketch(hangers.map(hanger => hanger[..]), plots.join(" "))
-  expect is_clean(land) == not shows_unwelcome_word(land)
+  expect is_clean_without_tiles(land) == not shows_unwelcome_word(land)
 }
 
 // Puts these letters in the gaps, from left to right and from top to bottom.
