@@ -51,7 +51,7 @@ test "an uncharted land has the legs that were asked for, and its link shows a f
   tab.click(css(".scales button", showing: "town"))
   expect tab.count(css(".reading")) == 4
   friend = open_tab(tab.address(), browser: "friend")
-  expect friend.texts(css(".tile, .spare")) == tab.texts(css(".tile, .spare"))
+  expect friend.texts(css(".block, .spare")) == tab.texts(css(".block, .spare"))
 }
 
 test "the atlas offers a new convoy, and the one last played with its best total" {

@@ -27,13 +27,13 @@ fn open_in_window(code: Str, window: WindowSize) -> BrowserTab {
   tab
 }
 
-fn letter_height(tab: BrowserTab) -> F64 { tab.bounding_boxes(css(".tile .edge"))[0].height }
+fn letter_height(tab: BrowserTab) -> F64 { tab.bounding_boxes(css(".block .edge"))[0].height }
 
 // The page doesn't scroll, each letter and button is wholly in view, and nothing covers one.
 fn expect_to_fit(tab: BrowserTab, window: WindowSize) {
   wait(1s)
   expect_no_scrolling(tab, window)
-  boxes = tab.bounding_boxes(css(".tile, #game button"))
+  boxes = tab.bounding_boxes(css(".block, #game button"))
   for index, box in boxes {
     expect box.x >= 0.0 and box.x + box.width <= F64(window.0)
     expect box.y >= 0.0 and box.y + box.height <= F64(window.1)
@@ -41,7 +41,7 @@ fn expect_to_fit(tab: BrowserTab, window: WindowSize) {
   }
 
   panels = tab.bounding_boxes(css(".brief, .menu, .ledger, .advice"))
-  for box in tab.bounding_boxes(css(".tile, .console button, .switcher button")) {
+  for box in tab.bounding_boxes(css(".block, .console button, .switcher button")) {
     expect not panels.any(panel => panel.overlaps(box))
   }
 }

@@ -6,16 +6,18 @@ with test_tabs
 
 // The letters that are drawn down the line at x. A space stands for any break between two of them.
 fn read_down(tab: BrowserTab, x: F64, size: F64) -> Text {
-  letters = tab.texts(css(".tile"))
-  var tiles = List<(Int, Text)>()
-  for index, box in tab.bounding_boxes(css(".tile")) {
-    if box.x < x < box.x + box.width { tiles.push((box.y.to_int_clamped(0, 9999), letters[index])) }
+  letters = tab.texts(css(".block"))
+  var blocks = List<(Int, Text)>()
+  for index, box in tab.bounding_boxes(css(".block")) {
+    if box.x < x < box.x + box.width {
+      blocks.push((box.y.to_int_clamped(0, 9999), letters[index]))
+    }
   }
 
-  tiles.sort_by(tile => tile.0)
+  blocks.sort_by(block => block.0)
   var text = ""
-  for index, (y, letter) in tiles {
-    if index > 0 and (F64(y - tiles[index - 1].0) - size).abs() > 2.0 { text.add(" ") }
+  for index, (y, letter) in blocks {
+    if index > 0 and (F64(y - blocks[index - 1].0) - size).abs() > 2.0 { text.add(" ") }
     text.add(letter)
   }
 

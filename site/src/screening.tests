@@ -47,13 +47,14 @@ test "a place that was given another landscape keeps its stars, but not its unfi
 // The letters in each row of the picture, from left to right.
 fn drawn_rows(tab: BrowserTab) -> List<Text> {
   wait(1s)
-  (letters, boxes) = (tab.texts(css("#scene .tile")), tab.bounding_boxes(css("#scene .tile .edge")))
-  tiles = List
-    .filled_by(letters.size, tile => tile)
-    .sorted_by(tile => boxes[tile].x.to_int_clamped(0, 9999))
+  (letters, boxes) =
+    (tab.texts(css("#scene .block")), tab.bounding_boxes(css("#scene .block .edge")))
+  blocks = List
+    .filled_by(letters.size, block => block)
+    .sorted_by(block => boxes[block].x.to_int_clamped(0, 9999))
   boxes.map(row => {
-    beside = tiles.filter(tile => (boxes[tile].y - row.y).abs() < row.height / 2.0)
-    beside.map(tile => Text(letters[tile])).join("")
+    beside = blocks.filter(block => (boxes[block].y - row.y).abs() < row.height / 2.0)
+    beside.map(block => Text(letters[block])).join("")
   })
 }
 

@@ -3,7 +3,7 @@ import ../game
 import ../rules/balance { idle_legs, outcome }
 import ../rules/cursor { slots }
 import ../rules/landing { Landing }
-import ../rules/legs { leg_at, reading }
+import ../rules/legs { leg_state, reading }
 
 pub view Advice() {
   <p class="advice" class.notice={game.notice is not none} role="status">
@@ -24,7 +24,7 @@ fn advice(landing: Landing, letters: Int) -> Text {
 // Letters that meet with no gap between them are not the player's mistake, so they're passed over.
 fn unsound_reading(landing: Landing) -> Text? {
   for column in 0..landing.land.hangers.size {
-    if leg_at(landing, column) == :unsound and landing.gap(column) > 0 {
+    if leg_state(landing, column) == :unsound and landing.gap(column) > 0 {
       return reading(landing, column)
     }
   }
@@ -43,7 +43,7 @@ fn next_step(landing: Landing, letters: Int) -> Text {
   if cells == 0 or cells > letters { return "Drag the kingdom sideways, up or down." }
 
   for column, hanger in landing.land.hangers {
-    if leg_at(landing, column) == :over_water { return "{hanger} hangs over water." }
+    if leg_state(landing, column) == :over_water { return "{hanger} hangs over water." }
   }
 
   "Type or tap letters to fill them."

@@ -1,7 +1,7 @@
 // How to play.
 import widgets/shortcuts
 import ../keys
-import ../scene/tile { Material, Tile }
+import ../scene/block { Block, Material }
 import ./sheet { Sheet }
 
 pub view Help(on.close) {
@@ -60,7 +60,7 @@ view Example() {
 
 view Part(letters: Str, material: Material, y: Int, label: Str) {
   for row, letter in letters.bytes key row {
-    <Tile letter={letter} material={material} x={0} y={y + row * 40}/>
+    <Block letter={letter} material={material} x={0} y={y + row * 40}/>
   }
 
   <path d="M42 {y + 5} h4 v70 h-4"/>

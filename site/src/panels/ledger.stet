@@ -3,7 +3,7 @@ import icons { Icon }
 import ../game
 import ../keys
 import ../rules/balance { left_support, right_support }
-import ../rules/legs { Leg, leg_at, reading }
+import ../rules/legs { LegState, leg_state, reading }
 
 pub view Ledger() {
   land = game.landing.land
@@ -13,7 +13,7 @@ pub view Ledger() {
     if not land.hangers[land.center].is_empty() {
       <div class="side">
         <h3>"Center" <small>"Neither side"</small></h3>
-        <Row column={land.center}/>
+        <LegButton column={land.center}/>
       </div>
     }
     <Side
@@ -32,21 +32,21 @@ view Side(name: Str, from: Int, to: Int, is_held: Bool) {
         if is_held { "Held" } else { "Needs a word" }
       </small>
     </h3>
-    for column in from..to { <Row column={column}/> }
+    for column in from..to { <LegButton column={column}/> }
   </div>
 }
 
-view Row(column: Int) {
-  leg = leg_at(game.landing, column) else return
-  text = if leg == :over_water {
+view LegButton(column: Int) {
+  state = leg_state(game.landing, column) else return
+  text = if state == :over_water {
     game.landing.land.hangers[column]
   } else {
     reading(game.landing, column)
   }
 
   <button
-    class="leg plain {leg.name}"
-    aria-label="{text}, {describe(leg)}"
+    class="leg plain {state.name}"
+    aria-label="{text}, {describe(state)}"
     aria-current={game.cursor?.column == column}
     on.click={
       game.choose_leg(column)
@@ -54,7 +54,7 @@ view Row(column: Int) {
     }
   >
     <span class="reading">{text}</span>
-    match leg {
+    match state {
       :over_water => <Icon name={icons.waves}/>
       :unfinished => {}
       :unsound => <Icon name={icons.x}/>
@@ -63,7 +63,7 @@ view Row(column: Int) {
   </button>
 }
 
-table describe(leg: Leg) -> Str {
+table describe(state: LegState) -> Str {
   :over_water => "over water"
   :unfinished => "unfinished"
   :unsound    => "not a word"

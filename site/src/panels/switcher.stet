@@ -7,11 +7,11 @@ import ./star_row { StarRow }
 pub view Switcher() {
   // A click doesn't take the focus, so Enter stays with the game or with the verdict's button.
   <div class="switcher" role="group" aria-label="Kingdoms" on.mousedown.prevent={}>
-    for kingdom in 0..game.fleet.size() { <Kingdom kingdom={kingdom}/> }
+    for kingdom in 0..game.fleet.size() { <KingdomButton kingdom={kingdom}/> }
   </div>
 }
 
-view Kingdom(kingdom: Int) {
+view KingdomButton(kingdom: Int) {
   <button
     class="plain"
     aria-current={kingdom == game.shown}

@@ -59,10 +59,10 @@ pub spec fn is_whole(landing: Landing, column: Int) -> Bool {
     and every row in 0..rows { landing.places.has(some(Slot { column, row })) }
 }
 
-pub type Leg = over_water | unfinished | unsound | sound
+pub type LegState = over_water | unfinished | unsound | sound
 
 // How a column of hanging letters is doing. It's none for a column that has no letters.
-pub fn leg_at(landing: Landing, column: Int) -> Leg? {
+pub fn leg_state(landing: Landing, column: Int) -> LegState? {
   require 0 <= column < landing.land.hangers.size
   claim (result == some(:sound)) == is_sound(landing, column)
 

@@ -8,7 +8,7 @@ import ./puzzle { Puzzle }
 part proofs/pooling
 
 // A letter of the pooled hold, the puzzle that brought it, and its position in that one's own hold.
-data Tile { letter: Letter, owner: Int, position: Int }
+data PooledLetter { letter: Letter, owner: Int, position: Int }
 
 pub fn pool(puzzles: [Puzzle]) -> List<Puzzle> {
   claim result.size == puzzles.size and can_all_be_solved(result)
@@ -20,56 +20,57 @@ pub fn pool(puzzles: [Puzzle]) -> List<Puzzle> {
   claim never panics
   claim terminates
 
-  tiles = gather(puzzles).sorted_by(tile => tile.letter)
+  gathered = gather(puzzles).sorted_by(entry => entry.letter)
   prove is_sorted_from(
-    tiles.map(tile => tile.letter),
+    gathered.map(entry => entry.letter),
     puzzles.flat_map(puzzle => puzzle.answer.land.hold),
   ) by {
-    permutation_map(tiles, gather(puzzles), tile => tile.letter)
+    permutation_map(gathered, gather(puzzles), entry => entry.letter)
   }
 
   var pooled = List<Puzzle>()
   for owner, _ in puzzles {
     invariant pooled.size == owner and every index, puzzle in pooled {
       differs_only_in_hold(puzzle.answer, puzzles[index].answer)
-        and uses_own_tiles(puzzle.answer, index, tiles)
+        and uses_own_tiles(puzzle.answer, index, gathered)
     }
 
-    pooled.push(with_hold(puzzles, owner, tiles))
+    pooled.push(with_hold(puzzles, owner, gathered))
   }
 
   pooled
 }
 
-fn gather(puzzles: [Puzzle]) -> List<Tile> {
-  claim are_tiles_of(puzzles, result)
-  claim result.map(tile => tile.letter) == puzzles.flat_map(puzzle => puzzle.answer.land.hold)
+fn gather(puzzles: [Puzzle]) -> List<PooledLetter> {
+  claim are_letters_of(puzzles, result)
+  claim result.map(entry => entry.letter) == puzzles.flat_map(puzzle => puzzle.answer.land.hold)
 
-  var tiles = List<Tile>()
+  var gathered = List<PooledLetter>()
   for owner, puzzle in puzzles {
-    invariant are_tiles_of(puzzles[..owner], tiles)
+    invariant are_letters_of(puzzles[..owner], gathered)
 
     hold = puzzle.answer.land.hold
-    tiles.append(List.filled_by(hold.size, position => Tile {
+    gathered.append(List.filled_by(hold.size, position => PooledLetter {
       letter: hold[position],
       owner,
       position,
     }))
   }
 
-  tiles
+  gathered
 }
 
 // The answer uses just the tiles that its own puzzle brought.
-fn with_hold(puzzles: [Puzzle], owner: Int, tiles: [Tile]) -> Puzzle {
-  proved require 0 <= owner < puzzles.size and are_tiles_of(puzzles, tiles)
+fn with_hold(puzzles: [Puzzle], owner: Int, gathered: [PooledLetter]) -> Puzzle {
+  proved require 0 <= owner < puzzles.size and are_letters_of(puzzles, gathered)
   claim differs_only_in_hold(result.answer, puzzles[owner].answer)
-  claim uses_own_tiles(result.answer, owner, tiles)
+  claim uses_own_tiles(result.answer, owner, gathered)
   claim never panics
 
   own = puzzles[owner].answer
-  land = Landscape { ..own.land, hold: tiles.map(tile => tile.letter) }
-  places = tiles.map(tile => if tile.owner == owner { own.places[tile.position] } else { none })
+  land = Landscape { ..own.land, hold: gathered.map(entry => entry.letter) }
+  places =
+    gathered.map(entry => if entry.owner == owner { own.places[entry.position] } else { none })
   prove are_allowed(land, own.spot, places)
   answer = Landing.replay(land, own.spot, places) else panic("the ground is the same")
   proof the_hold_changes_no_word(answer, own)

@@ -25,13 +25,13 @@ pub table Scale | columns: Int | legs: Int | plots: Int | widest_gap: Int | ball
   capital       | 7            | 6         | 12         | 3               | 2
 }
 
-// A word, cut into what hangs, what goes in the hold and what stands on the ground.
-type Leg { column: Int, word: Text, hanger: Letters, filling: List<Letter>, plot: Plot }
+// The word for one leg, cut into what hangs, what goes in the hold and what stands on the ground.
+type CutWord { column: Int, word: Text, hanger: Letters, filling: List<Letter>, plot: Plot }
   claim is_word(@word) and @word.bytes == @hanger.bytes + @filling + @plot.spire.bytes
   claim 0 < @hanger.size <= longest_piece and @plot.spire.size > 0 and is_low(@plot)
 
 // A letter of the hold, and where the answer puts it.
-data Tile { letter: Letter, place: Slot? }
+data SpareLetter { letter: Letter, slot: Slot? }
 
 // Each edition of a seed is a different puzzle.
 pub fn survey(theme: Theme, scale: Scale, seed: Int, edition: Int = 0) -> Puzzle {
@@ -53,50 +53,50 @@ pub fn survey(theme: Theme, scale: Scale, seed: Int, edition: Int = 0) -> Puzzle
   var rng = random.stream(seed, edition)
   offset = rng.between(0, scale.plots - scale.columns)
   spot = Spot { offset, height: rng.between(lowest_answer, ceiling) }
-  legs = choose_legs(edit rng, theme, scale, spot.height)
+  cuts = choose_words(edit rng, theme, scale, spot.height)
 
   var hangers = List<Letters>.filled(scale.columns, "")
   var ground = scatter_ground(edit rng, theme, scale)
-  for index, leg in legs {
+  for index, cut in cuts {
     invariant hangers.size == scale.columns and ground.size == scale.plots
-    invariant are_set_up(legs[..index], hangers, ground, offset)
+    invariant are_set_up(cuts[..index], hangers, ground, offset)
 
-    hangers[leg.column] = leg.hanger
-    ground[offset + leg.column] = leg.plot
+    hangers[cut.column] = cut.hanger
+    ground[offset + cut.column] = cut.plot
   }
 
   center = if scale.legs < 4 { scale.columns / 2 } else { rng.between(2, scale.columns - 3) }
-  tiles = pack_hold(edit rng, legs, scale.ballast)
-  land = Landscape { hangers, center, ground, hold: tiles.map(tile => tile.letter), edition }
+  spares = pack_hold(edit rng, cuts, scale.ballast)
+  land = Landscape { hangers, center, ground, hold: spares.map(spare => spare.letter), edition }
   proof can_be_crossed(land)
-  Puzzle.of(fill(land, spot, legs, tiles)) else panic("every leg was cut from a word")
+  Puzzle.of(fill(land, spot, cuts, spares)) else panic("every leg was cut from a word")
 }
 
 // The outermost columns always have legs, so that there is one on each side of any center.
-fn choose_legs(edit rng: Rng, theme: Theme, scale: Scale, height: Int) -> List<Leg> {
+fn choose_words(edit rng: Rng, theme: Theme, scale: Scale, height: Int) -> List<CutWord> {
   require lowest_answer <= height <= ceiling
   claim are_level(result, scale.columns, height)
-  claim result.size == scale.legs and every leg in result { theme.words().has(leg.word) }
+  claim result.size == scale.legs and every cut in result { theme.words().has(cut.word) }
   claim never panics
 
   inner = List.filled_by(scale.columns - 2, index => index + 1)
   columns = rng.sample(inner, scale.legs - 2) + [0, scale.columns - 1]
   words = rng.sample(theme.words().filter(word => word.size <= height), scale.legs)
-  var legs = List<Leg>()
+  var cuts = List<CutWord>()
   for index, column in columns {
-    invariant legs.size == index and every at, leg in legs {
-      leg.column == columns[at]
-        and leg.word == words[at]
-        and leg.plot.level + leg.word.size == height
+    invariant cuts.size == index and every at, cut in cuts {
+      cut.column == columns[at]
+        and cut.word == words[at]
+        and cut.plot.level + cut.word.size == height
     }
 
-    legs.push(cut(edit rng, words[index], column, height, scale.widest_gap))
+    cuts.push(cut_word(edit rng, words[index], column, height, scale.widest_gap))
   }
 
-  legs
+  cuts
 }
 
-fn cut(edit rng: Rng, word: Str, column: Int, height: Int, widest_gap: Int) -> Leg {
+fn cut_word(edit rng: Rng, word: Str, column: Int, height: Int, widest_gap: Int) -> CutWord {
   proved require is_word(word)
     and shortest_word <= word.size <= height <= ceiling
     and 2 <= widest_gap <= 3
@@ -109,7 +109,7 @@ fn cut(edit rng: Rng, word: Str, column: Int, height: Int, widest_gap: Int) -> L
   tallest_spire = min(min(longest_piece, highest_tip - level), fixed - 1)
   spire = rng.between(max(1, fixed - longest_piece), tallest_spire)
   hanger = fixed - spire
-  Leg {
+  CutWord {
     column,
     word,
     hanger: word[..hanger],
@@ -140,54 +140,54 @@ fn scatter_ground(edit rng: Rng, theme: Theme, scale: Scale) -> List<Plot> {
 }
 
 // The hold is in alphabetical order, which gives nothing away.
-fn pack_hold(edit rng: Rng, legs: [Leg], ballast: Size) -> List<Tile> {
-  proved require are_apart(legs)
-  claim is_hold_for(legs, result)
+fn pack_hold(edit rng: Rng, cuts: [CutWord], ballast: Size) -> List<SpareLetter> {
+  proved require are_apart(cuts)
+  claim is_hold_for(cuts, result)
   claim never panics
 
-  var tiles = List<Tile>()
-  for index, leg in legs {
-    invariant is_hold_for(legs[..index], tiles)
+  var spares = List<SpareLetter>()
+  for index, cut in cuts {
+    invariant is_hold_for(cuts[..index], spares)
 
-    tiles.append(List.filled_by(leg.filling.size, row => Tile {
-      letter: leg.filling[row],
-      place: Slot { column: leg.column, row },
+    spares.append(List.filled_by(cut.filling.size, row => SpareLetter {
+      letter: cut.filling[row],
+      slot: Slot { column: cut.column, row },
     }))
   }
 
   unneeded = rng.sample(letters("AEILNORST"), ballast)
-  tiles.append(unneeded.map(letter => Tile { letter, place: none }))
-  tiles.sorted_by(tile => tile.letter)
+  spares.append(unneeded.map(letter => SpareLetter { letter, slot: none }))
+  spares.sorted_by(spare => spare.letter)
 }
 
-// Puts every tile in its place, which makes each leg read as the word that it was cut from.
-fn fill(take land: Landscape, spot: Spot, legs: [Leg], tiles: [Tile]) -> Landing {
+// Puts every tile in its cell, which makes each leg read as the word that it was cut from.
+fn fill(take land: Landscape, spot: Spot, cuts: [CutWord], spares: [SpareLetter]) -> Landing {
   proved require 0 <= spot.offset <= land.last_offset() and lowest_answer <= spot.height <= ceiling
   proved require 0 < land.center < land.hangers.size - 1
-  proved require are_level(legs, land.hangers.size, spot.height)
-  proved require are_set_up(legs, land.hangers, land.ground, spot.offset)
-  proved require is_hold_for(legs, tiles) and land.hold == tiles.map(tile => tile.letter)
+  proved require are_level(cuts, land.hangers.size, spot.height)
+  proved require are_set_up(cuts, land.hangers, land.ground, spot.offset)
+  proved require is_hold_for(cuts, spares) and land.hold == spares.map(spare => spare.letter)
   claim is_perfect(result) and result.land == land
-  claim every leg in legs {
-    is_sound(result, leg.column) and reading(result, leg.column) == leg.word
+  claim every cut in cuts {
+    is_sound(result, cut.column) and reading(result, cut.column) == cut.word
   }
 
   claim never panics
 
-  places = tiles.map(tile => tile.place)
+  tile_slots = spares.map(spare => spare.slot)
 
-  // Each filling is just as long as its gap, so the rules allow every tile's place.
-  prove every leg in legs { land.gap(spot, leg.column) == leg.filling.size }
-  prove are_allowed(land, spot, places)
-  answer = Landing.replay(land, spot, places) else panic("no spire reaches the lowest answer")
-  prove every leg in legs {
-    is_sound(answer, leg.column) and reading(answer, leg.column) == leg.word
+  // Each filling is just as long as its gap, so the rules allow every tile's cell.
+  prove every cut in cuts { land.gap(spot, cut.column) == cut.filling.size }
+  prove are_allowed(land, spot, tile_slots)
+  answer = Landing.replay(land, spot, tile_slots) else panic("no spire reaches the lowest answer")
+  prove every cut in cuts {
+    is_sound(answer, cut.column) and reading(answer, cut.column) == cut.word
   } by {
-    prove every row, letter in leg.filling {
-      answer.letter_at(Slot { column: leg.column, row }) == letter
+    prove every row, letter in cut.filling {
+      answer.letter_at(Slot { column: cut.column, row }) == letter
     }
 
-    prove reading(answer, leg.column) == leg.word
+    prove reading(answer, cut.column) == cut.word
   }
 
   answer

@@ -70,11 +70,11 @@ test "every word of every theme can be cut at every height" {
   for theme in Theme.all {
     for word in theme.words() {
       for height in max(word.size, lowest_answer)..=ceiling {
-        leg = cut(edit rng, word, 0, height, rng.between(2, 3))
-        expect concat([leg.hanger, leg.filling, leg.plot.spire]) == word.bytes
-          and not leg.filling.is_empty()
-        expect 1 <= leg.hanger.size <= longest_piece and not leg.plot.spire.is_empty()
-        expect leg.plot.level + leg.plot.spire.size <= highest_tip
+        cut = cut_word(edit rng, word, 0, height, rng.between(2, 3))
+        expect concat([cut.hanger, cut.filling, cut.plot.spire]) == word.bytes
+          and not cut.filling.is_empty()
+        expect 1 <= cut.hanger.size <= longest_piece and not cut.plot.spire.is_empty()
+        expect cut.plot.level + cut.plot.spire.size <= highest_tip
       }
     }
   }

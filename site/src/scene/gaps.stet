@@ -2,14 +2,14 @@
 import ../carry
 import ../game
 import ../rules/landing { Slot }
-import ../rules/legs { is_sound, leg_at, reading }
+import ../rules/legs { is_sound, leg_state, reading }
+import ./block { Block }
 import ./frame { cell, left_of }
-import ./tile { Tile }
 
 pub view Gaps() {
   for column, hanger in game.landing.land.hangers key column {
-    leg = leg_at(game.landing, column) else continue
-    <g class="gap {leg.name}" data-column={column}>
+    state = leg_state(game.landing, column) else continue
+    <g class="gap {state.name}" data-column={column}>
       for row in 0..game.landing.gap(column) {
         <Cell slot={Slot { column, row }} y={(hanger.size + row) * cell}/>
       }
@@ -39,7 +39,7 @@ view Cell(slot: Slot, y: Int) {
     <rect id="slot-{slot.column}-{slot.row}" fill="transparent" width={cell} height={cell}/>
     <rect class="socket" x="5" y="3" width={cell - 10} height={cell - 6} rx="5"/>
     if game.landing.letter_at(slot) is some(letter) {
-      <g class="filling" key={letter}><Tile letter={letter} material={:ivory} x={0} y={0}/></g>
+      <g class="filling" key={letter}><Block letter={letter} material={:ivory} x={0} y={0}/></g>
     }
     if is_cursor {
       <rect class="ring" x="3" y="1" width={cell - 6} height={cell - 2} rx="6"/>

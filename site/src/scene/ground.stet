@@ -1,8 +1,8 @@
 // The uneven ground, with its spires and its water, and the country on either side.
 import ../rules/landscape { Plot }
 import ../rules/themes { Climate }
+import ./block { Block }
 import ./frame { cell, horizon, left_of, scatter, y_of }
-import ./tile { Tile }
 
 pub view Ground(plots: [Plot], climate: Climate) {
   width = left_of(plots.size)
@@ -35,7 +35,7 @@ view Spire(letters: Str) {
 
   <path class="battlement" d="M3 {top + 6} v-10 h7 v4 h6.5 v-4 h7 v4 h6.5 v-4 h7 v10 z"/>
   for row, letter in letters.bytes key row {
-    <Tile letter={letter} material={:stone} x={0} y={top + row * cell}/>
+    <Block letter={letter} material={:stone} x={0} y={top + row * cell}/>
   }
 }
 

@@ -1,7 +1,7 @@
 // The flying kingdom. Its origin is the left end of its underside.
 import ../rules/landscape { Landscape }
+import ./block { Block }
 import ./frame { cell, left_of, middle_of, scatter }
-import ./tile { Tile }
 
 // The lawn that the buildings stand on is this far above the underside.
 const lawn = -32
@@ -24,7 +24,7 @@ pub view Kingdom(land: Landscape) {
 pub view Hanger(letters: Str, column: Int) {
   <g class="hanger">
     for row, letter in letters.bytes key row {
-      <Tile letter={letter} material={:brass} x={left_of(column)} y={row * cell}/>
+      <Block letter={letter} material={:brass} x={left_of(column)} y={row * cell}/>
     }
   </g>
 }

@@ -1,25 +1,25 @@
 // Why each answer is still perfect with the pooled hold.
 part of pooling
 
-// Each letter of each puzzle's hold has exactly one tile, and there are no others.
-spec fn are_tiles_of(puzzles: [Puzzle], tiles: [Tile]) -> Bool {
-  (every tile in tiles {
-    puzzles.get(tile.owner) is some(puzzle)
-      and puzzle.answer.land.hold.get(tile.position) == tile.letter
+// Each letter of each puzzle's hold is there exactly once, and there are no others.
+spec fn are_letters_of(puzzles: [Puzzle], gathered: [PooledLetter]) -> Bool {
+  (every entry in gathered {
+    puzzles.get(entry.owner) is some(puzzle)
+      and puzzle.answer.land.hold.get(entry.position) == entry.letter
   })
     and (every owner, puzzle in puzzles {
       every position, letter in puzzle.answer.land.hold {
-        tiles.has(Tile { letter, owner, position })
+        gathered.has(PooledLetter { letter, owner, position })
       }
     })
-    and every later in 0..tiles.size {
-      every earlier in 0..later { tiles[earlier] != tiles[later] }
+    and every later in 0..gathered.size {
+      every earlier in 0..later { gathered[earlier] != gathered[later] }
     }
 }
 
-spec fn uses_own_tiles(answer: Landing, owner: Int, tiles: [Tile]) -> Bool {
-  answer.land.hold == tiles.map(tile => tile.letter)
-    and every index, tile in tiles { tile.owner == owner or answer.places[index] is none }
+spec fn uses_own_tiles(answer: Landing, owner: Int, gathered: [PooledLetter]) -> Bool {
+  answer.land.hold == gathered.map(entry => entry.letter)
+    and every index, entry in gathered { entry.owner == owner or answer.places[index] is none }
 }
 
 proof fn the_hold_changes_no_word(pooled: Landing, own: Landing) {
