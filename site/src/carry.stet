@@ -53,7 +53,7 @@ pub fn release(event: PointerEvent) {
   tile = (@carried.take() else return).tile
   if slot_under(event.client_x, event.client_y) is some(slot) {
     game.put(tile, slot)
-  } else if game.landing.places.get(tile) is some(some(slot)) {
+  } else if game.landing.tile_slots.get(tile) is some(some(slot)) {
     game.choose(slot)
   }
 }

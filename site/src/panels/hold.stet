@@ -7,7 +7,7 @@ pub view Hold() {
   <div class="hold" role="group" aria-label="The hold">
     for tile in game.usable_tiles key tile {
       letter = game.landing.land.hold[tile]
-      is_used = game.landing.places[tile] is not none
+      is_used = game.landing.tile_slots[tile] is not none
       <button
         class="spare plain"
         class.used={is_used}
@@ -39,5 +39,5 @@ pub view CarriedTile() {
 }
 
 fn press(tile: Int) {
-  if game.landing.places[tile] is some(slot) { game.choose(slot) } else { game.play_tile(tile) }
+  if game.landing.tile_slots[tile] is some(slot) { game.choose(slot) } else { game.play_tile(tile) }
 }

@@ -45,7 +45,7 @@ pub fn next_empty(landing: Landing, from: Slot) -> Slot? {
 
 // What Backspace takes: the letter under the cursor, or else the nearest one before it.
 pub fn last_filled(landing: Landing, from: Slot) -> Slot? {
-  claim if result is some(slot) { landing.places.has(some(slot)) } else { landing.is_bare() }
+  claim if result is some(slot) { landing.tile_slots.has(some(slot)) } else { landing.is_bare() }
 
   if landing.tile_at(from) is not none { return from }
   slots_from(landing, from).last_where(slot => landing.tile_at(slot) is not none)
@@ -76,5 +76,5 @@ pub fn resting_place(landing: Landing) -> Slot? {
 }
 
 spec fn is_empty_cell(landing: Landing, slot: Slot) -> Bool {
-  landing.has_slot(slot) and not landing.places.has(some(slot))
+  landing.has_slot(slot) and not landing.tile_slots.has(some(slot))
 }

@@ -24,7 +24,7 @@ test "any convoy has its places' words and letters, and its answers use each til
   letters = own.map(hold_of).join("").bytes.sorted()
   expect pooled.all(puzzle => hold_of(puzzle).bytes == letters)
   for tile in 0..letters.size {
-    expect pooled.count(puzzle => puzzle.answer.places[tile] is not none) == 1
+    expect pooled.count(puzzle => puzzle.answer.tile_slots[tile] is not none) == 1
   }
 }
 

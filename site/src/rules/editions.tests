@@ -4,7 +4,12 @@ import ./screening { shows_unwelcome_word, spells_unwelcome_row }
 pub fn size_of(puzzle: Puzzle) -> (Int, Int, Int, Int) {
   land = puzzle.answer.land
   legs = land.hangers.count(hanger => not hanger.is_empty())
-  (land.hangers.size, legs, land.ground.size, puzzle.answer.places.count(place => place is none))
+  (
+    land.hangers.size,
+    legs,
+    land.ground.size,
+    puzzle.answer.tile_slots.count(tile_slot => tile_slot is none),
+  )
 }
 
 test "a search that runs out of editions still ends in a clean landscape of the right size" {

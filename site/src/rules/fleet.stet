@@ -103,7 +103,7 @@ pub fn Fleet.recall(edit self, tile: Int) {
   claim every kingdom, was in old @landings {
     if was.uses(tile) and not @is_down[kingdom] {
       @landings[kingdom].spot == was.spot
-        and @landings[kingdom].places == was.places.with_item_at(tile, none)
+        and @landings[kingdom].tile_slots == was.tile_slots.with_item_at(tile, none)
     } else {
       @landings[kingdom] == was
     }
@@ -111,7 +111,7 @@ pub fn Fleet.recall(edit self, tile: Int) {
 
   kingdom = @holder(tile) else return
   var landing = copy @landings[kingdom]
-  landing.take_back(landing.places[tile] else return)
+  landing.take_back(landing.tile_slots[tile] else return)
   @set(kingdom, landing)
 }
 
@@ -206,7 +206,7 @@ pub fn Fleet.replay(edit self, drafts: [Draft]) -> Bool {
       draft = drafts[kingdom]
       @is_down[kingdom]
         or (draft.edition == landing.land.edition
-          and landing == Landing.replay(landing.land, draft.spot, draft.places))
+          and landing == Landing.replay(landing.land, draft.spot, draft.tile_slots))
     }
   }
 
@@ -218,7 +218,7 @@ pub fn Fleet.replay(edit self, drafts: [Draft]) -> Bool {
     if @is_down[kingdom] { continue }
     land = @landings[kingdom].land
     if draft.edition != land.edition { return false }
-    landings[kingdom] = Landing.replay(land, draft.spot, draft.places) else return false
+    landings[kingdom] = Landing.replay(land, draft.spot, draft.tile_slots) else return false
   }
 
   if not share_one_hold(landings) { return false }

@@ -55,7 +55,7 @@ test "drafts are all refused if they share a tile, or if one is missing or can't
   var drafts = solved().drafts()
   match each(0..4) {
     // The hamlet has the village's C in place of its own N.
-    0 => drafts[hamlet].places.swap(4, 10)
+    0 => drafts[hamlet].tile_slots.swap(4, 10)
     1 => drafts.truncate(2)
     2 => drafts[town].edition += 1
     else => drafts[town].spot.height = 0

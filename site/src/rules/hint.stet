@@ -27,7 +27,7 @@ pub fn next_hint(fleet: Fleet, kingdom: Int) -> Hint? {
     mine.spot == wanted.spot
       and mine.has_slot(slot)
       and is_wrong(mine, wanted, slot)
-      and 0 <= tile < mine.places.size
+      and 0 <= tile < mine.tile_slots.size
       and mine.land.hold[tile] == wanted.letter_at(slot)
       and if fleet.holder(tile) is some(holder) {
         is_misplaced(fleet, holder, tile)
@@ -110,7 +110,7 @@ spec fn is_wrong(landing: Landing, answer: Landing, slot: Slot) -> Bool {
 // The tile is in this kingdom, which is at the wrong spot or needs another letter in that cell.
 spec fn is_misplaced(fleet: Fleet, kingdom: Int, tile: Int) -> Bool {
   (landing, answer) = (fleet.landings[kingdom], fleet.puzzles[kingdom].answer)
-  landing.places.get(tile) is some(some(slot))
+  landing.tile_slots.get(tile) is some(some(slot))
     and (landing.spot != answer.spot or is_wrong(landing, answer, slot))
 }
 

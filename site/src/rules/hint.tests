@@ -22,7 +22,7 @@ test "from any muddle, hints end in a perfect landing, with at most one for each
   if is_at_answer { landing.fly_to(puzzle.answer.spot) }
   cells = slots(landing)
   for (tile, cell) in moves {
-    landing.put(Int(tile) % landing.places.size, cells.get(Int(cell) % 16) else continue)
+    landing.put(Int(tile) % landing.tile_slots.size, cells.get(Int(cell) % 16) else continue)
   }
 
   for _ in 0..=slots(puzzle.answer).size {

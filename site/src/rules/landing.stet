@@ -6,20 +6,23 @@ import ./landscape { Landscape, Letter, Spot, ceiling }
 pub data Slot { column: Int, row: Int }
 Slot is Json
 
-// A tile is a position in the hold. Each has one entry in `places`, so it can't be used twice.
+// A tile is a position in the hold. Each has one entry in `tile_slots`, so it can't be used twice.
+// That is its cell, or none while it's in the hold.
 pub type Landing {
   pub readonly land: Landscape,
   pub readonly spot: Spot,
-  pub readonly places: List<Slot?>,
+  pub readonly tile_slots: List<Slot?>,
 }
   claim @land.fits(@spot)
-  claim @places.size == @land.hold.size
+  claim @tile_slots.size == @land.hold.size
   // A tile is in the hold or in a gap, and never shares its cell.
-  claim every place in @places {
-    if place is some(slot) { @has_slot(slot) }
+  claim every tile_slot in @tile_slots {
+    if tile_slot is some(slot) { @has_slot(slot) }
   }
-  claim every tile, place in @places {
-    every other, other_place in @places { tile == other or place is none or place != other_place }
+  claim every tile, tile_slot in @tile_slots {
+    every other, other_slot in @tile_slots {
+      tile == other or tile_slot is none or tile_slot != other_slot
+    }
   }
 
 // Starts with every tile in the hold. It's none if the kingdom doesn't fit at that spot.
@@ -30,46 +33,50 @@ pub fn Landing.at(take land: Landscape, spot: Spot) -> Landing? {
   }
 
   if not land.fits(spot) { return none }
-  places = List<Slot?>.filled(land.hold.size, none)
-  Landing { land, spot, places }
+  tile_slots = List<Slot?>.filled(land.hold.size, none)
+  Landing { land, spot, tile_slots }
 }
 
-// Flies to a spot and puts each tile in its place, leaving out any move that the rules refuse.
-pub fn Landing.replay(take land: Landscape, spot: Spot, places: [Slot?]) -> Landing? {
+// Flies to a spot and puts each tile in its cell, leaving out any move that the rules refuse.
+pub fn Landing.replay(take land: Landscape, spot: Spot, tile_slots: [Slot?]) -> Landing? {
   claim (result is not none) == land.fits(spot)
   claim if result is some(landing) { landing.land == land and landing.spot == spot }
 
   // If the rules allow every move, then none is lost.
-  claim if result is some(landing) and are_allowed(land, spot, places) { landing.places == places }
+  claim if result is some(landing) and are_allowed(land, spot, tile_slots) {
+    landing.tile_slots == tile_slots
+  }
 
-  spec is_allowed = are_allowed(land, spot, places)
+  spec is_allowed = are_allowed(land, spot, tile_slots)
   var landing = try Landing.at(land, spot)
-  for tile, place in places {
+  for tile, tile_slot in tile_slots {
     invariant if is_allowed {
-      every other, now in landing.places {
-        now == if other < tile { places[other] } else { none }
+      every other, now in landing.tile_slots {
+        now == if other < tile { tile_slots[other] } else { none }
       }
     }
 
-    if place is some(slot) { landing.put(tile, slot) }
+    if tile_slot is some(slot) { landing.put(tile, slot) }
   }
 
   landing
 }
 
-// Each tile of the hold has a place, which is in the hold or in a cell of its own.
-pub spec fn are_allowed(land: Landscape, spot: Spot, places: [Slot?]) -> Bool {
+// Each tile is in the hold or in a cell of its own.
+pub spec fn are_allowed(land: Landscape, spot: Spot, tile_slots: [Slot?]) -> Bool {
   land.fits(spot)
-    and places.size == land.hold.size
-    and (every place in places {
-      if place is some(slot) { 0 <= slot.row < land.gap(spot, slot.column) }
+    and tile_slots.size == land.hold.size
+    and (every tile_slot in tile_slots {
+      if tile_slot is some(slot) { 0 <= slot.row < land.gap(spot, slot.column) }
     })
-    and every tile, place in places {
-      every other, other_place in places { tile == other or place is none or place != other_place }
+    and every tile, tile_slot in tile_slots {
+      every other, other_slot in tile_slots {
+        tile == other or tile_slot is none or tile_slot != other_slot
+      }
     }
 }
 
-pub fn Landing.is_bare(self) -> Bool { @places.all(place => place is none) }
+pub fn Landing.is_bare(self) -> Bool { @tile_slots.all(tile_slot => tile_slot is none) }
 
 pub fn Landing.gap(self, column: Int) -> Int { @land.gap(@spot, column) }
 
@@ -80,18 +87,18 @@ pub fn Landing.has_gaps_at_ceiling(self) -> Bool {
   any column in 0..@land.hangers.size { @land.gap(Spot { ..@spot, height: ceiling }, column) > 0 }
 }
 
-pub fn Landing.tile_at(self, slot: Slot) -> Int? { @places.find(some(slot)) }
+pub fn Landing.tile_at(self, slot: Slot) -> Int? { @tile_slots.find(some(slot)) }
 
 pub fn Landing.letter_at(self, slot: Slot) -> Letter? {
-  claim (result is none) == not @places.has(some(slot))
-  claim every tile, place in @places {
-    if place == some(slot) { result == @land.hold[tile] }
+  claim (result is none) == not @tile_slots.has(some(slot))
+  claim every tile, tile_slot in @tile_slots {
+    if tile_slot == some(slot) { result == @land.hold[tile] }
   }
 
   @land.hold[try @tile_at(slot)]
 }
 
-pub fn Landing.uses(self, tile: Int) -> Bool { @places.get(tile) is some(some(_)) }
+pub fn Landing.uses(self, tile: Int) -> Bool { @tile_slots.get(tile) is some(some(_)) }
 
 // It's at the other's spot on the same landscape, though perhaps with another hold, and each of its
 // cells is empty or has the same letter as there.
@@ -106,7 +113,7 @@ pub spec fn Landing.is_part_of(self, other: Landing) -> Bool {
 // Both draw on the same hold, and no tile is in the gaps of both.
 pub fn Landing.shares_hold_with(self, other: Landing) -> Bool {
   @land.hold == other.land.hold
-    and every tile, place in @places { place is none or other.places[tile] is none }
+    and every tile, tile_slot in @tile_slots { tile_slot is none or other.tile_slots[tile] is none }
 }
 
 // Flies as near to `wanted` as the land allows. Any move changes the gaps, so it empties them.
@@ -118,44 +125,48 @@ pub fn Landing.fly_to(edit self, wanted: Spot) {
 
   spot = @land.nearest_spot(wanted) else return
   if spot == @spot { return }
-  @places.fill(none)
+  @tile_slots.fill(none)
   @spot = spot
 }
 
 // Puts a tile in a gap. If another was there, the two change places.
 pub fn Landing.put(edit self, tile: Int, slot: Slot) -> ignorable Bool {
-  claim result == (0 <= tile < @places.size and @has_slot(slot))
-  claim if result { @places[tile] == some(slot) } else { identical(self, old self) }
-  claim identical(self, Landing { ..old self, places: @places })
-  claim every other, place in old @places {
-    other == tile or place == some(slot) or @places[other] == place
+  claim result == (0 <= tile < @tile_slots.size and @has_slot(slot))
+  claim if result { @tile_slots[tile] == some(slot) } else { identical(self, old self) }
+  claim identical(self, Landing { ..old self, tile_slots: @tile_slots })
+  claim every other, tile_slot in old @tile_slots {
+    other == tile or tile_slot == some(slot) or @tile_slots[other] == tile_slot
   }
 
   // A tile that is displaced goes where the other came from, which may be the hold.
-  claim every other, place in old @places {
-    if result and place == some(slot) { @places[other] == (old @places)[tile] }
+  claim every other, tile_slot in old @tile_slots {
+    if result and tile_slot == some(slot) { @tile_slots[other] == (old @tile_slots)[tile] }
   }
 
-  if not (0 <= tile < @places.size and @has_slot(slot)) { return false }
-  if @tile_at(slot) is some(occupant) { @places.swap(tile, occupant) } else { @places[tile] = slot }
+  if not (0 <= tile < @tile_slots.size and @has_slot(slot)) { return false }
+  if @tile_at(slot) is some(occupant) {
+    @tile_slots.swap(tile, occupant)
+  } else {
+    @tile_slots[tile] = slot
+  }
 
   true
 }
 
 // Returns whatever is in this cell to the hold.
 pub fn Landing.take_back(edit self, slot: Slot) {
-  claim identical(self, Landing { ..old self, places: @places })
-  claim every tile, place in old @places {
-    @places[tile] == if place == some(slot) { none } else { place }
+  claim identical(self, Landing { ..old self, tile_slots: @tile_slots })
+  claim every tile, tile_slot in old @tile_slots {
+    @tile_slots[tile] == if tile_slot == some(slot) { none } else { tile_slot }
   }
 
-  if @tile_at(slot) is some(tile) { @places[tile] = none }
+  if @tile_at(slot) is some(tile) { @tile_slots[tile] = none }
 }
 
 pub fn Landing.take_all_back(edit self) {
-  claim @is_bare() and identical(self, Landing { ..old self, places: @places })
+  claim @is_bare() and identical(self, Landing { ..old self, tile_slots: @tile_slots })
 
-  @places.fill(none)
+  @tile_slots.fill(none)
 }
 
 // However the tiles were moved, two cells never show the same one.

@@ -56,7 +56,7 @@ pub spec fn is_whole(landing: Landing, column: Int) -> Bool {
   rows = landing.spot.height - plot.level - hanger.size - plot.spire.size
   hanger.size > 0
     and plot.spire.size > 0
-    and every row in 0..rows { landing.places.has(some(Slot { column, row })) }
+    and every row in 0..rows { landing.tile_slots.has(some(Slot { column, row })) }
 }
 
 pub type LegState = over_water | unfinished | unsound | sound

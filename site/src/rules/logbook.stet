@@ -9,11 +9,13 @@ import ./place { Place, Seed, Stop }
 import ./play { Play }
 
 // A landing that was left part of the way through.
-pub data Draft { spot: Spot, places: List<Slot?>, edition: Int = 0 }
-Draft is Json
+pub data Draft { spot: Spot, tile_slots: List<Slot?>, edition: Int = 0 }
+
+// The field is saved under the name that logbooks already have for it.
+Draft is Json { tile_slots as "places" }
 
 pub fn Draft.of(landing: Landing) -> Draft {
-  Draft { spot: landing.spot, places: landing.places, edition: landing.land.edition }
+  Draft { spot: landing.spot, tile_slots: landing.tile_slots, edition: landing.land.edition }
 }
 
 // A convoy is saved whole, so that no mix of two tabs' saves can put a tile in two kingdoms.
@@ -244,7 +246,7 @@ pub fn Logbook.resume(self, destination: Destination, take start: Fleet) -> Flee
     or (@draft_at(destination) is some(draft) and every kingdom, landing in result.landings {
       draft.landings.get(kingdom) is some(kept)
         and kept.edition == landing.land.edition
-        and landing == Landing.replay(landing.land, kept.spot, kept.places)
+        and landing == Landing.replay(landing.land, kept.spot, kept.tile_slots)
         and result.is_down[kingdom] == (draft.is_down.get(kingdom) == some(true))
     })
 
@@ -260,7 +262,7 @@ pub fn Logbook.resume(self, destination: Destination, take start: Fleet) -> Flee
     if @drafts.get(place.code()) is some(draft)
         and draft.edition == landing.land.edition
         and landing.land.fits(draft.spot) {
-      result.landings[0] == Landing.replay(landing.land, draft.spot, draft.places)
+      result.landings[0] == Landing.replay(landing.land, draft.spot, draft.tile_slots)
     } else {
       result == start
     }

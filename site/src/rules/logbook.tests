@@ -22,9 +22,9 @@ test "the voyage goes on from the first stop with no stars" {
 
 test "a draft that breaks the rules keeps only the moves that they allow" {
   (inside, outside) = (Slot { column: 0, row: 0 }, Slot { column: 0, row: 5 })
-  crowded = Draft { spot: home, places: [inside, inside, outside] }
-  expect resumed(crowded).places == [none, inside, none, none, none, none]
-  buried = Draft { spot: Spot { offset: 1, height: 0 }, places: [inside] }
+  crowded = Draft { spot: home, tile_slots: [inside, inside, outside] }
+  expect resumed(crowded).tile_slots == [none, inside, none, none, none, none]
+  buried = Draft { spot: Spot { offset: 1, height: 0 }, tile_slots: [inside] }
   expect resumed(buried) == hovering()
 }
 
@@ -49,7 +49,7 @@ test "a perfect landing earns nothing until the kingdom is down" {
   var play = Play.open(:lone(:voyage(:second)), Logbook()), logbook = Logbook()
   answer = copy play.fleet.puzzles[0].answer
   play.fly_to(answer.spot)
-  for tile, place in answer.places { play.put(tile, place else continue) }
+  for tile, tile_slot in answer.tile_slots { play.put(tile, tile_slot else continue) }
   logbook.record_landing(play)
   expect logbook.best.is_empty()
   play.land()

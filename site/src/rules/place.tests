@@ -30,7 +30,7 @@ fn fingerprint(puzzles: [Puzzle]) -> u32 {
     text.add("{answer.land.hangers.join(",")} {answer.land.center} {json.encode(answer.spot)}")
     for plot in answer.land.ground { text.add(" {plot.level}{plot.spire}") }
     for tile, letter in answer.land.hold {
-      text.add(" {Char(letter)}{json.encode(answer.places[tile])}")
+      text.add(" {Char(letter)}{json.encode(answer.tile_slots[tile])}")
     }
   }
 

@@ -184,8 +184,8 @@ pub fn Play.put(edit self, tile: Int, slot: Slot) {
   spec is_refused = old @is_down() or not (old @fleet).can_use(old @shown, tile)
   claim if is_refused { identical(self, old self) }
   claim is_refused or @landing() == with_tile(old @landing(), tile, slot)
-  claim if not is_refused and 0 <= tile < @landing().places.size and @landing().has_slot(slot) {
-    @landing().places[tile] == some(slot)
+  claim if not is_refused and 0 <= tile < @landing().tile_slots.size and @landing().has_slot(slot) {
+    @landing().tile_slots[tile] == some(slot)
   }
 
   claim is_refused or @chosen == (next_empty(@landing(), slot) else slot)
@@ -198,8 +198,8 @@ pub fn Play.put(edit self, tile: Int, slot: Slot) {
 // Empties a cell, and leaves the cursor there.
 pub fn Play.take_back(edit self, slot: Slot) {
   claim old @is_down() or @landing() == emptied(old @landing(), slot)
-  claim old @is_down() or every tile, place in old @landing().places {
-    @landing().places[tile] == if place == some(slot) { none } else { place }
+  claim old @is_down() or every tile, tile_slot in old @landing().tile_slots {
+    @landing().tile_slots[tile] == if tile_slot == some(slot) { none } else { tile_slot }
   }
 
   @move_to(emptied(@landing(), slot))
@@ -296,7 +296,7 @@ pub fn Play.undo(edit self) -> ignorable Letter? {
   @chosen = none
   var step = PastStep { before: Draft.of(@landing()) }
   if not @histories[@shown].undo(edit step) { return none }
-  before = Landing.replay(@landing().land, step.before.spot, step.before.places)
+  before = Landing.replay(@landing().land, step.before.spot, step.before.tile_slots)
     else panic("each step was made on this landscape")
   @fleet = undone(@fleet, @shown, before, step.loan)
   missing_letter(@landing(), before)

@@ -27,7 +27,7 @@ fn cell(landing: Landing, number: u8) -> Slot {
 fn make(edit play: Play, move: Move) {
   match move {
     :nudge(right, up) => play.fly_to(play.landing().spot.beside(right, up))
-    :put(tile, at) => play.put(Int(tile) % play.landing().places.size, cell(play.landing(), at))
+    :put(tile, at) => play.put(Int(tile) % play.landing().tile_slots.size, cell(play.landing(), at))
     :take_back(at) => play.take_back(cell(play.landing(), at))
     :clear => play.take_all_back()
     :begin_drag => if play.before_drag is none { play.begin_drag() }

@@ -69,10 +69,10 @@ fn with_hold(puzzles: [Puzzle], owner: Int, gathered: [PooledLetter]) -> Puzzle 
 
   own = puzzles[owner].answer
   land = Landscape { ..own.land, hold: gathered.map(entry => entry.letter) }
-  places =
-    gathered.map(entry => if entry.owner == owner { own.places[entry.position] } else { none })
-  prove are_allowed(land, own.spot, places)
-  answer = Landing.replay(land, own.spot, places) else panic("the ground is the same")
+  tile_slots =
+    gathered.map(entry => if entry.owner == owner { own.tile_slots[entry.position] } else { none })
+  prove are_allowed(land, own.spot, tile_slots)
+  answer = Landing.replay(land, own.spot, tile_slots) else panic("the ground is the same")
   proof the_hold_changes_no_word(answer, own)
   Puzzle.of(answer) else panic("the words are the same")
 }

@@ -44,7 +44,7 @@ pub fn hovering() -> Landing {
 // Fills a gap from the top with these letters from the hold.
 pub fn spell(edit landing: Landing, column: Int, text: Str) {
   for row, letter in letters(text) {
-    tiles = List.filled_by(landing.places.size, tile => tile)
+    tiles = List.filled_by(landing.tile_slots.size, tile => tile)
     tile = tiles.first_where(it => landing.land.hold[it] == letter and not landing.uses(it))
     expect landing.put(tile else panic("that letter is not in the hold"), Slot { column, row })
   }
@@ -85,8 +85,8 @@ pub fn painted_lines(land: Landscape) -> List<Text> {
 pub fn painted_rows(landing: Landing) -> List<Text> {
   Spot { offset, height } = landing.spot
   var columns = painted_columns(landing.land, offset, height) else panic("a landing fits")
-  for tile, place in landing.places {
-    slot = place else continue
+  for tile, tile_slot in landing.tile_slots {
+    slot = tile_slot else continue
     row = 7 - height + landing.land.hangers[slot.column].size + slot.row
     edit column = columns[offset + slot.column]
     column = "{column[..row]}{Char(landing.land.hold[tile])}{column[row + 1..]}"

@@ -54,7 +54,7 @@ test "a landscape is the size that its scale says, and the kingdom can cross all
   puzzle = survey(theme, scale, seed)
   land = puzzle.answer.land
   expect land.hangers.count(hanger => not hanger.is_empty()) == scale.legs
-  expect puzzle.answer.places.count(place => place is none) == scale.ballast
+  expect puzzle.answer.tile_slots.count(tile_slot => tile_slot is none) == scale.ballast
   expect puzzle.start().spot.offset != puzzle.answer.spot.offset
   for offset in 0..=land.last_offset() { expect land.fits(Spot { offset, height: ceiling }) }
 }

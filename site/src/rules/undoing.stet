@@ -17,7 +17,12 @@ pub fn Loan.of(fleet: Fleet, kingdom: Int, hint: Hint) -> Loan? {
   lender = try fleet.holder(tile)
   if lender == kingdom { return none }
   landing = fleet.landings[lender]
-  Loan { lender, spot: landing.spot, slot: try landing.places[tile], letter: fleet.hold()[tile] }
+  Loan {
+    lender,
+    spot: landing.spot,
+    slot: try landing.tile_slots[tile],
+    letter: fleet.hold()[tile],
+  }
 }
 
 // The kingdom's own cells come first, and then any letter that the step took from another.
@@ -55,7 +60,9 @@ fn restored(take fleet: Fleet, kingdom: Int, before: Landing) -> Fleet {
     result.landings[kingdom] == before
   }
 
-  if every tile, place in before.places { place is none or fleet.can_use(kingdom, tile) } {
+  if every tile, tile_slot in before.tile_slots {
+    tile_slot is none or fleet.can_use(kingdom, tile)
+  } {
     fleet.set(kingdom, before)
     return fleet
   }
@@ -78,7 +85,9 @@ fn restored(take fleet: Fleet, kingdom: Int, before: Landing) -> Fleet {
 fn trimmed_to(take landing: Landing, before: Landing) -> Landing {
   proved require landing.land == before.land
   claim result.land == before.land and result.is_part_of(before)
-  claim every tile, place in result.places { place is none or place == landing.places[tile] }
+  claim every tile, tile_slot in result.tile_slots {
+    tile_slot is none or tile_slot == landing.tile_slots[tile]
+  }
 
   landing.fly_to(before.spot)
   cells = slots(before)
@@ -126,7 +135,7 @@ fn refilled(take fleet: Fleet, kingdom: Int, slot: Slot, letter: Letter) -> Flee
       and was.has_slot(slot)
       and was.tile_at(slot) is none
       and fleet.spare_tile(letter) is some(tile) {
-    result.landings[kingdom].places == was.places.with_item_at(tile, some(slot))
+    result.landings[kingdom].tile_slots == was.tile_slots.with_item_at(tile, some(slot))
   } else {
     result == fleet
   }

@@ -52,7 +52,7 @@ pub fn hints_lead_home(take fleet: Fleet, kingdom: Int) -> Fleet {
       after.spot == before.spot and wrong_cells(after, answer) < wrong_cells(before, answer)
     } by {
       if hint is :put(tile, slot) {
-        prove after.places[tile] == some(slot) and not is_wrong(after, answer, slot)
+        prove after.tile_slots[tile] == some(slot) and not is_wrong(after, answer, slot)
         prove every cell: Slot {
           is_wrong(before, answer, cell) or not is_wrong(after, answer, cell)
         }
@@ -90,11 +90,11 @@ pub fn hints_earn_every_star(take fleet: Fleet) -> Bool {
 // The rest is why the navigator always has a next step, and always gets nearer to the answer.
 
 spec fn wrong_cells(landing: Landing, answer: Landing) -> Int {
-  answer.places.count(place => place is some(slot) and is_wrong(landing, answer, slot))
+  answer.tile_slots.count(tile_slot => tile_slot is some(slot) and is_wrong(landing, answer, slot))
 }
 
 proof fn fewer_cells_are_wrong(before: Landing, after: Landing, answer: Landing, slot: Slot) {
-  require answer.places.has(some(slot))
+  require answer.tile_slots.has(some(slot))
   require is_wrong(before, answer, slot) and not is_wrong(after, answer, slot)
   require every cell: Slot {
     is_wrong(before, answer, cell) or not is_wrong(after, answer, cell)
@@ -105,10 +105,10 @@ proof fn fewer_cells_are_wrong(before: Landing, after: Landing, answer: Landing,
 
 proof fn a_perfect_landing_is_full(answer: Landing, slot: Slot) {
   require is_perfect(answer) and answer.has_slot(slot)
-  claim answer.places.has(some(slot))
+  claim answer.tile_slots.has(some(slot))
 
   prove is_whole(answer, slot.column)
-  prove answer.places.has(some(Slot { column: slot.column, row: slot.row }))
+  prove answer.tile_slots.has(some(Slot { column: slot.column, row: slot.row }))
 }
 
 proof fn the_answers_letters_are_perfect(landing: Landing, answer: Landing) {
@@ -178,8 +178,8 @@ proof fn a_twin_has_the_same_place(fleet: Fleet, tile: Int) {
   claim fleet.holder(tile) is some(holder)
     and 0 <= twin(fleet, tile) < fleet.hold().size
     and fleet.hold()[twin(fleet, tile)] == fleet.hold()[tile]
-    and fleet.puzzles[holder].answer.places[twin(fleet, tile)]
-      == fleet.landings[holder].places[tile]
+    and fleet.puzzles[holder].answer.tile_slots[twin(fleet, tile)]
+      == fleet.landings[holder].tile_slots[tile]
 }
 
 proof fn twins_differ(fleet: Fleet, tile: Int, other: Int) {
@@ -194,5 +194,5 @@ proof fn twins_differ(fleet: Fleet, tile: Int, other: Int) {
 // The tile that the answer has where the player has put this one.
 spec fn twin(fleet: Fleet, tile: Int) -> Int {
   holder = fleet.holder(tile) else return -1
-  fleet.puzzles[holder].answer.places.find(fleet.landings[holder].places[tile]) else -1
+  fleet.puzzles[holder].answer.tile_slots.find(fleet.landings[holder].tile_slots[tile]) else -1
 }

@@ -47,7 +47,7 @@ fn undo_takes_back_an_earlier_step(take play: Play, was: Fleet, past: PastStep) 
   claim never panics
 
   spec before = was.landings[play.shown]
-  prove Landing.replay(play.landing().land, past.before.spot, past.before.places) == before
+  prove Landing.replay(play.landing().land, past.before.spot, past.before.tile_slots) == before
   play.undo()
   play
 }
@@ -97,6 +97,6 @@ pub fn undo_takes_back_a_drag(take play: Play) -> Bool {
 
 // The claims can't read the history's own fields, so this undoes a copy of it.
 fn last_step(take history: undo.History<PastStep>) -> PastStep? {
-  var step = PastStep { before: Draft { spot: Spot { offset: 0, height: 0 }, places: [] } }
+  var step = PastStep { before: Draft { spot: Spot { offset: 0, height: 0 }, tile_slots: [] } }
   if history.undo(edit step) { step } else { none }
 }

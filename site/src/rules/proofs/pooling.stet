@@ -19,7 +19,7 @@ spec fn are_letters_of(puzzles: [Puzzle], gathered: [PooledLetter]) -> Bool {
 
 spec fn uses_own_tiles(answer: Landing, owner: Int, gathered: [PooledLetter]) -> Bool {
   answer.land.hold == gathered.map(entry => entry.letter)
-    and every index, entry in gathered { entry.owner == owner or answer.places[index] is none }
+    and every index, entry in gathered { entry.owner == owner or answer.tile_slots[index] is none }
 }
 
 proof fn the_hold_changes_no_word(pooled: Landing, own: Landing) {

@@ -21,8 +21,9 @@ spec fn changes_only(now: Fleet, was: Fleet, kingdom: Int) -> Bool {
 
 // It's at the same spot, and no tile has left its cell.
 pub spec fn loses_nothing(now: Landing, was: Landing) -> Bool {
-  now.spot == was.spot
-    and every tile, place in was.places { place is none or now.places.get(tile) == some(place) }
+  now.spot == was.spot and every tile, tile_slot in was.tile_slots {
+    tile_slot is none or now.tile_slots.get(tile) == some(tile_slot)
+  }
 }
 
 // The other kingdoms are as they were, but for the tile that one may have lent.
@@ -45,7 +46,7 @@ spec fn has_lent(now: Fleet, was: Fleet, loan: Loan) -> Bool {
     and left.spot == loan.spot
     and lender.tile_at(loan.slot) is some(tile)
     and lender.land.hold[tile] == loan.letter
-    and left.places == lender.places.with_item_at(tile, none)
+    and left.tile_slots == lender.tile_slots.with_item_at(tile, none)
     and was.spare_tile(loan.letter) is none
 }
 
