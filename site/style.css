@@ -136,8 +136,8 @@ h1, h2, h3 { font-family: var(--font-heading) }
   *, ::before, ::after { animation: none !important; transition: none !important }
 }
 
-/* High-contrast mode doesn't recolor the picture, so whatever is over it needs a ground of its own.
-   Nor does it recolor a button that is current, so the panels' own colors have to give way there. */
+/* High-contrast mode recolors only the picture's sky, so whatever is over the rest needs a ground of
+   its own. It doesn't recolor a button that is current, so the panels' own colors give way there. */
 @media (forced-colors: active) {
   .console, .verdict { background: Canvas }
   .gold { border: 2px solid }

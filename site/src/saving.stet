@@ -76,6 +76,7 @@ live other_tabs = storage.watch("logbook", on.outside_change: follow_other_tabs(
 pub live logbook = if @unsaved is some(unsaved) { unsaved.logbook } else { @saved.value }
 pub live is_unreadable = @saved.is_unreadable
 
+// If an earlier save failed, this one carries all that the tab has done since.
 fn write(make_change: pure fn(edit Logbook)) {
   var earlier = @unsaved.take()
   if edit earlier is some(unsaved) {
