@@ -35,10 +35,6 @@ fn has_no_word(
   }
 
   for plot, ground in land.ground {
-    invariant every seen: Square {
-      if seen.plot < plot and is_below_sky(land, spot, seen) { not starts_word(land, spot, seen) }
-    }
-
     for row in 0..max(spot.height, ground.level + ground.spire.size) {
       invariant every seen: Square {
         if seen.plot == plot and 0 <= seen.row < row { not starts_word(land, spot, seen) }

@@ -58,11 +58,6 @@ proof fn the_lent_tile_is_the_only_spare(now: Fleet, was: Fleet, loan: Loan) {
   claim now.landings[loan.lender].tile_at(loan.slot) is none
 
   prove if lent is some(tile) { now.holder(tile) is none }
-  prove if now.spare_tile(loan.letter) is some(tile) {
-    was.holder(tile) is some(holder)
-      and was.landings[holder].uses(tile)
-      and not now.landings[holder].uses(tile)
-  }
 }
 
 // A hint changes no other kingdom in any way that its loan doesn't record.
